@@ -1,0 +1,36 @@
+# Notes
+
+## Open questions
+Each has the answer that the app goes by for now.
+
+- **Does the host play, and do they know what they dealt?** They play. The server shuffles when they press Deal, so they know no more than anyone else.
+- **Which sign does scoring ignore?** That of each pair's count. Counts of −1 and +3 score 1 − 3 = −2, so a score can be below zero.
+- **What undoes a crossing?** Swapping the same two dogs straight back with the same leash on top, which is "under" after "over", or "over" after "under". Swapping them again so that they twist further is allowed.
+- **May four or five play, though 18 turns don't divide among them?** Yes. The earlier seats get one turn more, seats are drawn at random, and the lobby says so.
+- **May two players be dealt the same pair?** No. All the pairs come from one deck of fifteen.
+- **What if someone stops playing?** Once their time is up, another player may call "Squirrel!", and the dogs make a random crossing for them.
+
+## Rules that must always hold
+
+### Who may see and do what
+- A visitor can read how to play, create an account and sign in, and nothing else.
+- Anyone who is signed in can start a walk, and is its host. Nobody is in charge of the site.
+- Someone who has a walk's invitation sees its name, its pace and who is coming, and can join until the pairs are dealt.
+- Only a walk's players see anything more of it. To anyone else, it doesn't exist.
+- Nobody is put in a walk by someone else, and nobody has two seats in one.
+- Only the host deals, adds a computer player, removes someone else, or calls the walk off.
+
+### The game
+- A walk is played by two to six, and its players and their order are fixed once the pairs are dealt.
+- Each player is dealt one pair to entwine and a different pair to keep apart, and those never change.
+- Nobody sees another player's pairs until the walk ends, not even the host. Then all of its players see all of them.
+- A computer player goes by its own pairs and the braid, and nothing else.
+- A turn swaps two neighboring dogs. Left over right adds one to that pair's count, left under right subtracts one, and no other count changes.
+- Nobody takes another person's turn, except by calling "Squirrel!" after their time is up.
+- Nobody directly undoes the previous crossing.
+- A crossing is never changed or taken back, and is never made on a braid that its player hadn't seen.
+- A walk ends after exactly eighteen crossings, and a finished walk is never removed.
+- A player's score is their first pair's twists less their second pair's, whichever way each pair is twisted.
+
+## Other rules
+- Everyone who has the top score wins.
