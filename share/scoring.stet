@@ -1,0 +1,29 @@
+// What each player is after, and how well they've done.
+import ./braid { Braid }
+import ./dogs { Pair }
+
+// A player's two secret pairs.
+pub data Hand { entwine: Pair, apart: Pair } where entwine != apart
+
+// How tangled a pair is, whichever way round.
+pub fn twists(braid: Braid, pair: Pair) -> Int {
+  claim result == max(braid.count(pair), -braid.count(pair))
+
+  braid.count(pair).abs()
+}
+
+pub fn Hand.score(self, braid: Braid) -> Int {
+  claim result == braid.count(@entwine).abs() - braid.count(@apart).abs()
+
+  // Someone who has kept their second pair free never loses points.
+  claim if braid.count(@apart) == 0 { result >= 0 }
+
+  twists(braid, @entwine) - twists(braid, @apart)
+}
+
+// Players who tie share a place, so scores of 3, 3 and 1 come first, first and third.
+pub fn place(score: Int, all_scores: [Int]) -> Int {
+  claim (result == 1) == every other in all_scores { other <= score }
+
+  1 + all_scores.count(other => other > score)
+}
