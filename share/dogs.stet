@@ -2,12 +2,12 @@
 
 // They set off in this order, from the walker's left to their right.
 pub table Dog | title: Str {
-  alfie | "Alfie"
-  biscuit | "Biscuit"
-  clover | "Clover"
-  dot | "Dot"
-  echo | "Echo"
-  fig | "Fig"
+  alfie       | "Alfie"
+  biscuit     | "Biscuit"
+  clover      | "Clover"
+  dot         | "Dot"
+  echo        | "Echo"
+  fig         | "Fig"
 }
 
 // Two different dogs. They're kept in order, so that there's only one way to write each pair.
@@ -17,7 +17,11 @@ pub fn Pair.new(one: Dog, other: Dog) -> Pair {
   require one != other
   claim result.has(one) and result.has(other)
 
-  if Int(one) < Int(other) { Pair { first: one, second: other } } else { Pair { first: other, second: one } }
+  if Int(one) < Int(other) {
+    Pair { first: one, second: other }
+  } else {
+    Pair { first: other, second: one }
+  }
 }
 
 pub fn Pair.has(self, dog: Dog) -> Bool { @first == dog or @second == dog }

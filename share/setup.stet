@@ -2,3 +2,6 @@
 
 pub type Title = Text
   where not it.is_blank() and it.char_count() <= 60, "Name the walk, in up to 60 characters."
+
+pub const min_players = 2
+pub const max_players = 6

@@ -1,7 +1,7 @@
 import server/access_test { Customer }
 import server/scenarios
 import ./account { joined }
-import ./lobby
+import ./lobby { shown }
 import ./main { play }
 
 // This fails if a user can see or change what's another's. It finds each export by itself.
@@ -10,6 +10,8 @@ test "each route keeps users apart" with scenarios {
   access_test.run(play, set_up_users, [
     :shared("/_calls/account/join"),
     :shared("/_calls/reset/*"),
+    // A code works for whoever has it.
+    :shared_input("/_calls/lobby/invitation /_calls/lobby/join", "code"),
   ])
 }
 
@@ -17,6 +19,8 @@ test "each route keeps users apart" with scenarios {
 fn set_up_users(name: Str) -> Customer {
   (user, signed_out) = (joined(name), joined("old-{name}"))
   expect signed_out.post("/_calls/sign_out", "").status() == 204
-  _ = user.send(Server.lobby.start("{name}'s walk"))
-  Customer { people: [user], refused: [(signed_out, "/_calls/account/my_name")] }
+  guest = joined("guest-{name}")
+  id = user.send(Server.lobby.start("{name}'s walk"))
+  _ = guest.send(Server.lobby.join(shown(user, id).code))
+  Customer { people: [user, guest], refused: [(signed_out, "/_calls/account/my_name")] }
 }

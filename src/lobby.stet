@@ -1,12 +1,86 @@
 // Gathering the players for a walk.
-import server/backend { Tx, User }
-import ../share/setup { Title }
+import calls
+import server/backend { After, Tx, User }
+import ../share/setup { Title, max_players }
+import ./access
+import ./account
+import ./codes
 import ./state { State }
 import ./walk { Walk }
 
-// Returns the new walk's id.
-export mutation start(user: User, edit db: State, edit tx: Tx, title: Title) -> Text {
-  id = tx.new_id()
-  db.walks.insert(id, Walk { title, host_id: user.id, players: [user.id] })
+// Returns the new walk's id. A transaction can't draw random numbers, so the code is drawn first.
+export mutation start(_user: User, title: Title) -> After<Start, Text> {
+  After(Start { title, code: codes.draw() })
+}
+
+data Start { title: Title, code: Text }
+
+Start is backend.Change {
+  fn save(self, user: User, edit db: State, edit tx: Tx) -> Text {
+    id = tx.new_id()
+    db.walks.insert(id, Walk { title: @title, host_id: user.id, code: @code, players: [user.id] })
+    id
+  }
+}
+
+// `walk_id` is only given to someone who has joined already.
+pub data Invitation { title: Text, host: Text, names: List<Text>, walk_id: Text? }
+
+export query invitation(user: User, db: State, code: Text) -> Invitation {
+  (id, walk) = access.invited_walk(db, code)
+  Invitation {
+    title: walk.title,
+    host: account.name_of(db, walk.host_id),
+    names: walk.players.map(player => account.name_of(db, player)),
+    walk_id: if walk.players.has(user.id) { id } else { none },
+  }
+}
+
+// Returns the walk's id. Joining twice does no harm.
+export mutation join(user: User, edit db: State, code: Text) -> Text {
+  (id, walk) = access.invited_walk(db, code)
+  db.walks.put(id, with_player(walk, user.id))
   id
+}
+
+export mutation leave(user: User, edit db: State, id: Text) {
+  db.walks.put(id, without_player(access.walk(db, user, id), user.id))
+}
+
+// The walk gets a new code, or else whoever was removed could come straight back.
+export mutation remove(_user: User, id: Text, player: Text) -> After<Removal, ()> {
+  After(Removal { id, player, new_code: codes.draw() })
+}
+
+data Removal { id: Text, player: Text, new_code: Text }
+
+Removal is backend.Change {
+  fn save(self, user: User, edit db: State, edit tx: Tx) {
+    var walk = access.hosted_walk(db, user, @id)
+    if not walk.players.has(@player) { return }
+    walk.code = @new_code
+    db.walks.put(@id, without_player(walk, @player))
+  }
+}
+
+export mutation call_off(user: User, edit db: State, id: Text) {
+  _ = access.hosted_walk(db, user, id)
+  db.walks.remove(id)
+}
+
+fn with_player(walk: Walk, player: Text) -> Walk {
+  if walk.players.has(player) { return walk }
+  if walk.players.size >= max_players { fail calls.invalid("This walk is full.") }
+  Walk { ..walk, players: walk.players + [player] }
+}
+
+fn without_player(walk: Walk, player: Text) -> Walk {
+  if player == walk.host_id {
+    fail calls.invalid("The host can't leave, but can call the walk off.")
+  }
+
+  seat = walk.players.find(player) else return walk
+  var players: List<Text> = walk.players
+  _ = players.remove(seat)
+  Walk { ..walk, players }
 }

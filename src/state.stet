@@ -3,6 +3,7 @@
 import server/members
 import server/saved_state
 import server/store
+import ./changes
 import ./walk { Walk, WalkIndexes }
 
 // A form shows the message that follows each `where`.
@@ -31,9 +32,29 @@ pub State is saved_state.Stored {
   // This runs after every change, whichever mutation, job or sign-up made it. If a rule is broken,
   // nothing is saved.
   fn rules(before: State, after: State, edit tx: saved_state.Tx) {
-    State { names, walks: _ } = after
+    State { names, walks } = after
+    user_id = copy tx.user_id
 
-    only_own_name = names.all_changes(before.names, (member_id, _, _) => member_id == tx.user_id)
+    only_own_name = names.all_changes(before.names, (member_id, _, _) => member_id == user_id)
     tx.guard_rule("nobody can set someone else's name", only_own_name)
+
+    hosts =
+      walks.all_changes(before.walks, (_, was, now) => changes.keeps_its_host(was, now, user_id))
+    kept_hosts = tx.keeps_rule("a walk's host is whoever started it", hosts)
+    proved require kept_hosts
+
+    seats = walks.all_changes(
+      before.walks,
+      (_, was, now) => changes.seats_only_the_caller(was, now, user_id),
+    )
+    kept_seats = tx.keeps_rule("nobody is put in a walk by someone else", seats)
+    proved require kept_seats
+
+    removals = walks.all_changes(
+      before.walks,
+      (_, was, now) => changes.only_the_host_removes(was, now, user_id),
+    )
+    kept_removals = tx.keeps_rule("only the host removes others or calls a walk off", removals)
+    proved require kept_removals
   }
 }

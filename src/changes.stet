@@ -1,0 +1,23 @@
+// How a walk may change, for `State.rules`. Each function is given the walk as it was and as it is
+// now, which is none before it's started and after it's called off. They share no code with the
+// mutations, so that a mistake there can't hide itself here.
+import ./walk { Walk }
+
+pub fn keeps_its_host(was: Walk?, now: Walk?, user_id: Text) -> Bool {
+  walk = now else return true
+  walk.host_id == (was?.host_id else user_id)
+}
+
+pub fn seats_only_the_caller(was: Walk?, now: Walk?, user_id: Text) -> Bool {
+  walk = now else return true
+  walk.players.all(player => {
+    player == user_id or (was is some(earlier) and earlier.players.has(player))
+  })
+}
+
+pub fn only_the_host_removes(was: Walk?, now: Walk?, user_id: Text) -> Bool {
+  earlier = was else return true
+  if user_id == earlier.host_id { return true }
+  walk = now else return false
+  earlier.players.all(player => player == user_id or walk.players.has(player))
+}

@@ -1,0 +1,19 @@
+// Invitation codes, such as K7QM-2X9D, which are short enough to read across a room.
+
+// It leaves out the characters that look alike, such as O and 0.
+const alphabet = "23456789ABCDEFGHJKMNPQRSTUVWXYZ"
+
+pub fn draw() -> Text {
+  var code = ""
+  for i in 0..8 {
+    if i == 4 { code.add("-") }
+    code.push_char(Char(alphabet[Random.below(alphabet.size)]))
+  }
+
+  code
+}
+
+// What a code is looked up by, so that its case, its hyphen and any spaces don't matter.
+pub fn key(typed: Str) -> Text { typed.upper_ascii().replace("-", "").replace(" ", "") }
+
+expect key(" k7qm 2x9d") == key("K7QM-2X9D")

@@ -1,0 +1,21 @@
+// A walk, as one of its players sees it.
+import server/backend { User }
+import ./access
+import ./account
+import ./state { State }
+
+pub data Seat { key player: Text, name: Text, is_mine: Bool, is_host: Bool }
+
+pub data ShownWalk { id: Text, title: Text, code: Text, is_hosting: Bool, seats: List<Seat> }
+
+export query show(user: User, db: State, id: Text) -> ShownWalk {
+  walk = access.walk(db, user, id)
+  seats = walk.players.map(player => Seat {
+    player,
+    name: account.name_of(db, player),
+    is_mine: player == user.id,
+    is_host: player == walk.host_id,
+  })
+
+  ShownWalk { id, title: walk.title, code: walk.code, is_hosting: walk.host_id == user.id, seats }
+}
