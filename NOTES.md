@@ -6,7 +6,7 @@ Each has the answer that the app goes by for now.
 - **Does the host play, and do they know what they dealt?** They play. The server shuffles when they press Deal, so they know no more than anyone else.
 - **Which sign does scoring ignore?** That of each pair's count. Counts of −1 and +3 score 1 − 3 = −2, so a score can be below zero.
 - **What undoes a crossing?** Swapping the same two dogs straight back with the same leash on top, which is "under" after "over", or "over" after "under". Swapping them again so that they twist further is allowed.
-- **May four or five play, though 18 turns don't divide among them?** Yes. The earlier seats get one turn more, seats are drawn at random, and the lobby says so.
+- **May four or five play, though 18 turns don't divide among them?** Yes. The earlier seats get one turn more, the first player is drawn at random, and the lobby says so.
 - **May two players be dealt the same pair?** No. All the pairs come from one deck of fifteen.
 - **What if someone stops playing?** Once their time is up, another player may call "Squirrel!", and the dogs make a random crossing for them.
 

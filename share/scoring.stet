@@ -1,9 +1,12 @@
 // What each player is after, and how well they've done.
+import json { Json }
 import ./braid { Braid }
 import ./dogs { Pair }
 
 // A player's two secret pairs.
 pub data Hand { entwine: Pair, apart: Pair } where entwine != apart
+
+pub Hand is Json
 
 // How tangled a pair is, whichever way round.
 pub fn twists(braid: Braid, pair: Pair) -> Int {

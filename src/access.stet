@@ -2,6 +2,8 @@
 // test the user themselves.
 import calls
 import server/backend { User }
+import server/private_rows
+import ../share/scoring { Hand }
 import ./codes
 import ./state { State }
 import ./walk { Walk }
@@ -27,9 +29,19 @@ pub fn hosted_walk(db: State, user: User, id: Text) -> Walk {
   found
 }
 
-// The walk that a code leads to, with its id.
-pub fn invited_walk(db: State, code: Str) -> (Text, Walk) {
-  db.walks.find(it => it.code, codes.key(code)) else fail calls.not_found(
-    "No walk has that code. Check it with the host, who may have a new one."
-  )
+// The walk that a code leads to, with its id. After the deal, a code only works for the players.
+pub fn invited_walk(db: State, user: User, code: Str) -> (Text, Walk) {
+  (id, found) = db.walks.find(it => it.code, codes.key(code))
+    else fail calls.not_found("No walk has that code. Ask the host for the latest one.")
+  if not found.players.has(user.id) { found.check_is_gathering() }
+  (id, found)
+}
+
+// Returns `player`'s pairs, if the viewer may see them. Nothing else can look inside a saved hand.
+pub fn hand(db: State, viewer_id: Text, id: Text, player: Text) -> Hand? {
+  claim if result is not none { viewer_id == player }
+
+  if viewer_id != player { return none }
+  stored = try db.hands.get((id, player))
+  copy try stored.read(private_rows.read_as(player))
 }

@@ -1,6 +1,7 @@
 import server/access_test { Customer }
 import server/scenarios
 import ./account { joined }
+import ./dealing { deal_as }
 import ./lobby { shown }
 import ./main { play }
 
@@ -20,7 +21,9 @@ fn set_up_users(name: Str) -> Customer {
   (user, signed_out) = (joined(name), joined("old-{name}"))
   expect signed_out.post("/_calls/sign_out", "").status() == 204
   guest = joined("guest-{name}")
-  id = user.send(Server.lobby.start("{name}'s walk"))
-  _ = guest.send(Server.lobby.join(shown(user, id).code))
+  ids = ["pond", "hill", "beach"].map(place => user.send(Server.lobby.start("{name}'s {place}")))
+  for id in ids { _ = guest.send(Server.lobby.join(shown(user, id).code)) }
+  user.send(Server.lobby.remove(ids[0], shown(user, ids[0]).seats[1].player))
+  deal_as(user, ids[1])
   Customer { people: [user, guest], refused: [(signed_out, "/_calls/account/my_name")] }
 }

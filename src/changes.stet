@@ -21,3 +21,10 @@ pub fn only_the_host_removes(was: Walk?, now: Walk?, user_id: Text) -> Bool {
   walk = now else return false
   earlier.players.all(player => player == user_id or walk.players.has(player))
 }
+
+pub fn is_dealt_once_by_host(was: Walk?, now: Walk?, user_id: Text) -> Bool {
+  walk = now else return true
+  earlier = was else return not walk.is_dealt
+  if earlier.is_dealt { return walk.is_dealt and walk.players == earlier.players }
+  not walk.is_dealt or user_id == earlier.host_id
+}

@@ -27,7 +27,7 @@ Start is backend.Change {
 pub data Invitation { title: Text, host: Text, names: List<Text>, walk_id: Text? }
 
 export query invitation(user: User, db: State, code: Text) -> Invitation {
-  (id, walk) = access.invited_walk(db, code)
+  (id, walk) = access.invited_walk(db, user, code)
   Invitation {
     title: walk.title,
     host: account.name_of(db, walk.host_id),
@@ -38,7 +38,7 @@ export query invitation(user: User, db: State, code: Text) -> Invitation {
 
 // Returns the walk's id. Joining twice does no harm.
 export mutation join(user: User, edit db: State, code: Text) -> Text {
-  (id, walk) = access.invited_walk(db, code)
+  (id, walk) = access.invited_walk(db, user, code)
   db.walks.put(id, with_player(walk, user.id))
   id
 }
@@ -64,17 +64,20 @@ Removal is backend.Change {
 }
 
 export mutation call_off(user: User, edit db: State, id: Text) {
-  _ = access.hosted_walk(db, user, id)
+  walk = access.hosted_walk(db, user, id)
+  for player in walk.players { db.hands.remove((id, player)) }
   db.walks.remove(id)
 }
 
 fn with_player(walk: Walk, player: Text) -> Walk {
   if walk.players.has(player) { return walk }
+  walk.check_is_gathering()
   if walk.players.size >= max_players { fail calls.invalid("This walk is full.") }
   Walk { ..walk, players: walk.players + [player] }
 }
 
 fn without_player(walk: Walk, player: Text) -> Walk {
+  walk.check_is_gathering()
   if player == walk.host_id {
     fail calls.invalid("The host can't leave, but can call the walk off.")
   }

@@ -1,8 +1,10 @@
 // What the server saves, and the rules that it follows. Rows are held in memory, and each change is
 // synced to a log on disk before the reply is sent.
 import server/members
+import server/private_rows { Private }
 import server/saved_state
 import server/store
+import ../share/scoring { Hand }
 import ./changes
 import ./walk { Walk, WalkIndexes }
 
@@ -14,6 +16,9 @@ pub type State {
   // By user id. Show these to others, and not email addresses.
   pub names: store.Table<Text, UserName> = store.Table(),
   pub walks: store.Table<Text, Walk, store.InMemory, WalkIndexes> = store.Table(),  // by id
+
+  // The secret pairs, by the walk's id and the player's. Each is private to its player.
+  pub hands: store.Table<(Text, Text), Private<Hand>> = store.Table(),
 }
 
 pub State is store.Tables
@@ -32,7 +37,7 @@ pub State is saved_state.Stored {
   // This runs after every change, whichever mutation, job or sign-up made it. If a rule is broken,
   // nothing is saved.
   fn rules(before: State, after: State, edit tx: saved_state.Tx) {
-    State { names, walks } = after
+    State { names, walks, hands } = after
     user_id = copy tx.user_id
 
     only_own_name = names.all_changes(before.names, (member_id, _, _) => member_id == user_id)
@@ -56,5 +61,22 @@ pub State is saved_state.Stored {
     )
     kept_removals = tx.keeps_rule("only the host removes others or calls a walk off", removals)
     proved require kept_removals
+
+    deals = walks.all_changes(
+      before.walks,
+      (_, was, now) => changes.is_dealt_once_by_host(was, now, user_id),
+    )
+    kept_deals = tx.keeps_rule("only the host deals, and that fixes the players", deals)
+    proved require kept_deals
+
+    fixed_hands = hands.all_changes(before.hands, (key, was, now) => {
+      if now is none { return not walks.has(key.0) }
+      was is none
+        and before.walks.get(key.0)?.is_dealt == false
+        and walks.get(key.0)?.is_dealt == true
+    })
+
+    kept_hands = tx.keeps_rule("pairs come with the deal, and never change", fixed_hands)
+    proved require kept_hands
   }
 }

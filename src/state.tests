@@ -1,5 +1,6 @@
 // These tests break each rule in `State.rules` on purpose. The mutations never do, so nothing else
 // would notice if a rule were weakened or removed.
+import ../share/dogs { Pair }
 
 // Returns the rule that `user_id` would break by making this edit, or "" if it's allowed.
 fn broken_rule(before: State, user_id: Str, make_edit: fn(edit State)) -> Text {
@@ -44,4 +45,38 @@ test "only the host removes others or calls a walk off" {
   expect broken_by_walk(gathering(), each("ann", "bo"), walk => { walk.players = ["ann"] }) == ""
   expect broken_by_walk(gathering(), "bo", walk => { walk.players = ["bo"] }) == rule
   expect broken_rule(gathering(), "bo", db => db.walks.remove("w")) == rule
+}
+
+fn hand_of(player: Str, entwine: Pair) -> Private<Hand> {
+  Private(player, Hand { entwine, apart: Pair(:echo, :fig) })
+}
+
+fn deal(edit db: State) {
+  _ = db.walks.update("w", walk => { walk.is_dealt = true })
+  for player in ["ann", "bo"] {
+    db.hands.put(("w", player), hand_of(player, Pair(:alfie, :fig)))
+  }
+}
+
+fn dealt() -> State {
+  var db = gathering()
+  deal(edit db)
+  db
+}
+
+test "only the host deals, and that fixes the players" {
+  rule = "only the host deals, and that fixes the players"
+  expect broken_rule(gathering(), "ann", deal) == ""
+  expect broken_rule(gathering(), "bo", deal) == rule
+  expect broken_by_walk(dealt(), "ann", walk => { walk.is_dealt = false }) == rule
+  expect broken_by_walk(dealt(), "ann", walk => { walk.players = ["bo", "ann"] }) == rule
+  expect broken_by_walk(dealt(), "cy", walk => { walk.players = ["ann", "bo", "cy"] }) == rule
+}
+
+test "pairs come with the deal, and never change" {
+  rule = "pairs come with the deal, and never change"
+  easier = hand_of("ann", Pair(:alfie, :biscuit))
+  expect broken_rule(gathering(), "ann", db => db.hands.put(("w", "ann"), easier)) == rule
+  expect broken_rule(dealt(), "ann", db => db.hands.put(("w", "ann"), easier)) == rule
+  expect broken_rule(dealt(), "ann", db => db.hands.remove(("w", "bo"))) == rule
 }

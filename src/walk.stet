@@ -1,6 +1,7 @@
 // A walk is one game, as it's saved.
+import calls
 import server/store
-import ../share/setup { Title, max_players }
+import ../share/setup { Title, max_players, min_players }
 import ./codes
 
 // Their ids, in the order of their turns. Nobody has two seats.
@@ -14,6 +15,11 @@ pub data Walk {
   host_id: Text,
   code: Text,  // Whoever has this may join.
   players: Players,
+  is_dealt: Bool = false,
+} where not is_dealt or players.size >= min_players
+
+pub fn Walk.check_is_gathering(self) {
+  if @is_dealt { fail calls.invalid("This walk has already set off.") }
 }
 
 pub data WalkIndexes { player: store.Index<Text>, code: store.Index<Text> }

@@ -1,10 +1,12 @@
 // A walk, as one of its players sees it.
 import server/backend { User }
+import ../share/scoring { Hand }
 import ./access
 import ./account
 import ./state { State }
 
-pub data Seat { key player: Text, name: Text, is_mine: Bool, is_host: Bool }
+// `hand` is none until the pairs are dealt, and while they are hidden from this player.
+pub data Seat { key player: Text, name: Text, is_mine: Bool, is_host: Bool, hand: Hand? }
 
 pub data ShownWalk { id: Text, title: Text, code: Text, is_hosting: Bool, seats: List<Seat> }
 
@@ -15,6 +17,7 @@ export query show(user: User, db: State, id: Text) -> ShownWalk {
     name: account.name_of(db, player),
     is_mine: player == user.id,
     is_host: player == walk.host_id,
+    hand: access.hand(db, user.id, id, player),
   })
 
   ShownWalk { id, title: walk.title, code: walk.code, is_hosting: walk.host_id == user.id, seats }
