@@ -1,4 +1,5 @@
 // Crossings, and the braid that they make of the leashes. Left and right are always the walker's.
+import json { Json }
 import ./dogs { Dog, Pair }
 
 pub const crossings_in_a_walk = 18
@@ -13,6 +14,8 @@ pub table Way | twist: Int {
 }
 
 pub data Crossing { gap: Gap, way: Way }
+
+pub Crossing is Json
 
 // After a crossing, the dog that was on the left is on the right. So it's the opposite way that
 // keeps the same leash on top, and lets the two slide apart again.

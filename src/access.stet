@@ -29,6 +29,12 @@ pub fn hosted_walk(db: State, user: User, id: Text) -> Walk {
   found
 }
 
+pub fn walk_on_own_turn(db: State, user: User, id: Text) -> Walk {
+  found = walk(db, user, id)
+  if found.next_player() != user.id { fail calls.forbidden("It isn't your turn.") }
+  found
+}
+
 // The walk that a code leads to, with its id. After the deal, a code only works for the players.
 pub fn invited_walk(db: State, user: User, code: Str) -> (Text, Walk) {
   (id, found) = db.walks.find(it => it.code, codes.key(code))
@@ -39,9 +45,16 @@ pub fn invited_walk(db: State, user: User, code: Str) -> (Text, Walk) {
 
 // Returns `player`'s pairs, if the viewer may see them. Nothing else can look inside a saved hand.
 pub fn hand(db: State, viewer_id: Text, id: Text, player: Text) -> Hand? {
-  claim if result is not none { viewer_id == player }
+  claim if result is not none {
+    viewer_id == player
+      or (db.walks.get(id) is some(saved)
+        and saved.crossings.size == 18
+        and saved.players.has(viewer_id))
+  }
 
-  if viewer_id != player { return none }
+  found = try db.walks.get(id)
+  is_revealed = found.stage() == :finished and found.players.has(viewer_id)
+  if viewer_id != player and not is_revealed { return none }
   stored = try db.hands.get((id, player))
   copy try stored.read(private_rows.read_as(player))
 }

@@ -4,6 +4,7 @@ import ./account { joined }
 import ./dealing { deal_as }
 import ./lobby { shown }
 import ./main { play }
+import ./turns
 
 // This fails if a user can see or change what's another's. It finds each export by itself.
 test "each route keeps users apart" with scenarios {
@@ -25,5 +26,7 @@ fn set_up_users(name: Str) -> Customer {
   for id in ids { _ = guest.send(Server.lobby.join(shown(user, id).code)) }
   user.send(Server.lobby.remove(ids[0], shown(user, ids[0]).seats[1].player))
   deal_as(user, ids[1])
+  opener = if shown(user, ids[1]).seats[0].is_mine { user } else { guest }
+  opener.send(Server.turns.cross(ids[1], 0, 0, :over))
   Customer { people: [user, guest], refused: [(signed_out, "/_calls/account/my_name")] }
 }

@@ -65,6 +65,10 @@ Removal is backend.Change {
 
 export mutation call_off(user: User, edit db: State, id: Text) {
   walk = access.hosted_walk(db, user, id)
+  if walk.stage() == :finished {
+    fail calls.invalid("This walk is over, so its result stands.")
+  }
+
   for player in walk.players { db.hands.remove((id, player)) }
   db.walks.remove(id)
 }

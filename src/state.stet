@@ -69,6 +69,15 @@ pub State is saved_state.Stored {
     kept_deals = tx.keeps_rule("only the host deals, and that fixes the players", deals)
     proved require kept_deals
 
+    braids =
+      walks.all_changes(before.walks, (_, was, now) => changes.only_adds_a_crossing(was, now))
+    kept_braids = tx.keeps_rule("a crossing is never changed, and a finished walk stays", braids)
+    proved require kept_braids
+
+    turns = walks.all_changes(before.walks, (_, was, now) => changes.is_in_turn(was, now, user_id))
+    kept_turns = tx.keeps_rule("nobody takes another player's turn", turns)
+    proved require kept_turns
+
     fixed_hands = hands.all_changes(before.hands, (key, was, now) => {
       if now is none { return not walks.has(key.0) }
       was is none

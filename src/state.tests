@@ -1,5 +1,6 @@
 // These tests break each rule in `State.rules` on purpose. The mutations never do, so nothing else
 // would notice if a rule were weakened or removed.
+import ../share/braid { Crossing, over }
 import ../share/dogs { Pair }
 
 // Returns the rule that `user_id` would break by making this edit, or "" if it's allowed.
@@ -79,4 +80,25 @@ test "pairs come with the deal, and never change" {
   expect broken_rule(gathering(), "ann", db => db.hands.put(("w", "ann"), easier)) == rule
   expect broken_rule(dealt(), "ann", db => db.hands.put(("w", "ann"), easier)) == rule
   expect broken_rule(dealt(), "ann", db => db.hands.remove(("w", "bo"))) == rule
+}
+
+fn after(crossings: List<Crossing>) -> State {
+  var db = dealt()
+  _ = db.walks.update("w", walk => { walk.crossings = crossings })
+  db
+}
+
+test "a crossing is never changed, and a finished walk stays" {
+  rule = "a crossing is never changed, and a finished walk stays"
+  expect broken_by_walk(after([over(0)]), "bo", walk => { walk.crossings = [] }) == rule
+  expect broken_by_walk(after([over(0)]), "bo", walk => { walk.crossings = [over(1), over(1)] })
+    == rule
+  expect broken_by_walk(dealt(), "ann", walk => { walk.crossings = [over(1), over(1)] }) == rule
+  expect broken_rule(after(List.filled(18, over(0))), "ann", db => db.walks.remove("w")) == rule
+}
+
+test "nobody takes another player's turn" {
+  expect broken_by_walk(dealt(), "ann", walk => { walk.crossings = [over(0)] }) == ""
+  expect broken_by_walk(dealt(), each("bo", "cy", ""), walk => { walk.crossings = [over(0)] })
+    == "nobody takes another player's turn"
 }

@@ -1,6 +1,7 @@
 // A walk is one game, as it's saved.
 import calls
 import server/store
+import ../share/braid { Crossing, crossings_in_a_walk }
 import ../share/setup { Title, max_players, min_players }
 import ./codes
 
@@ -10,13 +11,53 @@ pub type Players = List<Text>
     every j in 0..i { it[i] != it[j] }
   }
 
+// There are at most eighteen, and none undoes the one before it.
+pub type Crossings = List<Crossing>
+  where it.size <= crossings_in_a_walk and every i in 1..it.size { not it[i].undoes(it[i - 1]) }
+
 pub data Walk {
   title: Title,
   host_id: Text,
   code: Text,  // Whoever has this may join.
   players: Players,
   is_dealt: Bool = false,
-} where not is_dealt or players.size >= min_players
+  crossings: Crossings = [],
+} where if is_dealt { players.size >= min_players } else { crossings.size == 0 }
+
+pub type Stage = gathering | walking | finished
+
+pub fn Walk.stage(self) -> Stage {
+  claim (result == :finished) == (@crossings.size == 18)
+
+  if not @is_dealt { return :gathering }
+  if @crossings.size < crossings_in_a_walk { :walking } else { :finished }
+}
+
+// The id of the player whose turn it is.
+pub fn Walk.next_player(self) -> Text? {
+  if @stage() == :walking { @players[@crossings.size % @players.size] } else { none }
+}
+
+pub fn Walk.cross(edit self, crossing: Crossing) {
+  spec is_undoing = old @crossings.last() is some(last) and crossing.undoes(last)
+  claim succeeds == (old @is_dealt and old @crossings.size < 18 and not is_undoing)
+  claim if succeeds { @crossings == old @crossings + [crossing] }
+
+  @check_is_walking()
+  if @crossings.last() is some(previous) and crossing.undoes(previous) {
+    fail calls.invalid("That would undo the last crossing. Choose another.")
+  }
+
+  @crossings = @crossings + [crossing]
+}
+
+pub fn Walk.check_is_walking(self) {
+  match @stage() {
+    :gathering => fail calls.invalid("The pairs haven't been dealt yet.")
+    :walking => {}
+    :finished => fail calls.invalid("This walk is over.")
+  }
+}
 
 pub fn Walk.check_is_gathering(self) {
   if @is_dealt { fail calls.invalid("This walk has already set off.") }
