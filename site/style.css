@@ -1,7 +1,24 @@
 @import "stet/look";
 
-/* The build works out the page's colors from this one. `stet doc PAGE-PARTS.look` has the other settings, and the classes. */
 @palette { color: #2f7043; gray: warm }
+
+:root {
+  --radius: .75rem;
+  --font-heading: ui-rounded, "Hiragino Maru Gothic ProN", Quicksand, "Arial Rounded MT Bold", var(--font-sans);
+  --grass: light-dark(#cfe5b4, #24402b);
+  --path: light-dark(#faf1dc, #3d382f);
+}
+
+/* Whatever belongs to a dog has its class, and so knows the color of its leash. */
+.dog-alfie { --leash: light-dark(#d63c32, #f4655a) }
+.dog-biscuit { --leash: light-dark(#eda012, #f9c040) }
+.dog-clover { --leash: light-dark(#23884d, #45b872) }
+.dog-dot { --leash: light-dark(#2fa4e7, #62c1f7) }
+.dog-echo { --leash: light-dark(#5f41c4, #987ef5) }
+.dog-fig { --leash: light-dark(#ee7db7, #fba6d2) }
+
+h1, h2, h3, p { overflow-wrap: anywhere }
+.invitation { align-items: center; justify-items: center; text-align: center }
 
 .sign-in { width: 100%; max-width: 24rem; margin-inline: auto }
 .signed-out { visibility: hidden }

@@ -5,8 +5,10 @@ import site
 import ./layout { Layout }
 import ./account_screen
 import ./home_screen
+import ./join_screen
 import ./reset_screens
 import ./sign_in { SignInForm }
+import ./walk_screen
 
 // The page's settings, which an ordinary app leaves as they are.
 const config = site.Config {}

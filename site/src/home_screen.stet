@@ -1,4 +1,5 @@
 // The first screen has a player's own walks, and the ways into a new one.
+import router
 import ../../src/home { OpenWalk }
 import ../../src/lobby
 import ./layout { Field, Shell }
@@ -12,23 +13,24 @@ view HomeScreen() at "/" in Shell {
       <p class="empty">"The dogs are waiting by the door. Start a walk, or join a friend's."</p>
     }
     for walk in @walks { <OpenWalkCard walk={walk}/> }
-    <StartForm/>
+    <div class="columns"><StartForm/><JoinForm/></div>
   </main>
 }
 
 view OpenWalkCard(walk: OpenWalk) {
-  <div class="card open-walk">
+  <a class="card open-walk" href="/walks/{walk.id}">
     <h3>{walk.title}</h3>
     <p class="muted">{walk.names.join(", ")}</p>
-  </div>
+  </a>
 }
 
 view StartForm() {
   <form
     class="card"
     on.submit={
-      _ = await Server.lobby.start(form)
+      id = await Server.lobby.start(form)
       form.reset()
+      router.push("/walks/{id}")
     }
   >
     <h2>"Host a walk"</h2>
@@ -40,5 +42,27 @@ view StartForm() {
       autocomplete="off"
     />
     <button class="primary">"Start a walk"</button>
+  </form>
+}
+
+view JoinForm() {
+  <form
+    class="card"
+    on.submit={
+      id = await Server.lobby.join(form)
+      form.reset()
+      router.push("/walks/{id}")
+    }
+  >
+    <h2>"Join a friend"</h2>
+    <Field
+      label="Invitation code"
+      name="code"
+      placeholder="K7QM-2X9D"
+      required
+      autocomplete="off"
+      autocapitalize="characters"
+    />
+    <button>"Join"</button>
   </form>
 }

@@ -1,0 +1,32 @@
+// Where an invitation's link leads.
+import router
+import ../../src/lobby
+import ./dog_faces { Pack }
+import ./layout { Shell }
+
+view JoinScreen(code: Text) at "/join/{code}" in Shell {
+  live invitation = await Server.lobby.invitation(code)
+
+  <title>"Join {@invitation.title}"</title>
+  <main class="flow narrow">
+    <div class="card stack invitation">
+      <Pack/>
+      <p class="muted">"{@invitation.host} invites you to"</p>
+      <h1>{@invitation.title}</h1>
+      <p>"Coming so far: {@invitation.names.join(", ")}"</p>
+      if @invitation.walk_id is some(id) {
+        <a class="button primary" href="/walks/{id}">"Go to the walk"</a>
+      } else {
+        <button
+          class="primary"
+          on.click={
+            id = await Server.lobby.join(code)
+            router.replace("/walks/{id}")
+          }
+        >
+          "Join the walk"
+        </button>
+      }
+    </div>
+  </main>
+}

@@ -1,0 +1,40 @@
+// One walk, from its lobby to its result.
+import router
+import widgets/dialog
+import ../../src/walks { ShownWalk }
+import ./layout { Shell }
+import ./lobby_view { Lobby }
+import ../../src/lobby
+
+view WalkScreen(id: Text) at "/walks/{id}" in Shell {
+  live walk = await Server.walks.show(id)
+
+  <title>{@walk.title}</title>
+  <main class="flow">
+    <header>
+      <h1>{@walk.title}</h1>
+      if @walk.is_hosting and @walk.stage != :finished { <CallOffButton walk={@walk}/> }
+    </header>
+    if @walk.stage == :gathering { <Lobby walk={@walk}/> }
+  </main>
+}
+
+view CallOffButton(walk: ShownWalk) {
+  <button
+    class="ghost small"
+    on.click={
+      detail = "It's removed for everyone, and nobody's pairs are shown."
+      if await dialog.confirm(
+        "Call off this walk?",
+        detail,
+        accept: "Call it off",
+        is_destructive: true,
+      ) {
+        await Server.lobby.call_off(walk.id)
+        router.push("/")
+      }
+    }
+  >
+    "Call off"
+  </button>
+}

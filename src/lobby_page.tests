@@ -1,0 +1,62 @@
+// Gathering for a walk, through the page.
+import test_tabs { css, open_tab }
+import server/scenarios { becomes_true, wait }
+import ./account { join_by_form, joined }
+import ./lobby { gathered, shown }
+import ./main { play }
+
+with scenarios, test_tabs
+
+test "a newcomer follows the host's link, signs up and appears in the lobby" {
+  play(() => {
+    host = joined("ann").open_tab("/")
+    host.click("Start a walk")
+    expect host.is_disabled("Deal and set off")
+    host.click("Copy the link")
+    path = "/join/{host.texts(css(".code"))[0]}"
+    expect host.copied() is some(link) and link.starts_with("http") and link.ends_with(path)
+
+    guest = open_tab(path, browser: "phone")
+    join_by_form(guest, "bo")
+    expect guest.is_visible("ann invites you to") and guest.is_visible("Coming so far: ann")
+    guest.click("Join the walk")
+    expect guest.texts(css(".guest")) == ["ann", "bo (you)"]
+    expect not guest.is_visible("Deal and set off") and not guest.is_visible("Call off")
+
+    wait(2s)
+    expect host.texts(css(".guest")) == ["ann (you)", "bo"]
+    expect host.has_text(css(".turn-share"), "Everyone gets 9 turns. ")
+    host.click("Deal and set off")
+    expect becomes_true(2s, () => not guest.is_visible("Leave"))
+  })
+}
+
+test "a wrong code is explained, the right one lets someone in, and they can leave" {
+  play(() => {
+    ann = joined("ann")
+    id = gathered(ann, [joined("bo"), joined("cy")])
+    tab = joined("di").open_tab("/")
+    tab.type("Invitation code", "WOOF")
+    tab.click("Join")
+    expect tab.has_text(css("main"), "No walk has that code.")
+    tab.type("Invitation code", shown(ann, id).code)
+    tab.click("Join")
+    expect tab.has_text(css(".turn-share"), "Everyone gets 4 turns, and the first 2 get one more.")
+    tab.click("Leave")
+    expect tab.address() == "/" and shown(ann, id).seats.size == 3
+  })
+}
+
+test "guests find out when they're removed, or the walk is called off" {
+  play(() => {
+    (ann, bo, cy) = (joined("ann"), joined("bo"), joined("cy"))
+    path = "/walks/{gathered(ann, [bo, cy])}"
+    (host, removed, kept) = (ann.open_tab(path), bo.open_tab(path), cy.open_tab(path))
+    gone = "That walk was called off, or you aren't on it."
+    host.click("Remove bo")
+    expect becomes_true(3s, () => removed.is_visible(gone)) and not kept.is_visible(gone)
+    host.click("Call off")
+    host.click("Call it off")
+    expect host.address() == "/" and becomes_true(3s, () => kept.is_visible(gone))
+  })
+}
