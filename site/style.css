@@ -19,6 +19,19 @@
 
 h1, h2, h3, p { overflow-wrap: anywhere }
 .invitation { align-items: center; justify-items: center; text-align: center }
+.invitation > * { align-self: center }
+.list > li { align-items: center }
+
+/* A walk has the park beside the rest. On a phone, the park goes between the other two parts. */
+.board { display: grid; gap: 1rem; grid-template-columns: minmax(0, 1fr); align-items: start }
+.board-park { overflow: hidden; border: 1px solid var(--border); border-radius: 1.25rem; background: var(--card) }
+
+@media (min-width: 56rem) {
+  .board { grid-template: "park top" auto "park rest" 1fr / minmax(0, 1fr) minmax(0, 1fr); column-gap: 2rem }
+  .board-top { grid-area: top }
+  .board-park { grid-area: park }
+  .board-rest { grid-area: rest }
+}
 
 .sign-in { width: 100%; max-width: 24rem; margin-inline: auto }
 .signed-out { visibility: hidden }

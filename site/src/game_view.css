@@ -1,0 +1,14 @@
+.turn-order { display: flex; flex-wrap: wrap; gap: .4rem; margin: 0; padding: 0; list-style: none }
+
+.turn-order li {
+  display: flex;
+  align-items: center;
+  gap: .4rem;
+  margin: 0;
+  padding: .15rem .8rem .15rem .15rem;
+  border: 1px solid var(--border);
+  border-radius: 2rem;
+  background: var(--card);
+}
+
+.turn-order [aria-current] { background: var(--primary); color: var(--primary-foreground) }
