@@ -1,6 +1,33 @@
 pub fn over(gap: Gap) -> Crossing { Crossing { gap, way: :over } }
 pub fn under(gap: Gap) -> Crossing { Crossing { gap, way: :under } }
 
+// A whole walk, for other tests to play. Most pairs end up tangled, some each way.
+pub fn sample_walk() -> List<Crossing> {
+  [over(0), over(0), over(0), under(2), under(4), under(4), under(1), over(3), under(2)]
+    + [over(4), under(0), over(3), under(1), under(4), under(4), over(0), over(0), under(2)]
+}
+
+// The counts at the end of that walk, worked out on paper.
+pub table sample_count(first: Dog, second: Dog) -> Int {
+  :alfie   | :biscuit              => 3
+  :alfie   | :clover               => -2
+  :alfie   | :dot or :echo         => -1
+  :alfie   | :fig                  => 1
+  :biscuit | :dot or :echo or :fig => -1
+  :clover  | :dot                  => -1
+  :clover  | :echo or :fig         => 1
+  :dot     | :echo                 => 2
+  :echo    | :fig                  => -2
+  _        | _                     => 0
+}
+
+test "a whole walk ends with the counts that were worked out on paper" {
+  braid = Braid.after(sample_walk())
+  for pair in dogs.all_pairs() {
+    expect braid.count(pair) == sample_count(pair.first, pair.second)
+  }
+}
+
 test "a count follows its two dogs, wherever they have got to" {
   braid = Braid.after([over(0), under(1), over(2), over(2), under(0)])
   expect braid.lineup == [:clover, :biscuit, :alfie, :dot, :echo, :fig]

@@ -17,6 +17,10 @@
 .dog-echo { --leash: light-dark(#5f41c4, #987ef5) }
 .dog-fig { --leash: light-dark(#ee7db7, #fba6d2) }
 
+/* The two kinds of secret pair differ in their edges too, for those who can't tell the colors apart. */
+.entwine { background: light-dark(#e1f2d8, #1f3a27); outline: 2px solid light-dark(#3d8b4f, #67bd7c); outline-offset: -2px }
+.apart { background: light-dark(#fde8df, #472720); outline: 2px dashed light-dark(#c9502e, #f08c6c); outline-offset: -2px }
+
 h1, h2, h3, p { overflow-wrap: anywhere }
 .invitation { align-items: center; justify-items: center; text-align: center }
 .invitation > * { align-self: center }
@@ -25,6 +29,10 @@ h1, h2, h3, p { overflow-wrap: anywhere }
 /* A walk has the park beside the rest. On a phone, the park goes between the other two parts. */
 .board { display: grid; gap: 1rem; grid-template-columns: minmax(0, 1fr); align-items: start }
 .board-park { overflow: hidden; border: 1px solid var(--border); border-radius: 1.25rem; background: var(--card) }
+.prompt { display: flex; align-items: center; justify-content: space-between; gap: 1rem; min-height: 6.5rem; padding: .6rem 1.25rem; outline: 0 }
+.prompt :is(h2, p) { margin: 0 }
+.prompt h2 { font-size: 1.3rem }
+.prompt > button { flex: none }
 
 @media (min-width: 56rem) {
   .board { grid-template: "park top" auto "park rest" 1fr / minmax(0, 1fr) minmax(0, 1fr); column-gap: 2rem }

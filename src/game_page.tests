@@ -1,7 +1,8 @@
 // Playing a walk, through the page.
 import test_tabs { BrowserTab, css }
 import server/scenarios { wait }
-import ../share/braid { over, under }
+import ../share/braid { over, sample_count, sample_walk, under }
+import ./lobby { shown }
 import ./main { play }
 import ./turns { Game, set_off }
 
@@ -34,5 +35,85 @@ test "the drawing and the log follow the others' crossings" {
     expect tab.texts(css(".log li"))
       == ["2. Alfie under Clover by {game.names[1]}", "1. Alfie over Biscuit by {game.names[0]}"]
     expect tab.texts(css("[aria-current=step] .player")) == ["{game.names[2]} (you)"]
+  })
+}
+
+test "a player picks a crossing, sees what it would do, and makes it" {
+  play(() => {
+    game = set_off(["ann", "bo"])
+    (first, second) = (open_as(game, 0), open_as(game, 1))
+    expect first.title() == "Your turn · Round the pond" and second.title() == "Round the pond"
+    expect second.is_visible("{game.names[0]} is choosing")
+    expect second.count(css(".choices button:disabled")) == 10
+    first.click("Alfie over Biscuit")
+    first.click("Clover under Dot")
+    expect first.is_visible("Their count goes from 0 to −1.") and game.crossings().is_empty()
+    first.click("Cross them")
+    expect game.crossings() == [under(2)] and not first.is_visible("Cross them")
+
+    wait(3s)
+    expect second.is_visible("Your turn") and second.is_visible("Crossing 2 of 18")
+    expect second.is_disabled("Dot over Clover")
+      and second.count(css(".choices button:disabled")) == 1
+    second.click("Dot under Clover")
+    expect second.is_visible("Their count goes from −1 to −2.")
+  })
+}
+
+test "a crossing is made once, whatever the network does" {
+  play(() => {
+    game = set_off(["ann", "bo"])
+    tab = open_as(game, 0)
+    tab.click("Echo over Fig")
+    tab.set_network(each(:lost_request(1), :lost_reply(1), :repeat(5s)))
+    tab.click("Cross them")
+    wait(45s)
+    expect game.crossings() == [over(4)]
+    expect tab.is_visible("Crossing 2 of 18") and not tab.has_text(css("body"), "have moved")
+  })
+}
+
+test "a player whose other device has taken the turn is told that the dogs have moved" {
+  play(() => {
+    game = set_off(["ann", "bo"])
+    tab = open_as(game, 0)
+    tab.click("Echo over Fig")
+    tab.set_network(:late_request(1s))
+    tab.click("Cross them")
+    game.make([over(3), over(0)])
+    wait(5s)
+    expect tab.has_text(css("body"), "The dogs have moved since you looked.")
+    expect game.crossings() == [over(3), over(0)] and not tab.is_visible("Cross them")
+  })
+}
+
+pub fn with_minus(number: Int) -> Text {
+  if number < 0 { "−{-number}" } else { "{number}" }
+}
+
+test "each player sees what their own pairs are worth, and can cover them up" {
+  play(() => {
+    game = set_off(["ann", "bo", "cy", "di", "ed", "flo"])
+    game.make(sample_walk()[..17])
+    for seat, player in game.players {
+      hand = shown(player, game.id).seats[seat].hand else never
+
+      // Biscuit and Fig don't cross until the eighteenth.
+      [gain, loss] = [hand.entwine, hand.apart].map(pair => {
+        if pair.title() == "Biscuit & Fig" {
+          0
+        } else {
+          sample_count(pair.first, pair.second).abs()
+        }
+      }) else never
+
+      tab = open_as(game, seat)
+      expect tab.texts(css(".goal p")) == [hand.entwine.title(), hand.apart.title()]
+      expect tab.texts(css(".points"))
+        == [if gain > 0 { "+{gain}" } else { "0" }, with_minus(-loss)]
+      expect tab.is_visible("If the walk ended now, you'd score {with_minus(gain - loss)}.")
+      tab.click("Cover")
+      expect tab.count(css(".entwine, .apart, .score")) == 0
+    }
   })
 }

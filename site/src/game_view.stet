@@ -1,19 +1,39 @@
 // A walk that has set off.
 import avatar { Avatar }
-import ../../share/braid { Braid }
+import ../../share/braid { Braid, Crossing }
 import ../../src/walks { Seat, ShownWalk }
 import ./crossing_log { CrossingLog }
+import ./hand_card { HandCard }
 import ./park { Park }
+import ./turn_controls { TurnControls }
+
+// A crossing that has been picked but not yet made. It's only good for the turn it was picked on.
+data Choice { turn: Int, crossing: Crossing }
 
 pub view Game(walk: ShownWalk) {
   live tangle = Braid.after(walk.crossings)
+  live hand = walk.seats.first_where(seat => seat.is_mine)?.hand
+  var is_covered = false
+  var choice: Choice? = none
+  live chosen = if @choice?.turn == walk.crossings.size { @choice?.crossing } else { none }
 
   <div class="board">
     <div class="board-top stack">
       <TurnOrder seats={walk.seats}/>
+      if @hand is some(hand) {
+        <HandCard hand={hand} braid={@tangle} is_covered={edit @is_covered}/>
+      }
     </div>
     <div class="board-park">
-      <Park braid={@tangle}/>
+      if walk.stage == :walking {
+        <TurnControls
+          walk={walk}
+          braid={@tangle}
+          chosen={@chosen}
+          on.choose={@choice = Choice { turn: walk.crossings.size, crossing: value }}
+        />
+      }
+      <Park braid={@tangle} focus={@chosen.map(crossing => @tangle.knot(crossing).pair())}/>
     </div>
     <div class="board-rest stack">
       <CrossingLog walk={walk} braid={@tangle}/>

@@ -10,7 +10,11 @@ import ../../src/lobby
 view WalkScreen(id: Text) at "/walks/{id}" in Shell {
   live walk = await Server.walks.show(id)
 
-  <title>{@walk.title}</title>
+  is_my_turn = @walk.seats.any(seat => seat.is_mine and seat.is_next)
+
+  <title>
+    {if is_my_turn { "Your turn · {@walk.title}" } else { @walk.title }}
+  </title>
   <main class="flow">
     <header>
       <h1>{@walk.title}</h1>
