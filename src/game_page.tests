@@ -29,8 +29,8 @@ test "the drawing and the log follow the others' crossings" {
     expect tab.name_of(css(".park")) == "From left to right: Biscuit, Clover, Alfie, Dot, Echo, Fig"
     expect tab.attribute(css(".trotter.dog-alfie"), "style") is some(style)
       and style.contains("208px")
-    expect top_leash(tab, 1) == ("leash dog-alfie", "M80 34C80 12 144 22 144 0")
-    expect top_leash(tab, 2) == ("leash dog-clover", "M208 34C208 12 144 22 144 0")
+    expect top_leash(tab, 1) == ("leash dog-alfie", "M80 42C80 26 144 16 144 0")
+    expect top_leash(tab, 2) == ("leash dog-clover", "M208 42C208 26 144 16 144 0")
     expect tab.texts(css(".braid-row text")) == ["1", "+1", "2", "−1"]
     expect tab.texts(css(".log li"))
       == ["2. Alfie under Clover by {game.names[1]}", "1. Alfie over Biscuit by {game.names[0]}"]

@@ -6,7 +6,7 @@
 .leash.faded { stroke: color-mix(in srgb, var(--leash) 22%, var(--path)) }
 
 /* Only the middle half of a band is drawn, so that it doesn't cut into the next rows. */
-.band { fill: none; stroke: var(--path); stroke-width: 14; stroke-dasharray: 0 1 2 1 }
+.band { fill: none; stroke: var(--path); stroke-width: 12; stroke-dasharray: 0 1 2 1 }
 
 text { fill: var(--foreground); font-size: 14px; font-weight: 600; text-anchor: middle }
 .row-number { font-weight: 400 }

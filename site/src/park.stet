@@ -7,8 +7,8 @@ import ./wording { signed }
 
 const width = 480
 const dogs_height = 104
-const row_height = 34
-const walker_height = 190
+const row_height = 42
+const walker_height = 200
 
 // The middle of a dog's lane.
 fn lane_x(lane: Int) -> Int { 80 + 64 * lane }
@@ -46,7 +46,10 @@ pub view Park(braid: Braid, focus: Pair? = none) {
     <svg y={dogs_height} width={width} height={@height - dogs_height}>
       <g class="slides" style.translate="0 {@braid_height}px">
         for i, row in rows_of(braid) key i { <BraidRow row={row} number={i + 1} focus={focus}/> }
-        <Walker focus={focus}/>
+        for lane, dog in Dog.all key lane {
+          <Leash dog={dog} focus={focus} d="M{lane_x(lane)} 0C{lane_x(lane)} 40 240 50 240 90"/>
+        }
+        <g transform="translate(240 92)"><Walker crossings={braid.knots.size}/></g>
       </g>
     </svg>
     for dog in Dog.all {
@@ -85,8 +88,8 @@ view BraidRow(row: Row, number: Int, focus: Pair?) {
     <Leash dog={row.lineup[top]} focus={focus} d={strand(top, bottom)}/>
 
     <g class.faded={focus is some(pair) and pair != row.knot.pair()}>
-      <text class="row-number" x="20" y="22">"{number}"</text>
-      <text x={width - 20} y="22">{signed(row.knot.crossing.way.twist)}</text>
+      <text class="row-number" x="20" y="26">"{number}"</text>
+      <text x={width - 20} y="26">{signed(row.knot.crossing.way.twist)}</text>
     </g>
   </g>
 }
@@ -94,28 +97,23 @@ view BraidRow(row: Row, number: Int, focus: Pair?) {
 // A leash's way up through one row.
 fn strand(from_lane: Int, to_lane: Int) -> Text {
   (from_x, to_x) = (lane_x(from_lane), lane_x(to_lane))
-  "M{from_x} {row_height}C{from_x} 12 {to_x} 22 {to_x} 0"
+  "M{from_x} {row_height}C{from_x} 26 {to_x} 16 {to_x} 0"
 }
 
 view Leash(dog: Dog, focus: Pair?, d: Str) {
   <path class="leash dog-{dog.name}" class.faded={is_faded(dog, focus)} d={d}/>
 }
 
-// The walker is seen from above, in a straw hat, with both hands on the leashes.
-view Walker(focus: Pair?) {
-  for lane, dog in Dog.all key lane {
-    <Leash dog={dog} focus={focus} d="M{lane_x(lane)} 0C{lane_x(lane)} 45 240 55 240 98"/>
-  }
-  <g class="walker" transform="translate(240 150)">
-    <path
-      fill="#48708f"
-      d="M-46 6Q-50-20-12-50H12Q50-20 46 6Q0 40-46 6zM-26-8H26Q20-24 0-38Q-20-24-26-8z"
-      fill-rule="evenodd"
-    />
-    <circle cx="-7" cy="-50" r="9" fill="#d9a27a"/>
-    <circle cx="7" cy="-50" r="9" fill="#d9a27a"/>
-    <circle cy="4" r="28" fill="#f0d28c"/>
-    <circle cy="4" r="17" fill="#b5483c"/>
-    <circle cy="4" r="13" fill="#f6e0a8"/>
+// The walker's raised hand is at the origin. Their smile fades as the tangle grows.
+view Walker(crossings: Int) {
+  <g class="walker">
+    <path fill="#4d7fa8" d="M-9 6Q-12 70 20 92L18 110H94Q96 76 56 74Q14 74 9 6z"/>
+    <circle r="12" fill="#dfa982"/>
+    <circle cx="56" cy="54" r="22" fill="#dfa982"/>
+    <path fill="#f0d28c" d="M38 36Q40 16 56 16T74 36Q92 40 86 44H26Q20 40 38 36z"/>
+    <path fill="#b5483c" d="M39 31H73L74 37H38z"/>
+    <circle cx="48" cy="53" r="1.8" fill="#231a15"/>
+    <circle cx="63" cy="53" r="1.8" fill="#231a15"/>
+    <path fill="none" stroke-width="1.8" d="M48 64q8 {9 - crossings} 16 0"/>
   </g>
 }
