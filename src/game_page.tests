@@ -112,8 +112,32 @@ test "each player sees what their own pairs are worth, and can cover them up" {
       expect tab.texts(css(".points"))
         == [if gain > 0 { "+{gain}" } else { "0" }, with_minus(-loss)]
       expect tab.is_visible("If the walk ended now, you'd score {with_minus(gain - loss)}.")
+      expect tab.name_of(css(".count.entwine")).starts_with(hand.entwine.title())
+      expect tab.name_of(css(".count.apart")).starts_with(hand.apart.title())
       tab.click("Cover")
       expect tab.count(css(".entwine, .apart, .score")) == 0
     }
+  })
+}
+
+test "the chart has every pair's count, and traces the pair that's pressed" {
+  play(() => {
+    game = set_off(["ann", "bo"])
+    game.make(sample_walk()[..17])
+    tab = open_as(game, 0)
+    expect tab.texts(css(".chart > *")).join(" ")
+      == [
+        "Biscuit +3",
+        "Clover −2 0",
+        "Dot −1 −1 −1",
+        "Echo −1 −1 +1 +2",
+        "Fig +1 0 +1 0 −2",
+        " Alfie Biscuit Clover Dot Echo",
+      ].join(" ")
+
+    tab.click("Alfie & Clover: −2")
+    expect tab.texts(css(".trotter .faded text")) == ["Biscuit", "Dot", "Echo", "Fig"]
+    tab.click("Alfie & Clover: −2")
+    expect tab.count(css(".faded")) == 0
   })
 }

@@ -1,11 +1,13 @@
 // A walk that has set off.
 import avatar { Avatar }
 import ../../share/braid { Braid, Crossing }
+import ../../share/dogs { Pair }
 import ../../src/walks { Seat, ShownWalk }
 import ./crossing_log { CrossingLog }
 import ./hand_card { HandCard }
 import ./park { Park }
 import ./turn_controls { TurnControls }
+import ./twist_chart { TwistChart }
 
 // A crossing that has been picked but not yet made. It's only good for the turn it was picked on.
 data Choice { turn: Int, crossing: Crossing }
@@ -16,6 +18,17 @@ pub view Game(walk: ShownWalk) {
   var is_covered = false
   var choice: Choice? = none
   live chosen = if @choice?.turn == walk.crossings.size { @choice?.crossing } else { none }
+  var traced: Pair? = none
+  live focus = if @traced is none {
+    @chosen.map(crossing => @tangle.knot(crossing).pair())
+  } else {
+    @traced
+  }
+
+  fn choose(crossing: Crossing) {
+    @choice = Choice { turn: walk.crossings.size, crossing }
+    @traced = none
+  }
 
   <div class="board">
     <div class="board-top stack">
@@ -26,16 +39,16 @@ pub view Game(walk: ShownWalk) {
     </div>
     <div class="board-park">
       if walk.stage == :walking {
-        <TurnControls
-          walk={walk}
-          braid={@tangle}
-          chosen={@chosen}
-          on.choose={@choice = Choice { turn: walk.crossings.size, crossing: value }}
-        />
+        <TurnControls walk={walk} braid={@tangle} chosen={@chosen} on.choose={choose(value)}/>
       }
-      <Park braid={@tangle} focus={@chosen.map(crossing => @tangle.knot(crossing).pair())}/>
+      <Park braid={@tangle} focus={@focus}/>
     </div>
     <div class="board-rest stack">
+      <TwistChart
+        braid={@tangle}
+        hand={if @is_covered { none } else { @hand }}
+        traced={edit @traced}
+      />
       <CrossingLog walk={walk} braid={@tangle}/>
     </div>
   </div>
