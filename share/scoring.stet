@@ -30,3 +30,19 @@ pub fn place(score: Int, all_scores: [Int]) -> Int {
 
   1 + all_scores.count(other => other > score)
 }
+
+pub data Standing { seat: Int, hand: Hand, score: Int, place: Int }
+
+// Each seat's score and place, in the order of the seats.
+pub fn standings(hands: [Hand], braid: Braid) -> List<Standing> {
+  claim result.size == hands.size
+  claim every seat in 0..hands.size { result[seat].score == hands[seat].score(braid) }
+
+  scores = hands.map(hand => hand.score(braid))
+  List.filled_by(hands.size, seat => Standing {
+    seat,
+    hand: hands[seat],
+    score: scores[seat],
+    place: place(scores[seat], scores),
+  })
+}

@@ -1,11 +1,13 @@
-// A walk that has set off.
+// A walk that has set off, while it lasts and once it has ended.
 import avatar { Avatar }
-import ../../share/braid { Braid, Crossing }
+import ../../share/braid { Braid, Crossing, crossings_in_a_walk }
 import ../../share/dogs { Pair }
 import ../../src/walks { Seat, ShownWalk }
 import ./crossing_log { CrossingLog }
 import ./hand_card { HandCard }
 import ./park { Park }
+import ./replay { Replay }
+import ./results { Results }
 import ./turn_controls { TurnControls }
 import ./twist_chart { TwistChart }
 
@@ -38,9 +40,7 @@ pub view Game(walk: ShownWalk) {
       }
     </div>
     <div class="board-park">
-      if walk.stage == :walking {
-        <TurnControls walk={walk} braid={@tangle} chosen={@chosen} on.choose={choose(value)}/>
-      }
+      <TurnControls walk={walk} braid={@tangle} chosen={@chosen} on.choose={choose(value)}/>
       <Park braid={@tangle} focus={@focus}/>
     </div>
     <div class="board-rest stack">
@@ -49,6 +49,25 @@ pub view Game(walk: ShownWalk) {
         hand={if @is_covered { none } else { @hand }}
         traced={edit @traced}
       />
+      <CrossingLog walk={walk} braid={@tangle}/>
+    </div>
+  </div>
+}
+
+pub view FinishedGame(walk: ShownWalk) {
+  var shown = crossings_in_a_walk
+  var traced: Pair? = none
+  live tangle = Braid.after(walk.crossings[..@shown])
+  live hand = walk.seats.first_where(seat => seat.is_mine)?.hand
+
+  <div class="board">
+    <div class="board-top"><Results walk={walk}/></div>
+    <div class="board-park">
+      <Replay shown={edit @shown}/>
+      <Park braid={@tangle} focus={@traced}/>
+    </div>
+    <div class="board-rest stack">
+      <TwistChart braid={@tangle} hand={@hand} traced={edit @traced}/>
       <CrossingLog walk={walk} braid={@tangle}/>
     </div>
   </div>

@@ -54,7 +54,7 @@ view Guest(walk: ShownWalk, seat: Seat) {
 }
 
 view HostButtons(walk: ShownWalk) {
-  // People are expected to arrive while the host watches, so `deciding_on` would stop most deals.
+  // allow(unchecked-edit): People are meant to keep arriving while the host watches.
   live seen = calls.Seen.of(walk.seats.map(seat => seat.player))
 
   <div class="row">

@@ -2,7 +2,7 @@
 import router
 import widgets/dialog
 import ../../src/walks { ShownWalk }
-import ./game_view { Game }
+import ./game_view { FinishedGame, Game }
 import ./layout { Shell }
 import ./lobby_view { Lobby }
 import ../../src/lobby
@@ -20,7 +20,11 @@ view WalkScreen(id: Text) at "/walks/{id}" in Shell {
       <h1>{@walk.title}</h1>
       if @walk.is_hosting and @walk.stage != :finished { <CallOffButton walk={@walk}/> }
     </header>
-    if @walk.stage == :gathering { <Lobby walk={@walk}/> } else { <Game walk={@walk}/> }
+    match @walk.stage {
+      :gathering => <Lobby walk={@walk}/>
+      :walking => <Game walk={@walk}/>
+      :finished => <FinishedGame walk={@walk}/>
+    }
   </main>
 }
 

@@ -1,10 +1,17 @@
-// How numbers are written, with a real minus sign.
+// How numbers and lists are written.
 
 // For a count, whose sign says which way the leashes are twisted.
 pub fn signed(number: Int) -> Text {
   if number > 0 { "+{number}" } else { plain(number) }
 }
 
+// This has a real minus sign, in place of a hyphen.
 pub fn plain(number: Int) -> Text { "{number}".replace("-", "−") }
+
+// As in "Ann, Bo and Cy".
+pub fn listed(names: [Text]) -> Text {
+  if names.size < 2 { return names.join("") }
+  "{names[..names.size - 1].join(", ")} and {names[names.size - 1]}"
+}
 
 expect [2, 0, -3].map(signed) == ["+2", "0", "−3"]

@@ -1,0 +1,61 @@
+// The end of a walk: everyone's pairs, their scores, and who won.
+import icons { Icon }
+import ../../share/braid { Braid }
+import ../../share/dogs { Pair }
+import ../../share/scoring { Standing, twists }
+import ../../src/walks { Seat, ShownWalk }
+import ./dog_faces { PairPortrait }
+import ./wording { listed, plain, signed }
+
+pub view Results(walk: ShownWalk) {
+  live tangle = Braid.after(walk.crossings)
+  live hands = walk.seats.map(seat => seat.hand else panic("a finished walk shows every hand"))
+  live standings = scoring.standings(@hands, @tangle).sorted_by(standing => standing.place)
+  live winners = @standings.filter(it => it.place == 1).map(it => walk.seats[it.seat])
+
+  <section class="card stack">
+    <h2 class="verdict" role="status"><Icon name={icons.trophy}/>{verdict(@winners)}</h2>
+    <ol class="standings">
+      for standing in @standings key standing.seat {
+        <StandingRow standing={standing} name={walk.seats[standing.seat].name} braid={@tangle}/>
+      }
+    </ol>
+  </section>
+}
+
+fn verdict(winners: [Seat]) -> Text {
+  [winner] = winners else return "{listed(winners.map(seat => seat.name))} share the win!"
+  if winner.is_mine { "You win!" } else { "{winner.name} wins!" }
+}
+
+view StandingRow(standing: Standing, name: Str, braid: Braid) {
+  live hand = standing.hand
+
+  <li class.winner={standing.place == 1}>
+    <span class="place">"{standing.place}"</span>
+    <h3>{name}</h3>
+    <b class="total">{plain(standing.score)}</b>
+    <div class="pairs">
+      <Revealed
+        class="revealed entwine"
+        label="Entwine"
+        pair={@hand.entwine}
+        points={twists(braid, @hand.entwine)}
+      />
+      <Revealed
+        class="revealed apart"
+        label="Keep apart"
+        pair={@hand.apart}
+        points={-twists(braid, @hand.apart)}
+      />
+    </div>
+  </li>
+}
+
+view Revealed(label: Str, pair: Pair, points: Int, ...div) {
+  <div ...>
+    <PairPortrait pair={pair}/>
+    <span class="words"><small>"{label} "</small>{pair.title()}</span>
+    <b>" {signed(points)}"</b>
+  </div>
+}

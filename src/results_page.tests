@@ -1,0 +1,68 @@
+// The end of a walk, through the page.
+import test_tabs { css }
+import server/scenarios { wait }
+import ../share/braid { sample_count, sample_walk }
+import ../share/dogs { Pair }
+import ./game_page { open_as, with_minus }
+import ./lobby { shown }
+import ./main { play }
+import ./turns { Game, set_off }
+
+with scenarios, test_tabs
+
+fn sample_twists(pair: Pair) -> Int { sample_count(pair.first, pair.second).abs() }
+
+// Each seat's score after the sample walk, from the counts that were worked out on paper.
+pub fn sample_scores(game: Game) -> List<Int> {
+  hands = shown(game.players[0], game.id).seats.map(seat => seat.hand else never)
+  hands.map(hand => sample_twists(hand.entwine) - sample_twists(hand.apart))
+}
+
+test "the last crossing shows everyone's pairs and scores, best first" {
+  play(() => {
+    game = set_off(["ann", "bo", "cy", "di", "ed"])
+    game.make(sample_walk()[..17])
+    tab = open_as(game, 0)
+    expect tab.count(css(".revealed")) == 0
+    game.make(sample_walk()[17..])
+    wait(3s)
+
+    (seats, scores) = (shown(game.players[0], game.id).seats, sample_scores(game))
+    best_first = scores.sorted().reversed()
+    for row, seat in [0, 1, 2, 3, 4].sorted_by(it => -scores[it]) {
+      hand = seats[seat].hand else never
+      gain = if sample_twists(hand.entwine) > 0 { "+{sample_twists(hand.entwine)}" } else { "0" }
+      expect tab.texts(css(".standings > :nth-child({row + 1}) :is(.place, h3, .total, .revealed)"))
+        == [
+          "{(best_first.find(scores[seat]) else never) + 1}",
+          game.names[seat],
+          with_minus(scores[seat]),
+          "Entwine {hand.entwine.title()} {gain}",
+          "Keep apart {hand.apart.title()} {with_minus(-sample_twists(hand.apart))}",
+        ]
+    }
+
+    loser = open_as(game, scores.find(best_first[4]) else never)
+    for seat, name in game.names {
+      expect loser.has_text(css(".verdict"), name) == (scores[seat] == best_first[0])
+    }
+
+    expect tab.count(css(".choices")) == 0
+  })
+}
+
+test "a finished walk can be wound back and replayed, which leaves its result alone" {
+  play(() => {
+    game = set_off(["ann", "bo"])
+    game.make(sample_walk())
+    tab = open_as(game, 0)
+    result = tab.texts(css(".standings"))
+    tab.type("Crossings shown", "2")
+    expect tab.count(css(".braid-row")) == 2 and tab.is_visible("Alfie & Biscuit: +2")
+    expect tab.texts(css(".standings")) == result
+    tab.click("Replay")
+    expect tab.count(css(".braid-row")) == 0
+    wait(20s)
+    expect tab.count(css(".braid-row")) == 18 and tab.is_visible("Replay")
+  })
+}
