@@ -36,3 +36,4 @@ Each has the answer that the app goes by for now.
 - Everyone who has the top score wins.
 - An invitation's code works whatever its case, hyphen or spaces. Removing someone changes the code, so that they can't come straight back.
 - The host can't leave a walk, but can call it off until it has ended. That removes it for everyone, and shows nobody's pairs.
+- A computer player takes its turn after two seconds.

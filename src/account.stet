@@ -1,11 +1,15 @@
 // Joining, signing in, and a user's own account.
 import server/backend { Password, Session, User }
 import ./account_mail
+import ./bots { Bot }
 import ./state { database, State }
 
 pub type UserName = state.UserName
 
-pub fn name_of(db: State, user_id: Str) -> Text { db.names.get(user_id) else "" }
+pub fn name_of(db: State, player: Str) -> Text {
+  if Bot.from_name(player) is some(bot) { return bot.title }
+  db.names.get(player) else panic("joining saves a name")
+}
 
 export query my_name(user: User, db: State) -> Text { name_of(db, user.id) }
 

@@ -1,6 +1,7 @@
 // How a walk may change, for `State.rules`. Each function is given the walk as it was and as it is
 // now, which is none before it's started and after it's called off. They don't use the mutations'
 // checks, so that a mistake there can't hide itself here.
+import ./bots { is_bot }
 import ./walk { Walk }
 
 pub fn keeps_its_host(was: Walk?, now: Walk?, user_id: Text) -> Bool {
@@ -11,7 +12,9 @@ pub fn keeps_its_host(was: Walk?, now: Walk?, user_id: Text) -> Bool {
 pub fn seats_only_the_caller(was: Walk?, now: Walk?, user_id: Text) -> Bool {
   walk = now else return true
   walk.players.all(player => {
-    player == user_id or (was is some(earlier) and earlier.players.has(player))
+    player == user_id
+      or (is_bot(player) and user_id == walk.host_id)
+      or (was is some(earlier) and earlier.players.has(player))
   })
 }
 
@@ -39,5 +42,9 @@ pub fn only_adds_a_crossing(was: Walk?, now: Walk?) -> Bool {
 pub fn is_in_turn(was: Walk?, now: Walk?, user_id: Text) -> Bool {
   (some(earlier), some(walk)) = (was, now) else return true
   if walk.crossings.size == earlier.crossings.size { return true }
-  earlier.is_dealt and earlier.players[earlier.crossings.size % earlier.players.size] == user_id
+  if not earlier.is_dealt { return false }
+  player = earlier.players[earlier.crossings.size % earlier.players.size]
+
+  // The server's own changes have no user.
+  player == user_id or (is_bot(player) and user_id == "")
 }

@@ -31,7 +31,7 @@ fn draw_hands() -> List<Hand> {
 data Deal { id: Text, players: Seen<List<Text>>, hands: List<Hand>, cut: Size }
 
 Deal is backend.Change {
-  fn save(self, user: User, edit db: State, edit _tx: Tx) {
+  fn save(self, user: User, edit db: State, edit tx: Tx) {
     var walk = access.hosted_walk(db, user, @id)
     walk.check_is_gathering()
     @players.check_unchanged(
@@ -47,6 +47,7 @@ Deal is backend.Change {
     first = @cut % walk.players.size
     walk.players = walk.players[first..] + walk.players[..first]
     walk.is_dealt = true
+    walk.moved_at = tx.now
     db.walks.put(@id, walk)
   }
 }

@@ -4,9 +4,12 @@ import server/backend { After, Tx, User }
 import ../share/setup { Title, max_players }
 import ./access
 import ./account
+import ./bots { Bot }
 import ./codes
 import ./state { State }
 import ./walk { Walk }
+
+const no_room = "This walk is full."
 
 // Returns the new walk's id. A transaction can't draw random numbers, so the code is drawn first.
 export mutation start(_user: User, title: Title) -> After<Start, Text> {
@@ -18,7 +21,14 @@ data Start { title: Title, code: Text }
 Start is backend.Change {
   fn save(self, user: User, edit db: State, edit tx: Tx) -> Text {
     id = tx.new_id()
-    db.walks.insert(id, Walk { title: @title, host_id: user.id, code: @code, players: [user.id] })
+    db.walks.insert(id, Walk {
+      title: @title,
+      host_id: user.id,
+      code: @code,
+      players: [user.id],
+      moved_at: tx.now,
+    })
+
     id
   }
 }
@@ -41,6 +51,12 @@ export mutation join(user: User, edit db: State, code: Text) -> Text {
   (id, walk) = access.invited_walk(db, user, code)
   db.walks.put(id, with_player(walk, user.id))
   id
+}
+
+export mutation add_bot(user: User, edit db: State, id: Text) {
+  walk = access.hosted_walk(db, user, id)
+  bot = Bot.all.first_where(it => not walk.players.has(it.name)) else fail calls.invalid(no_room)
+  db.walks.put(id, with_player(walk, bot.name))
 }
 
 export mutation leave(user: User, edit db: State, id: Text) {
@@ -76,7 +92,7 @@ export mutation call_off(user: User, edit db: State, id: Text) {
 fn with_player(walk: Walk, player: Text) -> Walk {
   if walk.players.has(player) { return walk }
   walk.check_is_gathering()
-  if walk.players.size >= max_players { fail calls.invalid("This walk is full.") }
+  if walk.players.size >= max_players { fail calls.invalid(no_room) }
   Walk { ..walk, players: walk.players + [player] }
 }
 

@@ -1,6 +1,7 @@
 // The server's routes.
 import server/backend
 import server/http
+import server/jobs
 import ./account
 import ./account_mail
 import ./dealing
@@ -28,6 +29,10 @@ pub fn add(edit router: backend.Router) {
   turns.add_routes(edit router)
   walks.add_routes(edit router)
   backend.add_sign_out(edit router, database)
+  router.background(() => {
+    jobs.when_due(database, db => db.walks.times(it => it.bot_turn), turns.cross_for_bot)
+  })
+
   router.background(() => account_mail.send_codes(database))
   router.background(() => account_mail.send_links(database))
 }

@@ -20,7 +20,14 @@ test "nobody can set someone else's name" {
 // Ann is the host of the walk "w", and Bo has joined it.
 fn gathering() -> State {
   var db = State {}
-  db.walks.insert("w", Walk { title: "Pond", host_id: "ann", code: "A", players: ["ann", "bo"] })
+  db.walks.insert("w", Walk {
+    title: "Pond",
+    host_id: "ann",
+    code: "A",
+    players: ["ann", "bo"],
+    moved_at: Moment.epoch(),
+  })
+
   db
 }
 
@@ -31,7 +38,14 @@ fn broken_by_walk(before: State, user_id: Str, make_edit: fn(edit Walk)) -> Text
 test "a walk's host is whoever started it" {
   rule = "a walk's host is whoever started it"
   expect broken_by_walk(gathering(), "bo", walk => { walk.host_id = "bo" }) == rule
-  for_cy = Walk { title: "Hill", host_id: "cy", code: "B", players: ["bo"] }
+  for_cy = Walk {
+    title: "Hill",
+    host_id: "cy",
+    code: "B",
+    players: ["bo"],
+    moved_at: Moment.epoch(),
+  }
+
   expect broken_rule(State {}, "bo", db => db.walks.put("x", for_cy)) == rule
 }
 
@@ -100,5 +114,18 @@ test "a crossing is never changed, and a finished walk stays" {
 test "nobody takes another player's turn" {
   expect broken_by_walk(dealt(), "ann", walk => { walk.crossings = [over(0)] }) == ""
   expect broken_by_walk(dealt(), each("bo", "cy", ""), walk => { walk.crossings = [over(0)] })
+    == "nobody takes another player's turn"
+}
+
+test "only the host adds a bot, and only the server takes its turn" {
+  var db = gathering()
+  expect broken_by_walk(db, "ann", walk => { walk.players = ["gizmo", "ann", "bo"] }) == ""
+  expect broken_by_walk(db, "bo", walk => { walk.players = ["gizmo", "ann", "bo"] })
+    == "nobody is put in a walk by someone else"
+
+  _ = db.walks.update("w", walk => { walk.players = ["gizmo", "ann", "bo"] })
+  deal(edit db)
+  expect broken_by_walk(db, "", walk => { walk.crossings = [over(0)] }) == ""
+  expect broken_by_walk(db, "ann", walk => { walk.crossings = [over(0)] })
     == "nobody takes another player's turn"
 }

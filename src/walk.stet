@@ -3,6 +3,7 @@ import calls
 import server/store
 import ../share/braid { Crossing, crossings_in_a_walk }
 import ../share/setup { Title, max_players, min_players }
+import ./bots
 import ./codes
 
 // Their ids, in the order of their turns. Nobody has two seats.
@@ -22,6 +23,7 @@ pub data Walk {
   players: Players,
   is_dealt: Bool = false,
   crossings: Crossings = [],
+  moved_at: Moment,  // When it was started, dealt or last given a crossing.
 } where if is_dealt { players.size >= min_players } else { crossings.size == 0 }
 
 pub type Stage = gathering | walking | finished
@@ -38,7 +40,13 @@ pub fn Walk.next_player(self) -> Text? {
   if @stage() == :walking { @players[@crossings.size % @players.size] } else { none }
 }
 
-pub fn Walk.cross(edit self, crossing: Crossing) {
+// The same, but only if that's a computer player.
+pub fn Walk.next_bot(self) -> Text? {
+  player = try @next_player()
+  if bots.is_bot(player) { player } else { none }
+}
+
+pub fn Walk.cross(edit self, crossing: Crossing, now: Moment) {
   spec is_undoing = old @crossings.last() is some(last) and crossing.undoes(last)
   claim succeeds == (old @is_dealt and old @crossings.size < 18 and not is_undoing)
   claim if succeeds { @crossings == old @crossings + [crossing] }
@@ -49,6 +57,7 @@ pub fn Walk.cross(edit self, crossing: Crossing) {
   }
 
   @crossings = @crossings + [crossing]
+  @moved_at = now
 }
 
 pub fn Walk.check_is_walking(self) {
@@ -63,11 +72,12 @@ pub fn Walk.check_is_gathering(self) {
   if @is_dealt { fail calls.invalid("This walk has already set off.") }
 }
 
-pub data WalkIndexes { player: store.Index<Text>, code: store.Index<Text> }
+pub data WalkIndexes { player: store.Index<Text>, code: store.Index<Text>, bot_turn: store.Due }
 
 pub WalkIndexes is store.Indexes<Text, Walk> {
   fn add_keys(edit self, _id: Text, walk: Walk) {
     @code.add_unique(codes.key(walk.code))
+    if walk.next_bot() is not none { @bot_turn.add(walk.moved_at + bots.thinking_time) }
     for player in walk.players { @player.add(player) }
   }
 }

@@ -4,6 +4,7 @@ import ../share/braid { Crossing }
 import ../share/scoring { Hand }
 import ./access
 import ./account
+import ./bots
 import ./state { State }
 import ./walk { Stage }
 
@@ -13,6 +14,7 @@ pub data Seat {
   name: Text,
   is_mine: Bool,
   is_host: Bool,
+  is_bot: Bool,
   is_next: Bool,
   hand: Hand?,
 }
@@ -34,6 +36,7 @@ export query show(user: User, db: State, id: Text) -> ShownWalk {
     name: account.name_of(db, player),
     is_mine: player == user.id,
     is_host: player == walk.host_id,
+    is_bot: bots.is_bot(player),
     is_next: walk.next_player() == player,
     hand: access.hand(db, user.id, id, player),
   })

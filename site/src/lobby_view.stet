@@ -39,6 +39,7 @@ view Guest(walk: ShownWalk, seat: Seat) {
     <div class="guest">
       {seat.name} if seat.is_mine { " (you)" }
     </div>
+    if seat.is_bot { <span class="badge">"Computer"</span> }
     if seat.is_host {
       <span class="badge">"Host"</span>
     } else if walk.is_hosting {
@@ -64,6 +65,13 @@ view HostButtons(walk: ShownWalk) {
       on.click={await Server.dealing.deal(walk.id, @seen)}
     >
       "Deal and set off"
+    </button>
+    <button
+      disabled={walk.seats.size >= max_players}
+      on.click={await Server.lobby.add_bot(walk.id)}
+    >
+      <Icon name={icons.bot}/>
+      "Add a computer player"
     </button>
   </div>
 }

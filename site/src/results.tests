@@ -1,5 +1,13 @@
 fn seat(name: Str) -> Seat {
-  Seat { player: name, name, is_mine: name == "Me", is_host: false, is_next: false, hand: none }
+  Seat {
+    player: name,
+    name,
+    is_mine: name == "Me",
+    is_host: false,
+    is_bot: false,
+    is_next: false,
+    hand: none,
+  }
 }
 
 test "the verdict names every winner" {
