@@ -29,9 +29,23 @@ pub fn hosted_walk(db: State, user: User, id: Text) -> Walk {
   found
 }
 
-pub fn walk_on_own_turn(db: State, user: User, id: Text) -> Walk {
+// `seen` is how many crossings the user had on their screen.
+pub fn walk_on_own_turn(db: State, user: User, id: Text, seen: Int) -> Walk {
   found = walk(db, user, id)
+  found.check_is_at(seen)
   if found.next_player() != user.id { fail calls.forbidden("It isn't your turn.") }
+  found
+}
+
+// A walk on which the user may call a squirrel.
+pub fn overdue_walk(db: State, user: User, id: Text, seen: Int, now: Moment) -> Walk {
+  found = walk(db, user, id)
+  found.check_is_at(seen)
+  if found.next_player() == user.id {
+    fail calls.invalid("It's your own turn, so choose a crossing.")
+  }
+
+  if now < found.due_at() { fail calls.forbidden("Their time isn't up yet.") }
   found
 }
 

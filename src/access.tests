@@ -4,6 +4,7 @@ import ./account { joined }
 import ./dealing { deal_as }
 import ./lobby { shown }
 import ./main { play }
+import ./squirrel
 import ./turns
 
 // This fails if a user can see or change what's another's. It finds each export by itself.
@@ -28,5 +29,7 @@ fn set_up_users(name: Str) -> Customer {
   deal_as(user, ids[1])
   opener = if shown(user, ids[1]).seats[0].is_mine { user } else { guest }
   opener.send(Server.turns.cross(ids[1], 0, 0, :over))
+  scenarios.move_clock(1m)
+  opener.send(Server.squirrel.call(ids[1], 1))
   Customer { people: [user, guest], refused: [(signed_out, "/_calls/account/my_name")] }
 }

@@ -1,7 +1,7 @@
 // Gathering the players for a walk.
 import calls
 import server/backend { After, Tx, User }
-import ../share/setup { Title, max_players }
+import ../share/setup { Pace, Title, max_players }
 import ./access
 import ./account
 import ./bots { Bot }
@@ -12,17 +12,18 @@ import ./walk { Walk }
 const no_room = "This walk is full."
 
 // Returns the new walk's id. A transaction can't draw random numbers, so the code is drawn first.
-export mutation start(_user: User, title: Title) -> After<Start, Text> {
-  After(Start { title, code: codes.draw() })
+export mutation start(_user: User, title: Title, pace: Pace = :brisk) -> After<Start, Text> {
+  After(Start { title, pace, code: codes.draw() })
 }
 
-data Start { title: Title, code: Text }
+data Start { title: Title, pace: Pace, code: Text }
 
 Start is backend.Change {
   fn save(self, user: User, edit db: State, edit tx: Tx) -> Text {
     id = tx.new_id()
     db.walks.insert(id, Walk {
       title: @title,
+      pace: @pace,
       host_id: user.id,
       code: @code,
       players: [user.id],
@@ -34,12 +35,13 @@ Start is backend.Change {
 }
 
 // `walk_id` is only given to someone who has joined already.
-pub data Invitation { title: Text, host: Text, names: List<Text>, walk_id: Text? }
+pub data Invitation { title: Text, pace: Pace, host: Text, names: List<Text>, walk_id: Text? }
 
 export query invitation(user: User, db: State, code: Text) -> Invitation {
   (id, walk) = access.invited_walk(db, user, code)
   Invitation {
     title: walk.title,
+    pace: walk.pace,
     host: account.name_of(db, walk.host_id),
     names: walk.players.map(player => account.name_of(db, player)),
     walk_id: if walk.players.has(user.id) { id } else { none },

@@ -24,8 +24,14 @@ test "a friend joins by the code, however they type it, and gets one seat" {
     (ann, bo) = (joined("ann"), joined("bo"))
     id = gathered(ann, [])
     code = shown(ann, id).code
-    expect bo.send(Server.lobby.invitation(code))
-      == Invitation { title: "Round the pond", host: "ann", names: ["ann"], walk_id: none }
+    expect bo.send(Server.lobby.invitation(code)) == Invitation {
+      title: "Round the pond",
+      pace: :brisk,
+      host: "ann",
+      names: ["ann"],
+      walk_id: none,
+    }
+
     expect bo.send(Server.lobby.join(code.lower_ascii().replace("-", " "))) == id
     expect bo.send(Server.lobby.join(code)) == id
     expect names(bo, id) == ["ann", "bo"]

@@ -8,6 +8,7 @@ import ./dealing
 import ./home
 import ./lobby
 import ./reset
+import ./squirrel
 import ./state { database }
 import ./turns
 import ./walks
@@ -26,6 +27,7 @@ pub fn add(edit router: backend.Router) {
   home.add_routes(edit router)
   lobby.add_routes(edit router)
   reset.add_routes(edit router)
+  squirrel.add_routes(edit router)
   turns.add_routes(edit router)
   walks.add_routes(edit router)
   backend.add_sign_out(edit router, database)

@@ -38,48 +38,60 @@ pub State is saved_state.Stored {
   // nothing is saved.
   fn rules(before: State, after: State, edit tx: saved_state.Tx) {
     State { names, walks, hands } = after
-    user_id = copy tx.user_id
+    (user_id, now) = (copy tx.user_id, tx.now)
 
     only_own_name = names.all_changes(before.names, (member_id, _, _) => member_id == user_id)
     tx.guard_rule("nobody can set someone else's name", only_own_name)
 
-    hosts =
-      walks.all_changes(before.walks, (_, was, now) => changes.keeps_its_host(was, now, user_id))
+    hosts = walks.all_changes(
+      before.walks,
+      (_, was, saved) => changes.keeps_its_host(was, saved, user_id),
+    )
     kept_hosts = tx.keeps_rule("a walk's host is whoever started it", hosts)
     proved require kept_hosts
 
     seats = walks.all_changes(
       before.walks,
-      (_, was, now) => changes.seats_only_the_caller(was, now, user_id),
+      (_, was, saved) => changes.seats_only_the_caller(was, saved, user_id),
     )
     kept_seats = tx.keeps_rule("nobody is put in a walk by someone else", seats)
     proved require kept_seats
 
     removals = walks.all_changes(
       before.walks,
-      (_, was, now) => changes.only_the_host_removes(was, now, user_id),
+      (_, was, saved) => changes.only_the_host_removes(was, saved, user_id),
     )
     kept_removals = tx.keeps_rule("only the host removes others or calls a walk off", removals)
     proved require kept_removals
 
     deals = walks.all_changes(
       before.walks,
-      (_, was, now) => changes.is_dealt_once_by_host(was, now, user_id),
+      (_, was, saved) => changes.is_dealt_once_by_host(was, saved, user_id),
     )
     kept_deals = tx.keeps_rule("only the host deals, and that fixes the players", deals)
     proved require kept_deals
 
     braids =
-      walks.all_changes(before.walks, (_, was, now) => changes.only_adds_a_crossing(was, now))
+      walks.all_changes(before.walks, (_, was, saved) => changes.only_adds_a_crossing(was, saved))
     kept_braids = tx.keeps_rule("a crossing is never changed, and a finished walk stays", braids)
     proved require kept_braids
 
-    turns = walks.all_changes(before.walks, (_, was, now) => changes.is_in_turn(was, now, user_id))
+    turns = walks.all_changes(
+      before.walks,
+      (_, was, saved) => changes.is_in_turn(was, saved, user_id, now),
+    )
     kept_turns = tx.keeps_rule("nobody takes another player's turn", turns)
     proved require kept_turns
 
-    fixed_hands = hands.all_changes(before.hands, (key, was, now) => {
-      if now is none { return not walks.has(key.0) }
+    times = walks.all_changes(
+      before.walks,
+      (_, was, saved) => changes.gives_each_turn_its_time(was, saved, now),
+    )
+    kept_times = tx.keeps_rule("every turn gets its full time", times)
+    proved require kept_times
+
+    fixed_hands = hands.all_changes(before.hands, (key, was, saved) => {
+      if saved is none { return not walks.has(key.0) }
       was is none
         and before.walks.get(key.0)?.is_dealt == false
         and walks.get(key.0)?.is_dealt == true

@@ -4,8 +4,13 @@ import ../share/braid { Crossing, over }
 import ../share/dogs { Pair }
 
 // Returns the rule that `user_id` would break by making this edit, or "" if it's allowed.
-fn broken_rule(before: State, user_id: Str, make_edit: fn(edit State)) -> Text {
-  var after = copy before, tx = saved_state.fake_tx(user_id, Moment.epoch())
+fn broken_rule(
+  before: State,
+  user_id: Str,
+  later: Duration = 0s,
+  make_edit: fn(edit State),
+) -> Text {
+  var after = copy before, tx = saved_state.fake_tx(user_id, Moment.epoch() + later)
   make_edit(edit after)
   saved_state.run_rules(before, after, edit tx)
   if tx.broken_rule is some(rule) { "{rule.text()}" } else { "" }
@@ -128,4 +133,28 @@ test "only the host adds a bot, and only the server takes its turn" {
   expect broken_by_walk(db, "", walk => { walk.crossings = [over(0)] }) == ""
   expect broken_by_walk(db, "ann", walk => { walk.crossings = [over(0)] })
     == "nobody takes another player's turn"
+}
+
+fn broken_by_squirrel(user_id: Str, later: Duration, is_marked: Bool = true) -> Text {
+  broken_rule(dealt(), user_id, later, db => {
+    _ = db.walks.update("w", walk => {
+      walk.crossings = [over(0)]
+      walk.moved_at = Moment.epoch() + later
+      if is_marked { walk.squirrel_turns = [0] }
+    })
+  })
+}
+
+test "a squirrel needs a player of that walk, a turn whose time is up, and a mark in the log" {
+  rule = "nobody takes another player's turn"
+  expect broken_by_squirrel("bo", 60s) == ""
+  expect broken_by_squirrel("bo", 59s) == rule
+  expect broken_by_squirrel("cy", 60s) == rule
+  expect broken_by_squirrel("bo", 60s, is_marked: false) == rule
+}
+
+test "every turn gets its full time" {
+  rule = "every turn gets its full time"
+  expect broken_by_walk(dealt(), "bo", walk => { walk.moved_at = Moment.epoch() - 1h }) == rule
+  expect broken_by_walk(dealt(), "ann", walk => { walk.pace = :steady }) == rule
 }

@@ -5,7 +5,6 @@ import ../share/braid { Braid, Crossing, Gap, Way }
 import ./access
 import ./bots
 import ./state { State }
-import ./walk { Walk }
 
 // `seen` is how many crossings the player had on their screen.
 export mutation cross(
@@ -17,8 +16,7 @@ export mutation cross(
   gap: Gap,
   way: Way,
 ) {
-  check_is_at(access.walk(db, user, id), seen)
-  var walk = access.walk_on_own_turn(db, user, id)
+  var walk = access.walk_on_own_turn(db, user, id, seen)
   walk.cross(Crossing { gap, way }, tx.now)
   db.walks.put(id, walk)
 }
@@ -31,12 +29,4 @@ pub fn cross_for_bot(edit db: State, edit tx: Tx, id: Str) {
   crossing = bots.choose(hand, Braid.after(walk.crossings), tx.now.ms())
   walk.cross(crossing, tx.now) catch _ { panic("a bot only chooses a crossing that's allowed") }
   db.walks.put(id, walk)
-}
-
-// A call that arrives a round late would otherwise cross two dogs that its player never chose.
-fn check_is_at(walk: Walk, seen: Int) {
-  walk.check_is_walking()
-  if walk.crossings.size != seen {
-    fail calls.invalid("The dogs have moved since you looked. Have another look at the braid.")
-  }
 }

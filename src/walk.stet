@@ -2,7 +2,7 @@
 import calls
 import server/store
 import ../share/braid { Crossing, crossings_in_a_walk }
-import ../share/setup { Title, max_players, min_players }
+import ../share/setup { Pace, Title, max_players, min_players }
 import ./bots
 import ./codes
 
@@ -18,12 +18,14 @@ pub type Crossings = List<Crossing>
 
 pub data Walk {
   title: Title,
+  pace: Pace = :brisk,
   host_id: Text,
   code: Text,  // Whoever has this may join.
   players: Players,
   is_dealt: Bool = false,
   crossings: Crossings = [],
-  moved_at: Moment,  // When it was started, dealt or last given a crossing.
+  squirrel_turns: List<Int> = [],  // Which of the crossings were random, counting from 0.
+  moved_at: Moment,                // When it was started, dealt or last given a crossing.
 } where if is_dealt { players.size >= min_players } else { crossings.size == 0 }
 
 pub type Stage = gathering | walking | finished
@@ -46,6 +48,9 @@ pub fn Walk.next_bot(self) -> Text? {
   if bots.is_bot(player) { player } else { none }
 }
 
+// When the time for the present turn is up.
+pub fn Walk.due_at(self) -> Moment { @moved_at + @pace.turn_time }
+
 pub fn Walk.cross(edit self, crossing: Crossing, now: Moment) {
   spec is_undoing = old @crossings.last() is some(last) and crossing.undoes(last)
   claim succeeds == (old @is_dealt and old @crossings.size < 18 and not is_undoing)
@@ -60,7 +65,15 @@ pub fn Walk.cross(edit self, crossing: Crossing, now: Moment) {
   @moved_at = now
 }
 
-pub fn Walk.check_is_walking(self) {
+// A call that arrives a round late would otherwise cross two dogs that its player never chose.
+pub fn Walk.check_is_at(self, seen: Int) {
+  @check_is_walking()
+  if @crossings.size != seen {
+    fail calls.invalid("The dogs have moved since you looked. Have another look at the braid.")
+  }
+}
+
+fn Walk.check_is_walking(self) {
   match @stage() {
     :gathering => fail calls.invalid("The pairs haven't been dealt yet.")
     :walking => {}

@@ -1,7 +1,8 @@
 // A walk, as one of its players sees it.
-import server/backend { User }
+import server/backend { Now, User }
 import ../share/braid { Crossing }
 import ../share/scoring { Hand }
+import ../share/setup { Pace }
 import ./access
 import ./account
 import ./bots
@@ -22,14 +23,18 @@ pub data Seat {
 pub data ShownWalk {
   id: Text,
   title: Text,
+  pace: Pace,
   code: Text,
   is_hosting: Bool,
   stage: Stage,
   seats: List<Seat>,
   crossings: List<Crossing>,
+  squirrel_turns: List<Int>,
+  due_at: Moment,
+  is_overdue: Bool,
 }
 
-export query show(user: User, db: State, id: Text) -> ShownWalk {
+export query show(user: User, db: State, now: Now, id: Text) -> ShownWalk {
   walk = access.walk(db, user, id)
   seats = walk.players.map(player => Seat {
     player,
@@ -44,10 +49,14 @@ export query show(user: User, db: State, id: Text) -> ShownWalk {
   ShownWalk {
     id,
     title: walk.title,
+    pace: walk.pace,
     code: walk.code,
     is_hosting: walk.host_id == user.id,
     stage: walk.stage(),
     seats,
     crossings: walk.crossings,
+    squirrel_turns: walk.squirrel_turns,
+    due_at: walk.due_at(),
+    is_overdue: walk.stage() == :walking and now >= walk.due_at(),
   }
 }

@@ -16,10 +16,15 @@ pub view CrossingLog(walk: ShownWalk, braid: Braid) {
             <Portrait dog={knot.left}/>
             <Portrait dog={knot.right}/>
             <span class="knot">{knot.title()}</span>
-            <span class="muted maker">" by {walk.seats[turn % walk.seats.size].name}"</span>
+            <span class="muted maker">" by {maker(walk, turn)}"</span>
           </li>
         }
       </ol>
     }
   </section>
+}
+
+fn maker(walk: ShownWalk, turn: Int) -> Text {
+  name = walk.seats[turn % walk.seats.size].name
+  if walk.squirrel_turns.has(turn) { "a squirrel, for {name}" } else { name }
 }

@@ -8,6 +8,7 @@ import ./hand_card { HandCard }
 import ./park { Park }
 import ./replay { Replay }
 import ./results { Results }
+import ./turn_clock { TurnClock }
 import ./turn_controls { TurnControls }
 import ./twist_chart { TwistChart }
 
@@ -35,6 +36,7 @@ pub view Game(walk: ShownWalk) {
   <div class="board">
     <div class="board-top stack">
       <TurnOrder seats={walk.seats}/>
+      <TurnClock walk={walk}/>
       if @hand is some(hand) {
         <HandCard hand={hand} braid={@tangle} is_covered={edit @is_covered}/>
       }

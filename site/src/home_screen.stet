@@ -1,5 +1,6 @@
 // The first screen has a player's own walks, and the ways into a new one.
 import router
+import ../../share/setup { Pace }
 import ../../src/home { OpenWalk }
 import ../../src/lobby
 import ./layout { Field, Shell }
@@ -41,6 +42,13 @@ view StartForm() {
       required
       autocomplete="off"
     />
+    <label>
+      "Pace"
+      <select name="pace" value="brisk">
+        for pace in Pace.all { <option value={pace.name}>{pace.title}</option> }
+      </select>
+      <small>"If someone takes longer, the others may have the dogs cross at random."</small>
+    </label>
     <button class="primary">"Start a walk"</button>
   </form>
 }

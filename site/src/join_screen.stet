@@ -13,6 +13,7 @@ view JoinScreen(code: Text) at "/join/{code}" in Shell {
       <Pack/>
       <p class="muted">"{@invitation.host} invites you to"</p>
       <h1>{@invitation.title}</h1>
+      <span class="badge">{@invitation.pace.title}</span>
       <p>"Coming so far: {@invitation.names.join(", ")}"</p>
       if @invitation.walk_id is some(id) {
         <a class="button primary" href="/walks/{id}">"Go to the walk"</a>

@@ -17,7 +17,9 @@ view WalkScreen(id: Text) at "/walks/{id}" in Shell {
   </title>
   <main class="flow">
     <header>
-      <h1>{@walk.title}</h1>
+      <hgroup>
+        <h1>{@walk.title}</h1> if @walk.stage == :gathering { <p>{@walk.pace.title}</p> }
+      </hgroup>
       if @walk.is_hosting and @walk.stage != :finished { <CallOffButton walk={@walk}/> }
     </header>
     match @walk.stage {

@@ -1,0 +1,79 @@
+import tasks
+import test_tabs { css }
+import server/scenarios { move_clock, wait }
+import ../share/braid { over }
+import ./account { joined }
+import ./dealing { deal_as }
+import ./game_page { open_as }
+import ./lobby { shown }
+import ./main { play }
+import ./turns { set_off }
+
+with scenarios
+
+test "a squirrel can only be called by another player, once the turn's time is up" {
+  play(() => {
+    game = set_off(["ann", "bo"])
+    wait(2m)
+    game.make([over(0)])  // A late turn still counts, and the next player gets their full time.
+    calling = Server.squirrel.call(game.id, 1)
+    wait(55s)
+    expect game.players[0].send(calling) fails e and e.message == "Their time isn't up yet."
+    wait(10s)
+    expect game.players[1].send(calling) fails e and e.message.contains("It's your own turn")
+    expect joined("mal").send(calling) fails e and e.kind is :not_found
+    game.players[0].send(calling)
+    expect game.crossings().size == 2 and shown(game.players[1], game.id).squirrel_turns == [1]
+  })
+}
+
+test "a turn's time comes from the walk's pace, and starts at the deal" with test_tabs {
+  play(() => {
+    (pace, time) = each(("steady", 10m), ("leisurely", 24h))
+    (ann, bo) = (joined("ann"), joined("bo"))
+    tab = ann.open_tab("/")
+    tab.type(css("select"), pace)
+    tab.click("Start a walk")
+    id = bo.send(Server.lobby.join(tab.texts(css(".code"))[0]))
+    tab.close()
+    move_clock(time)
+    deal_as(ann, id)
+    waiting = if shown(ann, id).seats[1].is_mine { ann } else { bo }
+    move_clock(time - 10s)
+    expect waiting.send(Server.squirrel.call(id, 0)) fails e and e.message.contains("isn't up")
+    move_clock(10s)
+    waiting.send(Server.squirrel.call(id, 0))
+  })
+}
+
+test "when two players call a squirrel just as the third crosses, one crossing is made" {
+  play(() => {
+    game = set_off(["ann", "bo", "cy"])
+    wait(61s)
+    simulate(only: [], () => {
+      replies = tasks.map_index(3, seat => {
+        if seat == 0 {
+          return game.players[0].post_call(Server.turns.cross(game.id, 0, 0, :over))
+        }
+
+        game.players[seat].post_call(Server.squirrel.call(game.id, 0))
+      })
+
+      expect replies.count(reply => reply.contains("The dogs have moved")) == 2
+      expect game.crossings().size == 1
+    })
+  })
+}
+
+test "the page offers a squirrel when the time is up, and the log says so" with test_tabs {
+  play(() => {
+    game = set_off(["ann", "bo"])
+    (slow, waiting) = (open_as(game, 0), open_as(game, 1))
+    expect not waiting.is_visible("Squirrel!")
+    wait(65s)
+    expect not slow.is_visible("Squirrel!") and slow.has_text(css(".clock"), "Your time is up")
+    waiting.click("Squirrel!")
+    expect waiting.has_text(css(".log li"), "by a squirrel, for {game.names[0]}")
+    expect waiting.is_visible("Your turn")
+  })
+}
