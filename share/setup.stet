@@ -1,4 +1,4 @@
-// What a host chooses for a walk. A form shows the message that follows a `where`.
+// What a host chooses for a walk, and the limits on walks.
 
 pub type Title = Text
   where not it.is_blank() and it.char_count() <= 60, "Name the walk, in up to 60 characters."
@@ -12,3 +12,7 @@ pub table Pace | turn_time: Duration | title: Str {
 
 pub const min_players = 2
 pub const max_players = 6
+
+// These keep the first screen quick, however long someone has been playing.
+pub const max_open_walks = 30
+pub const past_walks_listed = 100

@@ -4,13 +4,19 @@ import calls
 import server/backend { User }
 import server/private_rows
 import ../share/scoring { Hand }
+import ../share/setup { past_walks_listed }
 import ./codes
 import ./state { State }
 import ./walk { Walk }
 
 // The user's walks that haven't ended, newest first, each with its id.
 pub fn open_walks(db: State, user: User) -> List<(Text, Walk)> {
-  db.walks.all_with_key(it => it.player, user.id).reversed().to_list()
+  db.walks.all_with_key(it => it.open, user.id).reversed().to_list()
+}
+
+// The same for those that ended most recently.
+pub fn finished_walks(db: State, user: User) -> List<(Text, Walk)> {
+  db.walks.all_by(it => it.finished).under(user.id).reversed().limit(past_walks_listed).to_list()
 }
 
 // To anyone but its players, a walk doesn't exist.

@@ -1,11 +1,11 @@
 import server/access_test { Customer }
 import server/scenarios
+import ../share/braid { sample_walk }
 import ./account { joined }
-import ./dealing { deal_as }
 import ./lobby { shown }
 import ./main { play }
 import ./squirrel
-import ./turns
+import ./turns { dealt }
 
 // This fails if a user can see or change what's another's. It finds each export by itself.
 test "each route keeps users apart" with scenarios {
@@ -18,18 +18,19 @@ test "each route keeps users apart" with scenarios {
   ])
 }
 
-// This is called for each of two users, on one server.
+// This is called for each of two users, on one server. Each gets a walk at every stage.
 fn set_up_users(name: Str) -> Customer {
-  (user, signed_out) = (joined(name), joined("old-{name}"))
+  (user, guest, signed_out) = (joined(name), joined("guest-{name}"), joined("old-{name}"))
   expect signed_out.post("/_calls/sign_out", "").status() == 204
-  guest = joined("guest-{name}")
-  ids = ["pond", "hill", "beach"].map(place => user.send(Server.lobby.start("{name}'s {place}")))
+  ids = ["pond", "hill", "beach", "wood"].map(
+    place => user.send(Server.lobby.start("{name}'s {place}"))
+  )
   for id in ids { _ = guest.send(Server.lobby.join(shown(user, id).code)) }
   user.send(Server.lobby.remove(ids[0], shown(user, ids[0]).seats[1].player))
-  deal_as(user, ids[1])
-  opener = if shown(user, ids[1]).seats[0].is_mine { user } else { guest }
-  opener.send(Server.turns.cross(ids[1], 0, 0, :over))
+
+  stalled = dealt([user, guest], ids[1])
   scenarios.move_clock(1m)
-  opener.send(Server.squirrel.call(ids[1], 1))
+  stalled.players[1].send(Server.squirrel.call(stalled.id, 0))
+  dealt([user, guest], ids[2]).make(sample_walk())
   Customer { people: [user, guest], refused: [(signed_out, "/_calls/account/my_name")] }
 }

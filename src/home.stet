@@ -1,15 +1,66 @@
 // A player's own walks, for the first screen.
+import fields
 import server/backend { User }
+import ../share/braid { Braid }
+import ../share/dogs { Dog }
+import ../share/scoring
 import ./access
-import ./account
+import ./account { name_of }
 import ./state { State }
+import ./walk { Walk }
 
-pub data OpenWalk { key id: Text, title: Text, names: List<Text> }
+pub type WaitingFor = the_deal | me | player(name: Text)
 
+pub data OpenWalk {
+  key id: Text,
+  title: Text,
+  names: List<Text>,
+  lineup: [Dog; 6],
+  crossings: Int,
+  waiting_for: WaitingFor,
+}
+
+// Those that are waiting for this player come first.
 export query open_walks(user: User, db: State) -> List<OpenWalk> {
-  access.open_walks(db, user).map(((id, walk)) => OpenWalk {
+  walks = access.open_walks(db, user).map(((id, walk)) => OpenWalk {
     id,
     title: walk.title,
-    names: walk.players.map(player => account.name_of(db, player)),
+    names: walk.players.map(player => name_of(db, player)),
+    lineup: Braid.after(walk.crossings).lineup,
+    crossings: walk.crossings.size,
+    waiting_for: waiting_for(db, user, walk),
   })
+
+  walks.sorted_by(walk => walk.waiting_for != :me)
+}
+
+fn waiting_for(db: State, user: User, walk: Walk) -> WaitingFor {
+  next = walk.next_player() else return :the_deal
+  if next == user.id { :me } else { :player(name_of(db, next)) }
+}
+
+pub data PastWalk { id: Text, title: Text, rivals: Text, place: Int, score: Int, ended: Moment }
+
+pub PastWalk is fields.Fields
+
+export query past_walks(user: User, db: State) -> List<PastWalk> {
+  access.finished_walks(db, user).map(((id, walk)) => past_walk(db, user, id, walk))
+}
+
+fn past_walk(db: State, user: User, id: Text, walk: Walk) -> PastWalk {
+  hands = walk.players.map(player => {
+    access.hand(db, user.id, id, player) else panic("a finished walk shows every hand")
+  })
+
+  seat = walk.players.find(user.id) else panic("it's one of their own walks")
+  standing = scoring.standings(hands, Braid.after(walk.crossings))[seat]
+  rivals = walk.players.filter(player => player != user.id).map(player => name_of(db, player))
+  PastWalk {
+    id,
+    title: walk.title,
+    rivals: rivals.join(", "),
+    place: standing.place,
+    score: standing.score,
+    ended: walk.moved_at,
+  }
 }

@@ -1,7 +1,12 @@
 import test_tabs { css, open_tab }
-import server/scenarios
-import ./account { join_by_form }
+import server/scenarios { wait }
+import ../share/braid { over, sample_walk }
+import ./account { join_by_form, joined }
+import ./game_page { with_minus }
+import ./lobby { gathered, shown }
 import ./main { play }
+import ./results_page { sample_scores }
+import ./turns { set_off }
 
 test "a newcomer's walks are listed newest first, until they sign out" with scenarios, test_tabs {
   play(() => {
@@ -18,5 +23,50 @@ test "a newcomer's walks are listed newest first, until they sign out" with scen
     tab.click("Your account")
     tab.click("Sign out")
     expect tab.is_visible("Sign in") and not tab.is_visible("Up the hill")
+  })
+}
+
+test "a walk that's waiting for a player comes first in their list" with scenarios, test_tabs {
+  play(() => {
+    game = set_off(["ann", "bo"])
+    _ = gathered(game.players[1], [])
+    tab = game.players[1].open_tab("/")
+    progress = css(".open-walk .row > *")
+    expect tab.texts(progress) == ["Gathering", "{game.names[0]}'s turn", "0 of 18 crossings"]
+    game.make([over(0)])
+    wait(3s)
+    expect tab.texts(progress) == ["Your turn", "1 of 18 crossings", "Gathering"]
+  })
+}
+
+test "a finished walk moves to each player's record, with their own place and score"
+    with scenarios, test_tabs {
+  play(() => {
+    game = set_off(["ann", "bo", "cy", "di"])
+    game.make(sample_walk())
+    scores = sample_scores(game)
+    for seat, player in game.players {
+      tab = player.open_tab("/")
+      (score, ahead) = (with_minus(scores[seat]), scores.count(other => other > scores[seat]))
+      rivals = game.names.filter(name => name != game.names[seat]).join(", ")
+      expect tab.count(css(".open-walk")) == 0
+      expect tab.texts(css(".stats dd")) == ["1", if ahead == 0 { "1" } else { "0" }, score]
+      expect tab.texts(css("td"))[..4]
+        == ["Round the pond", rivals, ["1st", "2nd", "3rd", "4th"][ahead], score]
+    }
+
+    expect joined("mal").send(Server.home.past_walks()).is_empty()
+  })
+}
+
+test "nobody is on more than thirty unfinished walks" with scenarios {
+  play(() => {
+    (ann, bo) = (joined("ann"), joined("bo"))
+    ids = List.filled_by(30, _ => gathered(ann, []))
+    joining = Server.lobby.join(shown(bo, gathered(bo, [])).code)
+    expect gathered(ann, []) fails e and e.message.contains("You're on 30 walks already.")
+    expect ann.send(joining) fails e and e.message.contains("You're on 30 walks already.")
+    ann.send(Server.lobby.call_off(ids[0]))
+    _ = ann.send(joining)
   })
 }

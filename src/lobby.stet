@@ -1,7 +1,7 @@
 // Gathering the players for a walk.
 import calls
 import server/backend { After, Tx, User }
-import ../share/setup { Pace, Title, max_players }
+import ../share/setup { Pace, Title, max_open_walks, max_players }
 import ./access
 import ./account
 import ./bots { Bot }
@@ -20,6 +20,7 @@ data Start { title: Title, pace: Pace, code: Text }
 
 Start is backend.Change {
   fn save(self, user: User, edit db: State, edit tx: Tx) -> Text {
+    check_walk_limit(db, user)
     id = tx.new_id()
     db.walks.insert(id, Walk {
       title: @title,
@@ -51,6 +52,7 @@ export query invitation(user: User, db: State, code: Text) -> Invitation {
 // Returns the walk's id. Joining twice does no harm.
 export mutation join(user: User, edit db: State, code: Text) -> Text {
   (id, walk) = access.invited_walk(db, user, code)
+  if not walk.players.has(user.id) { check_walk_limit(db, user) }
   db.walks.put(id, with_player(walk, user.id))
   id
 }
@@ -89,6 +91,14 @@ export mutation call_off(user: User, edit db: State, id: Text) {
 
   for player in walk.players { db.hands.remove((id, player)) }
   db.walks.remove(id)
+}
+
+fn check_walk_limit(db: State, user: User) {
+  if access.open_walks(db, user).size >= max_open_walks {
+    fail calls.invalid(
+      "You're on {max_open_walks} walks already. Finish, leave or call off one first."
+    )
+  }
 }
 
 fn with_player(walk: Walk, player: Text) -> Walk {

@@ -14,10 +14,15 @@ pub data Game { id: Text, players: List<TestClient>, names: List<Text> }
 // The first of `names` is the host.
 pub fn set_off(names: [Str]) -> Game {
   clients = names.map(name => joined(name))
-  id = gathered(clients[0], clients[1..])
+  dealt(clients, gathered(clients[0], clients[1..]))
+}
+
+// Deals a walk that `clients` have joined in that order.
+pub fn dealt(clients: [TestClient], id: Text) -> Game {
+  arrivals = shown(clients[0], id).seats.map(seat => seat.name)
   deal_as(clients[0], id)
-  seated = shown(clients[0], id).seats.map(seat => seat.name)
-  Game { id, players: seated.map(name => clients[names.find(name) else never]), names: seated }
+  names = shown(clients[0], id).seats.map(seat => seat.name)
+  Game { id, players: names.map(name => clients[arrivals.find(name) else never]), names }
 }
 
 // Has whoever's turn it is make each of these crossings.

@@ -85,12 +85,23 @@ pub fn Walk.check_is_gathering(self) {
   if @is_dealt { fail calls.invalid("This walk has already set off.") }
 }
 
-pub data WalkIndexes { player: store.Index<Text>, code: store.Index<Text>, bot_turn: store.Due }
+pub data WalkIndexes {
+  code: store.Index<Text>,
+  open: store.Index<Text>,                // by each player
+  finished: store.Index<(Text, Moment)>,  // by each player, and when it ended
+  bot_turn: store.Due,
+}
 
 pub WalkIndexes is store.Indexes<Text, Walk> {
   fn add_keys(edit self, _id: Text, walk: Walk) {
     @code.add_unique(codes.key(walk.code))
     if walk.next_bot() is not none { @bot_turn.add(walk.moved_at + bots.thinking_time) }
-    for player in walk.players { @player.add(player) }
+    for player in walk.players {
+      if walk.stage() == :finished {
+        @finished.add((player, walk.moved_at))
+      } else {
+        @open.add(player)
+      }
+    }
   }
 }

@@ -11,9 +11,9 @@ pub view PairPortrait(pair: Pair) {
 }
 
 // All six, sitting on the grass.
-pub view Pack() {
+pub view Pack(lineup: [Dog] = Dog.all) {
   <div class="pack">
-    for dog in Dog.all { <Portrait dog={dog}/> }
+    for dog in lineup { <Portrait dog={dog}/> }
   </div>
 }
 

@@ -1,27 +1,50 @@
 // The first screen has a player's own walks, and the ways into a new one.
 import router
+import ../../share/braid { crossings_in_a_walk }
 import ../../share/setup { Pace }
 import ../../src/home { OpenWalk }
 import ../../src/lobby
+import ./dog_faces { Pack }
 import ./layout { Field, Shell }
+import ./past_walks { PastWalks }
+import ./wording { listed }
 
 view HomeScreen() at "/" in Shell {
   live walks = await Server.home.open_walks()
+  live past = await Server.home.past_walks()
 
   <main class="flow">
     <h1>"Your walks"</h1>
     if @walks.is_empty() {
-      <p class="empty">"The dogs are waiting by the door. Start a walk, or join a friend's."</p>
+      <div class="empty">
+        <Pack/>
+        <p>"The dogs are waiting by the door. Start a walk, or join a friend's."</p>
+      </div>
+    } else {
+      <div class="open-walks">
+        for walk in @walks { <OpenWalkCard walk={walk}/> }
+      </div>
     }
-    for walk in @walks { <OpenWalkCard walk={walk}/> }
     <div class="columns"><StartForm/><JoinForm/></div>
+    <PastWalks walks={@past}/>
   </main>
 }
 
 view OpenWalkCard(walk: OpenWalk) {
-  <a class="card open-walk" href="/walks/{walk.id}">
+  <a class="card stack open-walk" href="/walks/{walk.id}">
+    <Pack lineup={walk.lineup}/>
     <h3>{walk.title}</h3>
-    <p class="muted">{walk.names.join(", ")}</p>
+    <p class="muted">{listed(walk.names)}</p>
+    <div class="row">
+      match walk.waiting_for {
+        :the_deal => <span class="badge warning">"Gathering"</span>
+        :me => <span class="badge success">"Your turn"</span>
+        :player(name) => <span class="badge">"{name}'s turn"</span>
+      }
+      if walk.waiting_for != :the_deal {
+        <small class="end">"{walk.crossings} of {crossings_in_a_walk} crossings"</small>
+      }
+    </div>
   </a>
 }
 

@@ -8,6 +8,13 @@ pub fn signed(number: Int) -> Text {
 // This has a real minus sign, in place of a hyphen.
 pub fn plain(number: Int) -> Text { "{number}".replace("-", "−") }
 
+pub table ordinal(place: Int) -> Text {
+  1    => "1st"
+  2    => "2nd"
+  3    => "3rd"
+  else => "{place}th"
+}
+
 // As in "Ann, Bo and Cy".
 pub fn listed(names: [Text]) -> Text {
   if names.size < 2 { return names.join("") }
