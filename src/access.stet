@@ -4,7 +4,7 @@ import calls
 import server/backend { User }
 import server/private_rows
 import ../share/scoring { Hand }
-import ../share/setup { past_walks_listed }
+import ../share/setup { max_players, past_walks_listed }
 import ./codes
 import ./state { State }
 import ./walk { Walk }
@@ -61,6 +61,13 @@ pub fn invited_walk(db: State, user: User, code: Str) -> (Text, Walk) {
     else fail calls.not_found("No walk has that code. Ask the host for the latest one.")
   if not found.players.has(user.id) { found.check_is_gathering() }
   (id, found)
+}
+
+// The walk that follows `last`, if the user is on it or could still join it.
+pub fn rematch(db: State, user: User, last: Walk) -> Walk? {
+  (_, next) = try db.walks.find(it => it.code, codes.key(try last.rematch_code))
+  has_room = not next.is_dealt and next.players.size < max_players
+  if has_room or next.players.has(user.id) { next } else { none }
 }
 
 // Returns `player`'s pairs, if the viewer may see them. Nothing else can look inside a saved hand.

@@ -60,7 +60,7 @@ test "a bot keeps its pairs secret, and takes its turn even after a restart" wit
   })
 }
 
-test "someone plays a whole walk against two bots" with scenarios, test_tabs {
+test "someone plays a whole walk against two bots, who come round again" with scenarios, test_tabs {
   play(() => {
     tab = joined("ann").open_tab("/")
     tab.click("Start a walk")
@@ -81,5 +81,7 @@ test "someone plays a whole walk against two bots" with scenarios, test_tabs {
 
     wait(10s)
     expect tab.texts(css(".standings h3")).sorted() == ["Gizmo", "Sprocket", "ann"]
+    tab.click("Walk again")
+    expect tab.texts(css(".guest")).sorted() == ["Gizmo", "Sprocket", "ann (you)"]
   })
 }

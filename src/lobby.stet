@@ -93,7 +93,7 @@ export mutation call_off(user: User, edit db: State, id: Text) {
   db.walks.remove(id)
 }
 
-fn check_walk_limit(db: State, user: User) {
+pub fn check_walk_limit(db: State, user: User) {
   if access.open_walks(db, user).size >= max_open_walks {
     fail calls.invalid(
       "You're on {max_open_walks} walks already. Finish, leave or call off one first."

@@ -7,6 +7,7 @@ import ./account_mail
 import ./dealing
 import ./home
 import ./lobby
+import ./rematch
 import ./reset
 import ./squirrel
 import ./state { database }
@@ -26,6 +27,7 @@ pub fn add(edit router: backend.Router) {
   dealing.add_routes(edit router)
   home.add_routes(edit router)
   lobby.add_routes(edit router)
+  rematch.add_routes(edit router)
   reset.add_routes(edit router)
   squirrel.add_routes(edit router)
   turns.add_routes(edit router)

@@ -32,6 +32,7 @@ pub data ShownWalk {
   squirrel_turns: List<Int>,
   due_at: Moment,
   is_overdue: Bool,
+  rematch_host: Text?,  // Who has started the next walk, if anyone has.
 }
 
 export query show(user: User, db: State, now: Now, id: Text) -> ShownWalk {
@@ -58,5 +59,6 @@ export query show(user: User, db: State, now: Now, id: Text) -> ShownWalk {
     squirrel_turns: walk.squirrel_turns,
     due_at: walk.due_at(),
     is_overdue: walk.stage() == :walking and now >= walk.due_at(),
+    rematch_host: access.rematch(db, user, walk).map(next => account.name_of(db, next.host_id)),
   }
 }

@@ -1,8 +1,10 @@
 // The end of a walk: everyone's pairs, their scores, and who won.
 import icons { Icon }
+import router
 import ../../share/braid { Braid }
 import ../../share/dogs { Pair }
 import ../../share/scoring { Standing, twists }
+import ../../src/rematch
 import ../../src/walks { Seat, ShownWalk }
 import ./dog_faces { PairPortrait }
 import ./wording { listed, plain, signed }
@@ -20,6 +22,15 @@ pub view Results(walk: ShownWalk) {
         <StandingRow standing={standing} name={walk.seats[standing.seat].name} braid={@tangle}/>
       }
     </ol>
+    <button
+      class="primary"
+      on.click={
+        id = await Server.rematch.walk_again(walk.id)
+        router.push("/walks/{id}")
+      }
+    >
+      if walk.rematch_host is some(host) { "Join {host}'s next walk" } else { "Walk again" }
+    </button>
   </section>
 }
 

@@ -1,0 +1,41 @@
+// Going round again. The first player to ask hosts a new walk, and the others follow if they like.
+import calls
+import server/backend { After, Tx, User }
+import ./access
+import ./bots { is_bot }
+import ./codes
+import ./lobby
+import ./state { State }
+import ./walk { Walk }
+
+// Returns the id of the next walk, which the user is then on.
+export mutation walk_again(_user: User, id: Text) -> After<Rematch, Text> {
+  After(Rematch { id, code: codes.draw() })
+}
+
+data Rematch { id: Text, code: Text }
+
+Rematch is backend.Change {
+  fn save(self, user: User, edit db: State, edit tx: Tx) -> Text {
+    last = access.walk(db, user, @id)
+    if last.stage() != :finished { fail calls.invalid("Finish this walk first.") }
+    if access.rematch(db, user, last) is some(started) {
+      return lobby.join(user, edit db, started.code)
+    }
+
+    lobby.check_walk_limit(db, user)
+    next = Walk {
+      title: last.title,
+      pace: last.pace,
+      host_id: user.id,
+      code: @code,
+      players: [user.id] + last.players.filter(player => is_bot(player)),
+      moved_at: tx.now,
+    }
+
+    next_id = tx.new_id()
+    db.walks.put(@id, Walk { ..last, rematch_code: @code })
+    db.walks.insert(next_id, next)
+    next_id
+  }
+}

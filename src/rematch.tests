@@ -1,0 +1,68 @@
+import tasks
+import test_tabs { css }
+import server/scenarios { wait }
+import ../share/braid { sample_walk }
+import ./account { joined }
+import ./dealing { deal_as }
+import ./game_page { open_as }
+import ./lobby { shown }
+import ./main { play }
+import ./turns { Game, set_off }
+
+with scenarios
+
+fn finished() -> Game {
+  game = set_off(["ann", "bo", "cy"])
+  game.make(sample_walk())
+  game
+}
+
+fn again(game: Game, seat: Int) -> Text {
+  game.players[seat].send(Server.rematch.walk_again(game.id))
+}
+
+test "one player goes round again, and another follows" with test_tabs {
+  play(() => {
+    game = finished()
+    (first, second) = (open_as(game, 0), open_as(game, 1))
+    first.click("Walk again")
+    wait(3s)
+    second.click("Join {game.names[0]}'s next walk")
+    expect second.address() == first.address()
+    expect second.texts(css(".guest")) == [game.names[0], "{game.names[1]} (you)"]
+  })
+}
+
+test "players who all ask at once end up on the same walk" {
+  play(() => {
+    game = finished()
+    simulate(only: [], () => {
+      ids = tasks.map_index(3, seat => again(game, seat))
+      expect Set.of(ids).size == 1 and shown(game.players[0], ids[0]).seats.size == 3
+    })
+  })
+}
+
+test "whoever was removed from the next walk, or missed it, starts another" {
+  play(() => {
+    game = finished()
+    (id, _) = (again(game, 0), again(game, 1))
+    if each(true, false) {
+      deal_as(game.players[0], id)
+    } else {
+      _ = again(game, 2)
+      game.players[0].send(Server.lobby.remove(id, shown(game.players[0], id).seats[2].player))
+    }
+
+    expect again(game, 2) != id
+  })
+}
+
+test "only its players go round again, and only after the end" {
+  play(() => {
+    game = set_off(["ann", "bo"])
+    expect again(game, 0) fails e and e.message == "Finish this walk first."
+    game.make(sample_walk())
+    expect joined("mal").send(Server.rematch.walk_again(game.id)) fails e and e.kind is :not_found
+  })
+}
