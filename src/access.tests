@@ -1,11 +1,13 @@
 import server/access_test { Customer }
-import server/scenarios
+import server/scenarios { anonymous }
+import server/two_worlds
 import ../share/braid { sample_walk }
 import ./account { joined }
 import ./lobby { shown }
 import ./main { play }
 import ./squirrel
-import ./turns { dealt }
+import ./turns { dealt, set_off }
+import ./reset
 
 // This fails if a user can see or change what's another's. It finds each export by itself.
 test "each route keeps users apart" with scenarios {
@@ -16,6 +18,22 @@ test "each route keeps users apart" with scenarios {
     // A code works for whoever has it.
     :shared_input("/_calls/lobby/invitation /_calls/lobby/join", "code"),
   ])
+}
+
+// This plays a scene twice, and fails if any route sends an outsider something different.
+test "a stranger can't tell what has happened on a walk" with scenarios {
+  set_time_limit(5m)
+  two_worlds.run(play, worlds => {
+    (game, stranger) = (set_off(["ann", "bo"]), joined("mal"))
+    _ = worlds.secretly(owner: game.players[0], outsiders: [stranger, anonymous()], () => {
+      game.players[0].post_call(Server.turns.cross(game.id, 0, 2, :over))
+    })
+
+    // The test can't make up a call to this route by itself.
+    for outsider in [stranger, anonymous()] {
+      _ = outsider.post_call(Server.reset.set_password(game.id, "a-password"))
+    }
+  })
 }
 
 // This is called for each of two users, on one server. Each gets a walk at every stage.

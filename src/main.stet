@@ -14,6 +14,7 @@ import server/private_rows
 import server/saved_state
 import ./access
 import ./routes
+import ./secrecy
 import ./state { database }
 
 // Only access.hand can look at a saved secret pair.

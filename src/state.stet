@@ -100,4 +100,15 @@ pub State is saved_state.Stored {
     kept_hands = tx.keeps_rule("pairs come with the deal, and never change", fixed_hands)
     proved require kept_hands
   }
+
+  // A release also tests this on the rows that it starts with.
+  fn invariants(before: State, after: State, edit checks: saved_state.Checks) {
+    State { walks, hands, .. } = after
+    all_dealt = walks.all_changes(before.walks, (id, _, saved) => {
+      walk = saved else return true
+      not walk.is_dealt or walk.players.all(player => hands.get((id, player))?.owner == player)
+    })
+
+    checks.guard_rule("every player of a dealt walk has their own pairs", all_dealt)
+  }
 }

@@ -73,7 +73,7 @@ fn hand_of(player: Str, entwine: Pair) -> Private<Hand> {
 
 fn deal(edit db: State) {
   _ = db.walks.update("w", walk => { walk.is_dealt = true })
-  for player in ["ann", "bo"] {
+  for player in db.walks.get("w")?.players else [] {
     db.hands.put(("w", player), hand_of(player, Pair(:alfie, :fig)))
   }
 }
@@ -157,4 +157,9 @@ test "every turn gets its full time" {
   rule = "every turn gets its full time"
   expect broken_by_walk(dealt(), "bo", walk => { walk.moved_at = Moment.epoch() - 1h }) == rule
   expect broken_by_walk(dealt(), "ann", walk => { walk.pace = :steady }) == rule
+}
+
+test "every player of a dealt walk has their own pairs" {
+  expect broken_by_walk(gathering(), "ann", walk => { walk.is_dealt = true })
+    == "every player of a dealt walk has their own pairs"
 }
