@@ -22,8 +22,8 @@
 .apart { background: light-dark(#fde8df, #472720); outline: 2px dashed light-dark(#c9502e, #f08c6c); outline-offset: -2px }
 
 h1, h2, h3, p { overflow-wrap: anywhere }
-.invitation { align-items: center; justify-items: center; text-align: center }
-.invitation > * { align-self: center }
+.centered { align-items: center; justify-items: center; text-align: center }
+.centered > * { align-self: center }
 .list > li { align-items: center }
 
 /* A walk has the park beside the rest. On a phone, the park goes between the other two parts. */
@@ -41,7 +41,6 @@ h1, h2, h3, p { overflow-wrap: anywhere }
   .board-rest { grid-area: rest }
 }
 
-.sign-in { width: 100%; max-width: 24rem; margin-inline: auto }
 .signed-out { visibility: hidden }
 .sign-in-again { width: 26rem; border: 0; background: none; box-shadow: none }
 .sign-in-again[open] { display: grid; gap: 1rem }

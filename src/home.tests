@@ -70,3 +70,14 @@ test "nobody is on more than thirty unfinished walks" with scenarios {
     _ = ann.send(joining)
   })
 }
+
+test "visitors and players can both read the rules" with scenarios, test_tabs {
+  play(() => {
+    expect open_tab("/").has_text(css("main"), "Get two secret pairs.")
+    tab = joined("ann").open_tab("/")
+    tab.click("How to play")
+    expect tab.has_text(css("dialog"), "Get two secret pairs.")
+    tab.click("Got it")
+    expect tab.count(css("dialog")) == 0
+  })
+}

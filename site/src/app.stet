@@ -4,11 +4,12 @@ import calls { CallError }
 import site
 import ./layout { Layout }
 import ./account_screen
+import ./dog_faces { Pack }
 import ./home_screen
 import ./join_screen
 import ./reset_screens
-import ./sign_in { SignInForm }
 import ./walk_screen
+import ./welcome { Welcome }
 
 // The page's settings, which an ordinary app leaves as they are.
 const config = site.Config {}
@@ -18,11 +19,14 @@ const config = site.Config {}
 view ErrorPage(error: CallError) at else in Layout {
   // If a session has just ended, the layout is already offering a sign-in.
   if error.kind is :signed_out and not Server.session_ended {
-    <main class="flow narrow"><SignInForm/></main>
+    <Welcome/>
   } else {
     <main class="flow narrow">
-      <h1>{error.message}</h1>
-      <a href="/">"Go to your walks"</a>
+      <div class="card stack centered">
+        <Pack/>
+        <h1>{error.message}</h1>
+        <a class="button primary" href="/">"Go to your walks"</a>
+      </div>
     </main>
   }
 }

@@ -9,7 +9,7 @@ view JoinScreen(code: Text) at "/join/{code}" in Shell {
 
   <title>"Join {@invitation.title}"</title>
   <main class="flow narrow">
-    <div class="card stack invitation">
+    <div class="card stack centered">
       <Pack/>
       <p class="muted">"{@invitation.host} invites you to"</p>
       <h1>{@invitation.title}</h1>

@@ -5,6 +5,7 @@ import widgets/dialog
 import widgets/menus
 import widgets/toasts
 import ../../src/account
+import ./how_to_play { HowToPlayButton }
 import ./sign_in { SignInAgain }
 
 // Goes around every screen.
@@ -29,6 +30,7 @@ pub view Shell(children: view()) in Layout {
     <header>
       <a class="brand" href="/"><Icon name={icons.paw_print}/>"Six Tangled Leashes"</a>
       <div class="row end">
+        <HowToPlayButton/>
         <menus.Menu class="ghost" aria-label="Your account">
           view label() {
             <Avatar name={@name}/>

@@ -92,7 +92,7 @@ view GuestButtons(walk: ShownWalk) {
 }
 
 view InvitationCard(code: Text) {
-  <section class="card stack invitation">
+  <section class="card stack centered">
     <Pack/>
     <h2>"Invite your friends"</h2>
     <p class="muted">"Read them this code, or send them the link."</p>

@@ -6,8 +6,8 @@ import ./layout { Field }
 pub view SignInForm() {
   var is_joining = false
 
-  <div class="card stack sign-in">
-    <h1>"Welcome"</h1>
+  <div class="card stack">
+    <h2>"Come for a walk"</h2>
     if @is_joining {
       <JoinForm/>
     } else {
