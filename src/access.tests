@@ -2,7 +2,7 @@ import server/access_test { Customer }
 import server/scenarios { anonymous }
 import server/two_worlds
 import ../share/braid { sample_walk }
-import ./account { joined }
+import ./account { joined, mailed_code }
 import ./lobby { shown }
 import ./main { play }
 import ./squirrel
@@ -29,9 +29,11 @@ test "a stranger can't tell what has happened on a walk" with scenarios {
       game.players[0].post_call(Server.turns.cross(game.id, 0, 2, :over))
     })
 
-    // The test can't make up a call to this route by itself.
-    for outsider in [stranger, anonymous()] {
-      _ = outsider.post_call(Server.reset.set_password(game.id, "a-password"))
+    // The test can't make up the mailed code that this route needs.
+    for i, outsider in [stranger, anonymous()] {
+      (_, since) = (joined("forgetful{i}"), scenarios.checkpoint())
+      outsider.send(Server.reset.send_link("forgetful{i}@example.com"))
+      outsider.send(Server.reset.set_password(mailed_code("forgetful{i}", since), "a-new-password"))
     }
   })
 }
