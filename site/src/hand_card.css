@@ -12,4 +12,6 @@ section { --gap: .7rem }
 
 .goal :is(h3, p) { grid-column: 1 / -1; font-weight: 600 }
 .goal h3 { font-size: .75rem; letter-spacing: .06em; text-transform: uppercase }
-.points { grid-area: 2 / 2; font-size: 1.6rem }
+.worth { display: grid; grid-area: 2 / 2; justify-items: center; line-height: 1.1 }
+.points { font-size: 1.6rem }
+.hint { grid-column: 1 / -1 }

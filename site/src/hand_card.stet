@@ -23,12 +23,14 @@ pub view HandCard(hand: Hand, braid: Braid, edit is_covered: Bool) {
           label="Entwine"
           pair={hand.entwine}
           points={twists(braid, hand.entwine)}
+          hint={winding_hint(braid.count(hand.entwine))}
         />
         <Goal
           class="goal apart"
           label="Keep apart"
           pair={hand.apart}
           points={-twists(braid, hand.apart)}
+          hint={unwinding_hint(braid.count(hand.apart))}
         />
       </div>
       <p class="score">
@@ -38,11 +40,31 @@ pub view HandCard(hand: Hand, braid: Braid, edit is_covered: Bool) {
   </section>
 }
 
-view Goal(label: Str, pair: Pair, points: Int, ...div) {
+// The same way that made a pair's count winds it tighter, and the other way unwinds it.
+fn winding_hint(count: Int) -> Str {
+  if count == 0 { return "Either way starts a twist" }
+  if count > 0 { "“Over” winds them tighter" } else { "“Under” winds them tighter" }
+}
+
+fn unwinding_hint(count: Int) -> Str {
+  if count == 0 { return "Free of each other" }
+  if count > 0 { "“Under” unwinds them" } else { "“Over” unwinds them" }
+}
+
+view Goal(label: Str, pair: Pair, points: Int, hint: Str, ...div) {
   <div ...>
     <h3>{label}</h3>
-    <b class="points">{signed(points)}</b>
+    <div class="worth">
+      <b class="points">{signed(points)}</b>
+      <small>
+        if points.abs() == 1 { "point" } else { "points" }
+      </small>
+    </div>
     <PairPortrait pair={pair}/>
     <p>{pair.title()}</p>
+    <small class="hint">{hint}</small>
   </div>
 }
+
+expect winding_hint(-2).contains("Under") and winding_hint(1).contains("Over")
+expect unwinding_hint(-2).contains("Over") and unwinding_hint(1).contains("Under")
