@@ -70,7 +70,9 @@ test "the page offers a squirrel when the time is up, and the log says so" with 
     game = set_off(["ann", "bo"])
     (slow, waiting) = (open_as(game, 0), open_as(game, 1))
     expect not waiting.is_visible("Squirrel!")
-    wait(65s)
+    wait(25s)
+    expect slow.is_visible("This turn has under 40 seconds left.")
+    wait(40s)
     expect not slow.is_visible("Squirrel!") and slow.has_text(css(".clock"), "Your time is up")
     waiting.click("Squirrel!")
     expect waiting.has_text(css(".log li"), "by a squirrel, for {game.names[0]}")

@@ -7,7 +7,7 @@ import ./access
 import ./account
 import ./bots
 import ./state { State }
-import ./walk { Stage }
+import ./walk { Stage, Walk }
 
 // `hand` is none until the pairs are dealt, and while they are hidden from this player.
 pub data Seat {
@@ -30,8 +30,7 @@ pub data ShownWalk {
   seats: List<Seat>,
   crossings: List<Crossing>,
   squirrel_turns: List<Int>,
-  due_at: Moment,
-  is_overdue: Bool,
+  seconds_left: Int,
   rematch_host: Text?,  // Who has started the next walk, if anyone has.
 }
 
@@ -57,8 +56,13 @@ export query show(user: User, db: State, now: Now, id: Text) -> ShownWalk {
     seats,
     crossings: walk.crossings,
     squirrel_turns: walk.squirrel_turns,
-    due_at: walk.due_at(),
-    is_overdue: walk.stage() == :walking and now >= walk.due_at(),
+    seconds_left: seconds_left(walk, now),
     rematch_host: access.rematch(db, user, walk).map(next => account.name_of(db, next.host_id)),
   }
+}
+
+// This goes by the server's clock, since a device's may be wrong. It's rounded up to ten seconds,
+// so that the walk isn't sent afresh every time that the query runs.
+fn seconds_left(walk: Walk, now: Moment) -> Int {
+  max(0, (walk.due_at() - now).ms()).ceil_div(10_000) * 10
 }
