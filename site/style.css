@@ -5,8 +5,8 @@
 :root {
   --radius: .75rem;
   --font-heading: ui-rounded, "Hiragino Maru Gothic ProN", Quicksand, "Arial Rounded MT Bold", var(--font-sans);
-  --grass: light-dark(#cfe5b4, #24402b);
-  --path: light-dark(#faf1dc, #3d382f);
+  --grass: light-dark(#cfe5b4, #2f5238);
+  --path: light-dark(#faf1dc, #514a3e);
 }
 
 /* Whatever belongs to a dog has its class, and so knows the color of its leash. */
@@ -24,7 +24,6 @@
 h1, h2, h3, p { overflow-wrap: anywhere }
 .centered { align-items: center; justify-items: center; text-align: center }
 .centered > * { align-self: center }
-.list > li { align-items: center }
 
 /* A walk has the park beside the rest. On a phone, the park goes between the other two parts. */
 .board { display: grid; gap: 1rem; grid-template-columns: minmax(0, 1fr); align-items: start }

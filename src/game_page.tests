@@ -60,6 +60,17 @@ test "a player picks a crossing, sees what it would do, and makes it" {
   })
 }
 
+test "a tab in the background says when it's that player's turn" {
+  play(() => {
+    game = set_off(["ann", "bo"])
+    tab = open_as(game, 1)
+    tab.hide()
+    game.make([over(0)])
+    wait(15s)
+    expect tab.title() == "Your turn · Round the pond"
+  })
+}
+
 test "a crossing is made once, whatever the network does" {
   play(() => {
     game = set_off(["ann", "bo"])

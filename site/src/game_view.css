@@ -3,12 +3,12 @@
 .turn-order li {
   display: flex;
   align-items: center;
-  gap: .4rem;
   margin: 0;
-  padding: .15rem .8rem .15rem .15rem;
+  padding: .15rem;
   border: 1px solid var(--border);
   border-radius: 2rem;
   background: var(--card);
 }
 
 .turn-order [aria-current] { background: var(--primary); color: var(--primary-foreground) }
+.player { padding-inline: .5rem }

@@ -79,7 +79,7 @@ view TurnOrder(seats: [Seat]) {
   <ol class="turn-order" aria-label="Order of turns">
     for seat in seats {
       <li aria-current={if seat.is_next { "step" }}>
-        <Avatar name={seat.name}/>
+        <Avatar class="wide-only" name={seat.name}/>
         <span class="player">
           {seat.name} if seat.is_mine { " (you)" }
         </span>

@@ -42,8 +42,8 @@ pub view HandCard(hand: Hand, braid: Braid, edit is_covered: Bool) {
 
 // The same way that made a pair's count winds it tighter, and the other way unwinds it.
 fn winding_hint(count: Int) -> Str {
-  if count == 0 { return "Either way starts a twist" }
-  if count > 0 { "“Over” winds them tighter" } else { "“Under” winds them tighter" }
+  if count == 0 { return "Either way starts it" }
+  if count > 0 { "“Over” winds tighter" } else { "“Under” winds tighter" }
 }
 
 fn unwinding_hint(count: Int) -> Str {

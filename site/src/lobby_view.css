@@ -8,3 +8,8 @@
   letter-spacing: .08em;
   user-select: all;
 }
+
+.guests { margin: 0; padding: 0; list-style: none }
+.guests li { display: flex; align-items: center; gap: .6rem; margin: 0; padding-block: .5rem }
+.guests li + li { border-top: 1px solid var(--border) }
+.guest { flex: 1; overflow-wrap: anywhere }

@@ -16,7 +16,7 @@ pub view Lobby(walk: ShownWalk) {
   <div class="columns">
     <section class="card stack">
       <h2>"Who's coming " <small class="muted">"{walk.seats.size} of {max_players}"</small></h2>
-      <ul class="list" tabindex="-1">
+      <ul class="guests" tabindex="-1">
         for seat in walk.seats { <Guest walk={walk} seat={seat}/> }
       </ul>
       <p class="muted turn-share">{turn_share(walk.seats.size)}</p>

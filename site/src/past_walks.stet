@@ -17,7 +17,7 @@ pub view PastWalks(walks: List<PastWalk>) {
 
   best = walks.map(walk => walk.score).max() else return
 
-  <section class="stack">
+  <section class="card stack">
     <h2>
       if walks.size < past_walks_listed { "Past walks" } else { "Your last {walks.size} walks" }
     </h2>

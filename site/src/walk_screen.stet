@@ -1,5 +1,6 @@
 // One walk, from its lobby to its result.
 import router
+import tab
 import widgets/dialog
 import ../../src/walks { ShownWalk }
 import ./game_view { FinishedGame, Game }
@@ -10,18 +11,29 @@ import ../../src/lobby
 view WalkScreen(id: Text) at "/walks/{id}" in Shell {
   live walk = await Server.walks.show(id)
 
+  // A hidden tab doesn't follow changes, but its title should still say when it's this player's
+  // turn.
+  task watch_while_hidden {
+    run while not tab.visible and @walk.stage != :finished
+
+    loop {
+      await sleep(10s)
+      Server.refresh()
+    }
+  }
+
   is_my_turn = @walk.seats.any(seat => seat.is_mine and seat.is_next)
 
   <title>
     {if is_my_turn { "Your turn · {@walk.title}" } else { @walk.title }}
   </title>
   <main class="flow">
-    <header>
+    <div class="row">
       <hgroup>
         <h1>{@walk.title}</h1> if @walk.stage == :gathering { <p>{@walk.pace.title}</p> }
       </hgroup>
       if @walk.is_hosting and @walk.stage != :finished { <CallOffButton walk={@walk}/> }
-    </header>
+    </div>
     match @walk.stage {
       :gathering => <Lobby walk={@walk}/>
       :walking => <Game walk={@walk}/>
@@ -32,7 +44,7 @@ view WalkScreen(id: Text) at "/walks/{id}" in Shell {
 
 view CallOffButton(walk: ShownWalk) {
   <button
-    class="ghost small"
+    class="ghost small end"
     on.click={
       detail = "It's removed for everyone, and nobody's pairs are shown."
       if await dialog.confirm(
