@@ -43,8 +43,15 @@ pub fn Braid.new() -> Braid {
 }
 
 pub fn Braid.after(crossings: [Crossing]) -> Braid {
+  claim result.knots.map(knot => knot.crossing) == crossings
+
   var braid = Braid()
-  for crossing in crossings { braid.cross(crossing) }
+  for made, crossing in crossings {
+    invariant braid.knots.map(knot => knot.crossing) == crossings[..made]
+
+    braid.cross(crossing)
+  }
+
   braid
 }
 

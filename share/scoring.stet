@@ -38,6 +38,11 @@ pub fn standings(hands: [Hand], braid: Braid) -> List<Standing> {
   claim result.size == hands.size
   claim every seat in 0..hands.size { result[seat].score == hands[seat].score(braid) }
 
+  // The winners are just those whom nobody has outscored.
+  claim every one in result {
+    (one.place == 1) == every other in result { other.score <= one.score }
+  }
+
   scores = hands.map(hand => hand.score(braid))
   List.filled_by(hands.size, seat => Standing {
     seat,

@@ -6,7 +6,7 @@ import ./game_page { with_minus }
 import ./lobby { gathered, shown }
 import ./main { play }
 import ./results_page { sample_scores }
-import ./turns { set_off }
+import ./turns { dealt, set_off }
 
 test "a newcomer's walks are listed newest first, until they sign out" with scenarios, test_tabs {
   play(() => {
@@ -56,6 +56,26 @@ test "a finished walk moves to each player's record, with their own place and sc
     }
 
     expect joined("mal").send(Server.home.past_walks()).is_empty()
+  })
+}
+
+test "a record adds up several walks, and lists the latest to end first" with scenarios, test_tabs {
+  play(() => {
+    (ann, bo) = (joined("ann"), joined("bo"))
+    games = List.filled_by(5, _ => dealt([ann, bo], gathered(ann, [bo])))
+    var scores = List<Int>(), wins = 0
+    for game in reverse games {
+      game.make(sample_walk())
+      wait(1m)
+      both = sample_scores(game)
+      scores.insert(0, both[game.names.find("ann") else never])
+      if both.max() == scores[0] { wins += 1 }
+    }
+
+    tab = ann.open_tab("/")
+    expect tab.texts(css(".stats dd")) == ["5", "{wins}", with_minus(scores.max() else never)]
+    expect tab.texts(css("td:nth-child(4)")) == scores.map(with_minus)
+    expect tab.attribute(css("tbody tr:first-child a"), "href") == "/walks/{games[0].id}"
   })
 }
 
