@@ -74,6 +74,7 @@ test "someone plays a whole walk against two bots, who come round again" with sc
     tab.click("Deal and set off")
     for _ in 0..6 {
       wait(10s)
+      expect tab.count(css(".clock")) == 0
       is_first_allowed = tab.is_enabled(css(".choices > :nth-child(1)"))
       tab.click(css(".choices > :nth-child({if is_first_allowed { 1 } else { 2 }})"))
       tab.click("Cross them")

@@ -45,6 +45,8 @@ test "a player picks a crossing, sees what it would do, and makes it" {
     expect first.title() == "Your turn · Round the pond" and second.title() == "Round the pond"
     expect second.is_visible("{game.names[0]} is choosing")
     expect second.count(css(".choices button:disabled")) == 10
+    on_top = ["over", "under"].map(way => css("[aria-label='Dot {way} Echo'] path:last-child"))
+    expect on_top.map(leash => first.attribute(leash, "class") else "") == ["dog-dot", "dog-echo"]
     first.click("Alfie over Biscuit")
     first.click("Clover under Dot")
     expect first.is_visible("Their count goes from 0 to −1.") and game.crossings().is_empty()
@@ -110,15 +112,15 @@ test "each player sees what their own pairs are worth, and can cover them up" {
       hand = shown(player, game.id).seats[seat].hand else never
 
       // Biscuit and Fig don't cross until the eighteenth.
-      [gain, loss] = [hand.entwine, hand.apart].map(pair => {
-        if pair.title() == "Biscuit & Fig" {
-          0
-        } else {
-          sample_count(pair.first, pair.second).abs()
-        }
+      [entwined, apart] = [hand.entwine, hand.apart].map(pair => {
+        if pair.title() == "Biscuit & Fig" { 0 } else { sample_count(pair.first, pair.second) }
       }) else never
 
-      tab = open_as(game, seat)
+      (gain, loss, tab) = (entwined.abs(), apart.abs(), open_as(game, seat))
+      winding = ["“Under” winds tighter", "Either way starts it", "“Over” winds tighter"]
+      unwinding = ["“Over” unwinds them", "Free of each other", "“Under” unwinds them"]
+      expect tab.texts(css(".hint"))
+        == [winding[entwined.clamp(-1, 1) + 1], unwinding[apart.clamp(-1, 1) + 1]]
       expect tab.texts(css(".goal p")) == [hand.entwine.title(), hand.apart.title()]
       expect tab.texts(css(".points"))
         == [if gain > 0 { "+{gain}" } else { "0" }, with_minus(-loss)]

@@ -36,6 +36,7 @@ test "a walk that's waiting for a player comes first in their list" with scenari
     game.make([over(0)])
     wait(3s)
     expect tab.texts(progress) == ["Your turn", "1 of 18 crossings", "Gathering"]
+    expect tab.count(css(".open-walk:first-child .portrait:first-child .dog-biscuit")) == 1
   })
 }
 

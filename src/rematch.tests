@@ -28,7 +28,7 @@ test "one player goes round again, and another follows" with test_tabs {
     first.click("Walk again")
     wait(3s)
     second.click("Join {game.names[0]}'s next walk")
-    expect second.address() == first.address()
+    expect second.address() == first.address() and second.is_visible("Brisk: a minute a turn")
     expect second.texts(css(".guest")) == [game.names[0], "{game.names[1]} (you)"]
   })
 }

@@ -20,7 +20,7 @@ pub fn sample_scores(game: Game) -> List<Int> {
 
 test "the last crossing shows everyone's pairs and scores, best first" {
   play(() => {
-    game = set_off(["ann", "bo", "cy", "di", "ed"])
+    game = set_off(["ann", "bo", "cy", "di", "ed", "flo"][..each(2..=6)])
     game.make(sample_walk()[..17])
     tab = open_as(game, 0)
     expect tab.count(css(".revealed")) == 0
@@ -29,7 +29,7 @@ test "the last crossing shows everyone's pairs and scores, best first" {
 
     (seats, scores) = (shown(game.players[0], game.id).seats, sample_scores(game))
     best_first = scores.sorted().reversed()
-    for row, seat in [0, 1, 2, 3, 4].sorted_by(it => -scores[it]) {
+    for row, seat in List.filled_by(seats.size, i => i).sorted_by(it => -scores[it]) {
       hand = seats[seat].hand else never
       gain = if sample_twists(hand.entwine) > 0 { "+{sample_twists(hand.entwine)}" } else { "0" }
       expect tab.texts(css(".standings > :nth-child({row + 1}) :is(.place, h3, .total, .revealed)"))
@@ -42,7 +42,7 @@ test "the last crossing shows everyone's pairs and scores, best first" {
         ]
     }
 
-    loser = open_as(game, scores.find(best_first[4]) else never)
+    loser = open_as(game, scores.find(best_first[seats.size - 1]) else never)
     for seat, name in game.names {
       expect loser.has_text(css(".verdict"), name) == (scores[seat] == best_first[0])
     }
