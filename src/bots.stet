@@ -16,7 +16,12 @@ pub table Bot | title: Str {
 // A bot waits this long, so that people can follow one crossing before the next.
 pub const thinking_time = 2s
 
-pub fn is_bot(player: Str) -> Bool { Bot.from_name(player) is not none }
+pub fn is_bot(player: Str) -> Bool {
+  // The store's rules and the mutations both call this, so only this claim would notice a mistake.
+  claim result == any bot in Bot.all { bot.name == player }
+
+  Bot.from_name(player) is not none
+}
 
 // This is given no other player's pairs, so it can't cheat. `seed` settles ties.
 pub fn choose(hand: Hand, braid: Braid, seed: Int) -> Crossing {
