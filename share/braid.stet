@@ -44,15 +44,48 @@ pub fn Braid.new() -> Braid {
 
 pub fn Braid.after(crossings: [Crossing]) -> Braid {
   claim result.knots.map(knot => knot.crossing) == crossings
+  claim every place in 0..6 { result.lineup[place] == dog_after(crossings, place) }
+  claim every pair: Pair { result.count(pair) == count_after(crossings, pair) }
+  claim names_its_dogs(result.knots, crossings)
 
   var braid = Braid()
   for made, crossing in crossings {
     invariant braid.knots.map(knot => knot.crossing) == crossings[..made]
+    invariant every place in 0..6 { braid.lineup[place] == dog_after(crossings[..made], place) }
+    invariant every pair: Pair { braid.count(pair) == count_after(crossings[..made], pair) }
+    invariant names_its_dogs(braid.knots, crossings)
 
     braid.cross(crossing)
   }
 
   braid
+}
+
+// Who stands at `place` after these crossings, found by following that leash back to the start.
+// This and `count_after` restate the brief, so they mustn't use a Braid.
+spec fn dog_after(crossings: [Crossing], place: Int) -> Dog {
+  require 0 <= place < 6
+
+  last = crossings.last() else return Dog.all[place]
+  earlier = crossings[..crossings.size - 1]
+  if place == last.gap { return dog_after(earlier, place + 1) }
+  dog_after(earlier, if place == last.gap + 1 { place - 1 } else { place })
+}
+
+// Each crossing of the pair's two dogs adds one if it's over, and subtracts one if it's under.
+spec fn count_after(crossings: [Crossing], pair: Pair) -> Int {
+  last = crossings.last() else return 0
+  earlier = crossings[..crossings.size - 1]
+  is_theirs = pair.has(dog_after(earlier, last.gap)) and pair.has(dog_after(earlier, last.gap + 1))
+  count_after(earlier, pair) + if not is_theirs { 0 } else if last.way == :over { 1 } else { -1 }
+}
+
+// Each knot has the two dogs who stood either side of its gap when it was made.
+spec fn names_its_dogs(knots: [Knot], crossings: [Crossing]) -> Bool {
+  knots.size <= crossings.size and every made in 0..knots.size {
+    knots[made].left == dog_after(crossings[..made], crossings[made].gap)
+      and knots[made].right == dog_after(crossings[..made], crossings[made].gap + 1)
+  }
 }
 
 // The knot that this crossing would make next.
