@@ -117,11 +117,25 @@ pub fn Braid.count(self, pair: Pair) -> Int {
   @knots.sum(knot => if knot.pair() == pair { knot.crossing.way.twist } else { 0 })
 }
 
+// The rule against undoing. The page, the squirrel and the bots ask a Braid about it, and the
+// server asks a Walk, so both are proved against this.
+pub spec fn may_follow(crossings: [Crossing], next: Crossing) -> Bool {
+  last = crossings.last() else return true
+  next.gap != last.gap or next.way == last.way
+}
+
 pub fn Braid.allows(self, crossing: Crossing) -> Bool {
+  claim result == may_follow(@knots.map(knot => knot.crossing), crossing)
+
   not (@knots.last() is some(last) and crossing.undoes(last.crossing))
 }
 
 pub fn Braid.allowed_crossings(self) -> List<Crossing> {
+  claim every crossing: Crossing { result.has(crossing) == @allows(crossing) }
+
+  // So nobody is ever left without a move, and no crossing is listed twice.
+  claim result.size == if @knots.is_empty() { 10 } else { 9 }
+
   var allowed = List<Crossing>()
   for gap in 0..=4 {
     for way in Way.all {

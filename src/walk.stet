@@ -1,7 +1,7 @@
 // A walk is one game, as it's saved.
 import calls
 import server/store
-import ../share/braid { Crossing, crossings_in_a_walk }
+import ../share/braid { Braid, Crossing, crossings_in_a_walk, may_follow }
 import ../share/setup { Pace, Title, max_players, min_players }
 import ./bots
 import ./codes
@@ -53,9 +53,12 @@ pub fn Walk.next_bot(self) -> Text? {
 pub fn Walk.due_at(self) -> Moment { @moved_at + @pace.turn_time }
 
 pub fn Walk.cross(edit self, crossing: Crossing, now: Moment) {
-  spec is_undoing = old @crossings.last() is some(last) and crossing.undoes(last)
-  claim succeeds == (old @is_dealt and old @crossings.size < 18 and not is_undoing)
+  spec is_under_way = old @is_dealt and old @crossings.size < 18
+  claim succeeds == (is_under_way and may_follow(old @crossings, crossing))
   claim if succeeds { @crossings == old @crossings + [crossing] }
+
+  // It takes just the crossings that the page offers.
+  claim if is_under_way { succeeds == Braid.after(old @crossings).allows(crossing) }
 
   @check_is_walking()
   if @crossings.last() is some(previous) and crossing.undoes(previous) {
