@@ -38,6 +38,21 @@ pub fn standings(hands: [Hand], braid: Braid) -> List<Standing> {
   claim result.size == hands.size
   claim every seat in 0..hands.size { result[seat].score == hands[seat].score(braid) }
 
+  // The results name each row's player by its seat, and show its hand as theirs.
+  claim every seat in 0..hands.size {
+    result[seat].seat == seat and result[seat].hand == hands[seat]
+  }
+
+  // A place is one more than the number of players who scored more.
+  claim every one in result {
+    one.place == 1 + result.count(other => other.score > one.score)
+  }
+
+  // Nobody is placed behind someone who didn't outscore them, or level with someone who did.
+  claim every one in result {
+    every other in result { (other.place < one.place) == (other.score > one.score) }
+  }
+
   // The winners are just those whom nobody has outscored.
   claim every one in result {
     (one.place == 1) == every other in result { other.score <= one.score }

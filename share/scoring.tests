@@ -17,3 +17,21 @@ test "players who tie share a place" {
   scores = [-1, 3, -2, 3]
   expect scores.map(score => place(score, scores)) == [3, 1, 4, 1]
 }
+
+test "each seat's standing has its own hand, and a tie for second leaves no third" {
+  // Alfie and Biscuit end on -1, Echo and Fig on +3, and every other pair on 0.
+  braid = Braid.after([under(0), over(4), over(4), over(4)])
+  hands = [
+    Hand { entwine: Pair(:clover, :dot), apart: Pair(:alfie, :fig) },
+    Hand { entwine: Pair(:biscuit, :dot), apart: Pair(:alfie, :biscuit) },
+    Hand { entwine: Pair(:echo, :fig), apart: Pair(:dot, :echo) },
+    Hand { entwine: Pair(:alfie, :dot), apart: Pair(:clover, :fig) },
+  ]
+
+  expect standings(hands, braid) == [
+    Standing { seat: 0, hand: hands[0], score: 0, place: 2 },
+    Standing { seat: 1, hand: hands[1], score: -1, place: 4 },
+    Standing { seat: 2, hand: hands[2], score: 3, place: 1 },
+    Standing { seat: 3, hand: hands[3], score: 0, place: 2 },
+  ]
+}
