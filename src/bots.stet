@@ -26,6 +26,7 @@ pub fn is_bot(player: Str) -> Bool {
 // This is given no other player's pairs, so it can't cheat. `seed` settles ties.
 pub fn choose(hand: Hand, braid: Braid, seed: Int) -> Crossing {
   claim braid.allows(result)
+  claim never panics
 
   var options = braid.allowed_crossings(), rng = random.new(seed)
   rng.shuffle(edit options)

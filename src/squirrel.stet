@@ -17,6 +17,17 @@ data Squirrel { id: Text, seen: Int, pick: Size }
 
 Squirrel is backend.Change {
   fn save(self, user: User, edit db: State, edit tx: Tx) {
+    // Any other player can move a stalled walk on, whichever crossing is drawn.
+    claim succeeds
+      == (old db.walks.get(@id) is some(was)
+        and was.is_dealt
+        and was.crossings.size == @seen
+        and @seen < 18
+        and was.players.has(user.id)
+        and not was.is_turn_of(user.id)
+        and old tx.now >= was.moved_at + was.pace.turn_time)
+    claim never panics except [store.panic_key_has_wrong_type]
+
     var walk = access.overdue_walk(db, user, @id, @seen, tx.now)
     options = Braid.after(walk.crossings).allowed_crossings()
     walk.squirrel_turns.push(walk.crossings.size)

@@ -1,7 +1,7 @@
 // Taking a turn.
 import calls
 import server/backend { Tx, User }
-import ../share/braid { Braid, Crossing, Gap, Way }
+import ../share/braid { Braid, Crossing, Gap, Way, may_follow }
 import ./access
 import ./bots
 import ./state { State }
@@ -16,6 +16,21 @@ export mutation cross(
   gap: Gap,
   way: Way,
 ) {
+  // The player whose turn it is can make any allowed crossing on the braid that they saw.
+  claim succeeds
+    == (old db.walks.get(id) is some(was)
+      and was.is_turn_of(user.id)
+      and was.crossings.size == seen
+      and may_follow(was.crossings, Crossing { gap, way }))
+
+  // The exception is the store's own test of its keys, which a proof can't see past.
+  claim never panics except [store.panic_key_has_wrong_type]
+
+  // What's saved is the crossing that they chose.
+  claim if succeeds and old db.walks.get(id) is some(was) {
+    db.walks.get(id) is some(saved) and saved.crossings == was.crossings + [Crossing { gap, way }]
+  }
+
   var walk = access.walk_on_own_turn(db, user, id, seen)
   walk.cross(Crossing { gap, way }, tx.now)
   db.walks.put(id, walk)

@@ -49,6 +49,11 @@ pub fn Walk.next_bot(self) -> Text? {
   if bots.is_bot(player) { player } else { none }
 }
 
+// Claims use this and not `next_player`, so that a mistake there can't hide itself.
+pub spec fn Walk.is_turn_of(self, player: Str) -> Bool {
+  @is_dealt and @crossings.size < 18 and @players[@crossings.size % @players.size] == player
+}
+
 // When the time for the present turn is up.
 pub fn Walk.due_at(self) -> Moment { @moved_at + @pace.turn_time }
 
