@@ -23,6 +23,11 @@ pub type State {
 
 pub State is store.Tables
 
+// Whether `hand` is what's saved for that player of that walk.
+pub spec fn State.holds(self, id: Text, player: Text, hand: Hand) -> Bool {
+  @hands.get((id, player)) == Private(player, hand)
+}
+
 pub const database = saved_state.Database<State>.new()
 
 // Users sign in with an email address that they've shown is theirs. Their session is in a cookie.

@@ -35,6 +35,29 @@ pub data ShownWalk {
 }
 
 export query show(user: User, db: State, now: Now, id: Text) -> ShownWalk {
+  // Its players, and nobody else, are shown its real braid, seats and turn.
+  claim succeeds == (db.walks.get(id) is some(saved) and saved.players.has(user.id))
+  claim if succeeds and db.walks.get(id) is some(saved) {
+    result.crossings == saved.crossings
+      and result.squirrel_turns == saved.squirrel_turns
+      and (result.stage == :finished) == (saved.crossings.size == 18)
+      and result.seats.map(seat => seat.player) == saved.players
+      and every seat in result.seats {
+        seat.is_mine == (seat.player == user.id) and seat.is_next == saved.is_turn_of(seat.player)
+      }
+  }
+
+  // They're shown their own pairs, and everyone's at the end. Until then, they're shown no others.
+  claim if succeeds {
+    every seat in result.seats {
+      if seat.player == user.id or result.crossings.size == 18 {
+        every hand: Hand { (seat.hand == hand) == db.holds(id, seat.player, hand) }
+      } else {
+        seat.hand is none
+      }
+    }
+  }
+
   walk = access.walk(db, user, id)
   seats = walk.players.map(player => Seat {
     player,
