@@ -28,6 +28,17 @@ pub spec fn State.holds(self, id: Text, player: Text, hand: Hand) -> Bool {
   @hands.get((id, player)) == Private(player, hand)
 }
 
+// `rules` proves that every change keeps this true, and `invariants` checks it of older rows.
+spec fn State.has_every_hand(self) -> Bool {
+  every id: Text {
+    if @walks.row(id) is some(walk) and walk.is_dealt {
+      every player in walk.players { @hands.row((id, player))?.owner == player }
+    }
+  }
+}
+
+pub proof fn new_state_has_every_hand() { claim State {}.has_every_hand() }
+
 pub const database = saved_state.Database<State>.new()
 
 // Users sign in with an email address that they've shown is theirs. Their session is in a cookie.
@@ -104,6 +115,11 @@ pub State is saved_state.Stored {
 
     kept_hands = tx.keeps_rule("pairs come with the deal, and never change", fixed_hands)
     proved require kept_hands
+
+    // Only the tests that break a rule on purpose skip the proof (package.stet).
+    if not tx.skips_proof {
+      proved require if before.has_every_hand() { after.has_every_hand() }
+    }
   }
 
   // A release also tests this on the rows that it starts with.
