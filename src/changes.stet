@@ -52,6 +52,19 @@ pub fn is_in_turn(was: Walk?, saved: Walk?, user_id: Text, now: Moment) -> Bool 
   is_time_up and earlier.players.has(user_id) and walk.squirrel_turns.has(turn)
 }
 
+// `is_in_turn` demands a mark on a crossing that one player makes for another. This allows no other
+// change to the marks.
+pub fn marks_just_the_squirrels(was: Walk?, saved: Walk?, user_id: Text) -> Bool {
+  walk = saved else return true
+  earlier = was else return walk.squirrel_turns.is_empty()
+  if walk.squirrel_turns == earlier.squirrel_turns { return true }
+  turn = earlier.crossings.size
+  walk.squirrel_turns == earlier.squirrel_turns + [turn]
+    and walk.crossings.size > turn
+    and earlier.players.has(user_id)
+    and earlier.players[turn % earlier.players.size] != user_id
+}
+
 pub fn gives_each_turn_its_time(was: Walk?, saved: Walk?, now: Moment) -> Bool {
   (some(earlier), some(walk)) = (was, saved) else return true
   is_new_turn = walk.is_dealt != earlier.is_dealt or walk.crossings.size != earlier.crossings.size

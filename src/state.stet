@@ -99,6 +99,13 @@ pub State is saved_state.Stored {
     kept_turns = tx.keeps_rule("nobody takes another player's turn", turns)
     proved require kept_turns
 
+    marks = walks.all_changes(
+      before.walks,
+      (_, was, saved) => changes.marks_just_the_squirrels(was, saved, user_id),
+    )
+    kept_marks = tx.keeps_rule("just the squirrels' crossings are marked, and stay so", marks)
+    proved require kept_marks
+
     times = walks.all_changes(
       before.walks,
       (_, was, saved) => changes.gives_each_turn_its_time(was, saved, now),

@@ -153,6 +153,27 @@ test "a squirrel needs a player of that walk, a turn whose time is up, and a mar
   expect broken_by_squirrel("bo", 60s, is_marked: false) == rule
 }
 
+test "just the squirrels' crossings are marked, and stay so" {
+  rule = "just the squirrels' crossings are marked, and stay so"
+
+  // A mark on a crossing that its player chose: as it's made, afterward or in advance.
+  expect broken_by_squirrel("ann", 60s) == rule
+  expect broken_by_walk(after([over(0)]), "bo", walk => walk.squirrel_turns.push(each(0, 1)))
+    == rule
+  marked = Walk { ..gathering().walks.get("w") else never, players: ["ann"], squirrel_turns: [0] }
+  expect broken_rule(State {}, "ann", db => db.walks.put("w", marked)) == rule
+
+  // A mark that's dropped, by itself or with the next crossing.
+  var db = after([over(0)])
+  _ = db.walks.update("w", walk => walk.squirrel_turns.push(0))
+  expect broken_by_walk(db, "ann", walk => walk.squirrel_turns.clear()) == rule
+  expect broken_by_walk(db, "bo", walk => { walk.crossings = [over(0), over(1)] }) == ""
+  expect broken_by_walk(db, "bo", walk => {
+    walk.crossings = [over(0), over(1)]
+    walk.squirrel_turns.clear()
+  }) == rule
+}
+
 test "every turn gets its full time" {
   rule = "every turn gets its full time"
   expect broken_by_walk(dealt(), "bo", walk => { walk.moved_at = Moment.epoch() - 1h }) == rule
