@@ -29,6 +29,10 @@ pub fn Pair.has(self, dog: Dog) -> Bool { @first == dog or @second == dog }
 pub fn Pair.title(self) -> Text { "{@first.title} & {@second.title}" }
 
 pub fn all_pairs() -> List<Pair> {
+  claim every i in 0..result.size {
+    every j in 0..i { result[i] != result[j] }
+  }
+
   var pairs = List<Pair>()
   for i, first in Dog.all {
     for second in Dog.all[i + 1..] { pairs.push(Pair { first, second }) }

@@ -8,6 +8,15 @@ pub data Hand { entwine: Pair, apart: Pair } where entwine != apart
 
 pub Hand is Json
 
+pub fn Hand.overlaps(self, other: Hand) -> Bool {
+  claim result == any pair in [@entwine, @apart] { [other.entwine, other.apart].has(pair) }
+
+  @entwine == other.entwine
+    or @entwine == other.apart
+    or @apart == other.entwine
+    or @apart == other.apart
+}
+
 // How tangled a pair is, whichever way round.
 pub fn twists(braid: Braid, pair: Pair) -> Int {
   claim result == max(braid.count(pair), -braid.count(pair))

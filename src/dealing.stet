@@ -18,8 +18,17 @@ export mutation deal(_user: User, id: Text, players: Seen<List<Text>>) -> After<
 
 // Draws enough hands for a full walk from one deck, so no pair is dealt twice.
 fn draw_hands() -> List<Hand> {
+  claim result.size == max_players and are_from_one_deck(result)
+
   var deck = dogs.all_pairs(), hands = List<Hand>()
   for _ in 0..max_players {
+    invariant are_from_one_deck(hands)
+    invariant every i in 0..deck.size {
+      every j in 0..i { deck[i] != deck[j] }
+    }
+
+    invariant every hand in hands { not deck.has(hand.entwine) and not deck.has(hand.apart) }
+
     entwine = deck.swap_remove(Random.below(deck.size))
     apart = deck.swap_remove(Random.below(deck.size))
     hands.push(Hand { entwine, apart })
@@ -28,10 +37,23 @@ fn draw_hands() -> List<Hand> {
   hands
 }
 
-data Deal { id: Text, players: Seen<List<Text>>, hands: List<Hand>, cut: Size }
+spec fn are_from_one_deck(hands: [Hand]) -> Bool {
+  every i in 0..hands.size {
+    every j in 0..i { not hands[i].overlaps(hands[j]) }
+  }
+}
+
+type Deal { id: Text, players: Seen<List<Text>>, hands: List<Hand>, cut: Size }
+  claim @hands.size == max_players and are_from_one_deck(@hands)
 
 Deal is backend.Change {
   fn save(self, user: User, edit db: State, edit tx: Tx) {
+    claim if succeeds {
+      every key: (Text, Text) {
+        identical(db.hands.row(key), (old db).hands.row(key)) or db.shares_no_pair(key.0, key.1)
+      }
+    }
+
     var walk = access.hosted_walk(db, user, @id)
     walk.check_is_gathering()
     @players.check_unchanged(
@@ -40,7 +62,14 @@ Deal is backend.Change {
     )
     if walk.players.size < min_players { fail calls.invalid("A walk needs at least two players.") }
 
+    spec arrivals = walk.players
     for seat, player in walk.players {
+      invariant every i in 0..seat { db.holds(@id, arrivals[i], @hands[i]) }
+      invariant every key: (Text, Text) {
+        identical(db.hands.row(key), (old db).hands.row(key))
+          or (key.0 == @id and arrivals.has(key.1))
+      }
+
       db.hands.insert((@id, player), Private(player, @hands[seat]))
     }
 
@@ -48,6 +77,12 @@ Deal is backend.Change {
     walk.players = walk.players[first..] + walk.players[..first]
     walk.is_dealt = true
     walk.moved_at = tx.now
+    prove every player in walk.players { arrivals.has(player) }
     db.walks.put(@id, walk)
+    prove every i in 0..arrivals.size {
+      access.hand(db, arrivals[i], @id, arrivals[i]) == @hands[i]
+    }
+
+    prove every i in 0..arrivals.size { db.shares_no_pair(@id, arrivals[i]) }
   }
 }

@@ -13,12 +13,23 @@ import server/http
 import server/private_rows
 import server/saved_state
 import ./access
+import ./home
 import ./routes
 import ./secrecy
 import ./state { database }
+import ./turns
+import ./walks
 
 // Only access.hand can look at a saved secret pair.
 claim never uses private_rows.read_as except [access.hand]
+
+// It takes its caller's word for who is looking, so only these may call it.
+claim never uses access.hand except [
+  walks.show,
+  home.past_walks,
+  turns.cross_for_bot,
+  state.State.invariants,
+]
 
 fn main() {
   system.private_file_modes()  // so that this machine's other users can't read what it saves

@@ -5,6 +5,7 @@ import server/private_rows { Private }
 import server/saved_state
 import server/store
 import ../share/scoring { Hand }
+import ./access
 import ./changes
 import ./walk { Walk, WalkIndexes }
 
@@ -138,5 +139,19 @@ pub State is saved_state.Stored {
     })
 
     checks.guard_rule("every player of a dealt walk has their own pairs", all_dealt)
+
+    one_deck = hands.all_changes(before.hands, (key, _, _) => after.shares_no_pair(key.0, key.1))
+    kept_deck = checks.keeps_rule("no pair is dealt twice in a walk", one_deck)
+    proved require kept_deck
   }
+}
+
+// This opens each hand as its own player, so main.stet lets only `invariants` call it.
+pub fn State.shares_no_pair(self, id: Text, player: Text) -> Bool {
+  walk = @walks.get(id) else return true
+  own = access.hand(self, player, id, player) else return true
+  walk.players.all(other => {
+    other == player
+      or not (access.hand(self, other, id, other) is some(hand) and own.overlaps(hand))
+  })
 }

@@ -67,14 +67,15 @@ test "only the host removes others or calls a walk off" {
   expect broken_rule(gathering(), "bo", db => db.walks.remove("w")) == rule
 }
 
-fn hand_of(player: Str, entwine: Pair) -> Private<Hand> {
-  Private(player, Hand { entwine, apart: Pair(:echo, :fig) })
+// No two seats have a pair in common.
+fn sample_hand(seat: Int) -> Hand {
+  Hand { entwine: dogs.all_pairs()[2 * seat], apart: dogs.all_pairs()[2 * seat + 1] }
 }
 
 fn deal(edit db: State) {
   _ = db.walks.update("w", walk => { walk.is_dealt = true })
-  for player in db.walks.get("w")?.players else [] {
-    db.hands.put(("w", player), hand_of(player, Pair(:alfie, :fig)))
+  for seat, player in db.walks.get("w")?.players else [] {
+    db.hands.put(("w", player), Private(player, sample_hand(seat)))
   }
 }
 
@@ -95,7 +96,7 @@ test "only the host deals, and that fixes the players" {
 
 test "pairs come with the deal, and never change" {
   rule = "pairs come with the deal, and never change"
-  easier = hand_of("ann", Pair(:alfie, :biscuit))
+  easier = Private("ann", Hand { entwine: Pair(:echo, :fig), apart: Pair(:alfie, :fig) })
   expect broken_rule(gathering(), "ann", db => db.hands.put(("w", "ann"), easier)) == rule
   expect broken_rule(dealt(), "ann", db => db.hands.put(("w", "ann"), easier)) == rule
   expect broken_rule(dealt(), "ann", db => db.hands.remove(("w", "bo"))) == rule
@@ -183,4 +184,13 @@ test "every turn gets its full time" {
 test "every player of a dealt walk has their own pairs" {
   expect broken_by_walk(gathering(), "ann", walk => { walk.is_dealt = true })
     == "every player of a dealt walk has their own pairs"
+}
+
+test "no pair is dealt twice in a walk" {
+  (anns, spare) = (each(sample_hand(0).entwine, sample_hand(0).apart), Pair(:echo, :fig))
+  bos = each(Hand { entwine: anns, apart: spare }, Hand { entwine: spare, apart: anns })
+  expect broken_rule(gathering(), "ann", db => {
+    deal(edit db)
+    db.hands.put(("w", "bo"), Private("bo", bos))
+  }) == "no pair is dealt twice in a walk"
 }
