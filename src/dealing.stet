@@ -43,10 +43,10 @@ spec fn are_from_one_deck(hands: [Hand]) -> Bool {
   }
 }
 
-type Deal { id: Text, players: Seen<List<Text>>, hands: List<Hand>, cut: Size }
+pub type Deal { id: Text, players: Seen<List<Text>>, hands: List<Hand>, cut: Size }
   claim @hands.size == max_players and are_from_one_deck(@hands)
 
-Deal is backend.Change {
+pub Deal is backend.Change {
   fn save(self, user: User, edit db: State, edit tx: Tx) {
     claim if succeeds {
       every key: (Text, Text) {

@@ -16,9 +16,9 @@ export mutation start(_user: User, title: Title, pace: Pace = :brisk) -> After<S
   After(Start { title, pace, code: codes.draw() })
 }
 
-data Start { title: Title, pace: Pace, code: Text }
+pub data Start { title: Title, pace: Pace, code: Text }
 
-Start is backend.Change {
+pub Start is backend.Change {
   fn save(self, user: User, edit db: State, edit tx: Tx) -> Text {
     check_walk_limit(db, user)
     id = tx.new_id()
@@ -72,9 +72,9 @@ export mutation remove(_user: User, id: Text, player: Text) -> After<Removal, ()
   After(Removal { id, player, new_code: codes.draw() })
 }
 
-data Removal { id: Text, player: Text, new_code: Text }
+pub data Removal { id: Text, player: Text, new_code: Text }
 
-Removal is backend.Change {
+pub Removal is backend.Change {
   fn save(self, user: User, edit db: State, edit tx: Tx) {
     var walk = access.hosted_walk(db, user, @id)
     if not walk.players.has(@player) { return }

@@ -13,9 +13,9 @@ export mutation walk_again(_user: User, id: Text) -> After<Rematch, Text> {
   After(Rematch { id, code: codes.draw() })
 }
 
-data Rematch { id: Text, code: Text }
+pub data Rematch { id: Text, code: Text }
 
-Rematch is backend.Change {
+pub Rematch is backend.Change {
   fn save(self, user: User, edit db: State, edit tx: Tx) -> Text {
     last = access.walk(db, user, @id)
     if last.stage() != :finished { fail calls.invalid("Finish this walk first.") }

@@ -1,12 +1,17 @@
 // Proofs that the secret pairs stay secret. Nothing calls them. Each makes the same call in two
-// worlds, which differ only in one hidden hand. Add any new query to its list here.
-import server/backend { Now, User }
+// worlds, which differ only in one hidden hand. Add any new query or mutation here.
+import server/backend { Now, Tx, User }
 import server/private_rows { Private }
+import ../share/braid { Gap, Way }
 import ../share/scoring { Hand }
 import ./account
+import ./dealing { Deal }
 import ./home { OpenWalk, PastWalk }
-import ./lobby { Invitation }
+import ./lobby { Invitation, Removal, Start }
+import ./rematch { Rematch }
+import ./squirrel { Squirrel }
 import ./state { State }
+import ./turns
 import ./walks { ShownWalk }
 
 // Other pairs that a player of the walk `id` might have been dealt.
@@ -61,4 +66,113 @@ pub fn queries_hide_pairs(
   here = outcome(() => query.run(user, db, now))
   there = outcome(() => query.run(user, other, now))
   proof_only(identical(here, there))
+}
+
+// What any mutation is given, and the hand to swap.
+pub data Trial { db: State, user: User, tx: Tx, swap: Swap }
+
+// Nor does it make a difference to a mutation's reply or refusal, or to the walks and names that
+// it saves, where a query could show it later.
+fn Trial.hides_pairs<T, E>(self, mutate: fn(edit State, edit Tx) -> T fails E) -> ProofOnly<Bool>
+    fails nothing {
+  other = other_world(@db, @user.id, @swap) else return proof_only(true)
+  (here, saved_here) = try_out(copy @db, copy @tx, mutate)
+  (there, saved_there) = try_out(other, copy @tx, mutate)
+  proof_only(identical(here, there) and look_alike(saved_here, saved_there))
+}
+
+fn try_out<T, E>(
+  take db: State,
+  take tx: Tx,
+  mutate: fn(edit State, edit Tx) -> T fails E,
+) -> (Outcome<T, E>, State) {
+  // allow(lost-edit): this is a dry run.
+  reply = mutate(edit db, edit tx) catch refusal { return (:refused(refusal), db) }
+  (:replied(reply), db)
+}
+
+spec fn look_alike(one: State, other: State) -> Bool {
+  // A new table won't compile until it's listed here.
+  State { names, walks: saved, hands: _ } = one
+  identical(names, other.names) and identical(saved, other.walks)
+}
+
+// Each mutation has its own proof, since one for them all is too long a search. Those that draw
+// random numbers do so before they read anything, so their proofs take any change that's drawn.
+
+pub fn start_hides_pairs(trial: Trial, change: Start) -> ProofOnly<Bool> {
+  claim result
+
+  trial.hides_pairs((db, tx) => change.save(trial.user, edit db, edit tx))
+}
+
+pub fn join_hides_pairs(trial: Trial, code: Text) -> ProofOnly<Bool> {
+  claim result
+
+  trial.hides_pairs((db, _) => lobby.join(trial.user, edit db, code))
+}
+
+pub fn add_bot_hides_pairs(trial: Trial, id: Text) -> ProofOnly<Bool> {
+  claim result
+
+  trial.hides_pairs((db, _) => lobby.add_bot(trial.user, edit db, id))
+}
+
+pub fn leave_hides_pairs(trial: Trial, id: Text) -> ProofOnly<Bool> {
+  claim result
+
+  trial.hides_pairs((db, _) => lobby.leave(trial.user, edit db, id))
+}
+
+pub fn remove_hides_pairs(trial: Trial, change: Removal) -> ProofOnly<Bool> {
+  claim result
+
+  trial.hides_pairs((db, tx) => change.save(trial.user, edit db, edit tx))
+}
+
+pub fn call_off_hides_pairs(trial: Trial, id: Text) -> ProofOnly<Bool> {
+  claim result
+
+  trial.hides_pairs((db, _) => lobby.call_off(trial.user, edit db, id))
+}
+
+pub fn deal_hides_pairs(trial: Trial, change: Deal) -> ProofOnly<Bool> {
+  claim result
+
+  trial.hides_pairs((db, tx) => change.save(trial.user, edit db, edit tx))
+}
+
+pub fn cross_hides_pairs(trial: Trial, id: Text, seen: Int, gap: Gap, way: Way) -> ProofOnly<Bool> {
+  claim result
+
+  trial.hides_pairs((db, tx) => turns.cross(trial.user, edit db, edit tx, id, seen, gap, way))
+}
+
+pub fn squirrel_hides_pairs(trial: Trial, change: Squirrel) -> ProofOnly<Bool> {
+  claim result
+
+  trial.hides_pairs((db, tx) => change.save(trial.user, edit db, edit tx))
+}
+
+pub fn walk_again_hides_pairs(trial: Trial, change: Rematch) -> ProofOnly<Bool> {
+  claim result
+
+  trial.hides_pairs((db, tx) => change.save(trial.user, edit db, edit tx))
+}
+
+// A computer player makes the same crossing whatever pairs anyone else has.
+pub fn bots_ignore_others_pairs(db: State, tx: Tx, id: Text, swap: Swap) -> ProofOnly<Bool>
+    fails nothing {
+  claim result
+
+  bot = db.walks.get(id)?.next_player() else return proof_only(true)
+  other = other_world(db, bot, swap) else return proof_only(true)
+  (here, there) = (after_bots_turn(copy db, copy tx, id), after_bots_turn(other, copy tx, id))
+  proof_only(look_alike(here, there))
+}
+
+fn after_bots_turn(take db: State, take tx: Tx, id: Text) -> State {
+  // allow(lost-edit): this is a dry run.
+  turns.cross_for_bot(edit db, edit tx, id)
+  db
 }

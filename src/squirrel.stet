@@ -13,9 +13,9 @@ export mutation call(_user: User, id: Text, seen: Int) -> After<Squirrel, ()> {
   After(Squirrel { id, seen, pick: Random.below(picks) })
 }
 
-data Squirrel { id: Text, seen: Int, pick: Size }
+pub data Squirrel { id: Text, seen: Int, pick: Size }
 
-Squirrel is backend.Change {
+pub Squirrel is backend.Change {
   fn save(self, user: User, edit db: State, edit tx: Tx) {
     // Any other player can move a stalled walk on, whichever crossing is drawn.
     claim succeeds
