@@ -80,6 +80,33 @@ test "a record adds up several walks, and lists the latest to end first" with sc
   })
 }
 
+test "a record has the last hundred walks to end, and an older one still opens"
+    with scenarios, test_tabs {
+  set_time_limit(5m)
+  play(() => {
+    (ann, bo) = (joined("ann"), joined("bo"))
+
+    // The first to start is the last to end, so it's the second that drops off the record.
+    slow = dealt([ann, bo], gathered(ann, [bo]))
+    var latest_first = List<Text>()
+    for _ in 0..100 {
+      game = dealt([ann, bo], gathered(ann, [bo]))
+      game.make(sample_walk())
+      latest_first.insert(0, game.id)
+      wait(1s)
+    }
+
+    expect ann.send(Server.home.past_walks()).map(walk => walk.id) == latest_first
+    slow.make(sample_walk())
+    expect ann.send(Server.home.past_walks()).map(walk => walk.id) == [slow.id] + latest_first[..99]
+
+    tab = bo.open_tab("/")
+    expect tab.is_visible("Your last 100 walks") and tab.texts(css(".stats dd"))[0] == "100"
+    tab.visit("/walks/{latest_first[99]}")
+    expect tab.texts(css(".standings h3")).sorted() == ["ann", "bo"]
+  })
+}
+
 test "nobody is on more than thirty unfinished walks" with scenarios {
   play(() => {
     (ann, bo) = (joined("ann"), joined("bo"))
