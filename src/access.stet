@@ -11,6 +11,11 @@ import ./walk { Walk }
 
 // The user's walks that haven't ended, newest first, each with its id.
 pub fn open_walks(db: State, user: User) -> List<(Text, Walk)> {
+  claim every id: Text, found: Walk {
+    result.has((id, found))
+      == (db.walks.get(id) == found and found.players.has(user.id) and found.crossings.size < 18)
+  }
+
   db.walks.all_with_key(it => it.open, user.id).reversed().to_list()
 }
 
@@ -57,6 +62,12 @@ pub fn overdue_walk(db: State, user: User, id: Text, seen: Int, now: Moment) -> 
 
 // The walk that a code leads to, with its id. After the deal, a code only works for the players.
 pub fn invited_walk(db: State, user: User, code: Str) -> (Text, Walk) {
+  claim if succeeds {
+    db.walks.get(result.0) == result.1
+      and codes.key(result.1.code) == codes.key(code)
+      and (not result.1.is_dealt or result.1.players.has(user.id))
+  }
+
   (id, found) = db.walks.find(it => it.code, codes.key(code))
     else fail calls.not_found("No walk has that code. Ask the host for the latest one.")
   if not found.players.has(user.id) { found.check_is_gathering() }

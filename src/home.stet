@@ -3,7 +3,7 @@ import fields
 import server/backend { User }
 import ../share/braid { Braid }
 import ../share/dogs { Dog }
-import ../share/scoring
+import ../share/scoring { Hand }
 import ./access
 import ./account { name_of }
 import ./state { State }
@@ -48,12 +48,29 @@ export query past_walks(user: User, db: State) -> List<PastWalk> {
 }
 
 fn past_walk(db: State, user: User, id: Text, walk: Walk) -> PastWalk {
+  // The score and the place are this player's own.
+  spec braid = Braid.after(walk.crossings)
+  claim every hand: Hand {
+    if db.holds(id, user.id, hand) { result.score == hand.score(braid) }
+  }
+
+  claim result.place
+    == 1 + walk.players.count(
+      player => access.hand(db, user.id, id, player) is some(hand)
+        and hand.score(braid) > result.score
+    )
+
   hands = walk.players.map(player => {
     access.hand(db, user.id, id, player) else panic("a finished walk shows every hand")
   })
 
+  prove hands.size == walk.players.size
+  prove every i in 0..hands.size { access.hand(db, user.id, id, walk.players[i]) == hands[i] }
   seat = walk.players.find(user.id) else panic("it's one of their own walks")
   standing = scoring.standings(hands, Braid.after(walk.crossings))[seat]
+  prove db.holds(id, user.id, hands[seat])
+  prove standing.score == hands[seat].score(braid)
+  prove standing.place == 1 + hands.count(hand => hand.score(braid) > standing.score)
   rivals = walk.players.filter(player => player != user.id).map(player => name_of(db, player))
   PastWalk {
     id,

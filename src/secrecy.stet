@@ -1,18 +1,18 @@
 // Proofs that the secret pairs stay secret. Nothing calls them. Each makes the same call in two
-// worlds, which differ only in one hidden hand. Add any new query or mutation here.
+// worlds, which differ only in one hidden hand. Give any new query or mutation a proof here.
 import server/backend { Now, Tx, User }
 import server/private_rows { Private }
 import ../share/braid { Gap, Way }
 import ../share/scoring { Hand }
 import ./account
 import ./dealing { Deal }
-import ./home { OpenWalk, PastWalk }
-import ./lobby { Invitation, Removal, Start }
+import ./home
+import ./lobby { Removal, Start }
 import ./rematch { Rematch }
 import ./squirrel { Squirrel }
 import ./state { State }
 import ./turns
-import ./walks { ShownWalk }
+import ./walks
 
 // Other pairs that a player of the walk `id` might have been dealt.
 pub data Swap { id: Text, player: Text, hand: Hand }
@@ -32,40 +32,47 @@ fn outcome<T, E>(call: fn() -> T fails E) -> Outcome<T, E> {
   :replied(call() catch refusal { return :refused(refusal) })
 }
 
-pub type Query = show(id: Text) | open_walks | past_walks | invitation(code: Text) | my_name
-
-type Reply =
-  | walk(ShownWalk)
-  | open(List<OpenWalk>)
-  | past(List<PastWalk>)
-  | invitation(Invitation)
-  | name(Text)
-
-fn Query.run(self, user: User, db: State, now: Now) -> Reply {
-  match self {
-    :show(id) => :walk(walks.show(user, db, now, id))
-    :open_walks => :open(home.open_walks(user, db))
-    :past_walks => :past(home.past_walks(user, db))
-    :invitation(code) => :invitation(lobby.invitation(user, db, code))
-    :my_name => :name(account.my_name(user, db))
-  }
-}
-
-// Until a walk ends, giving one of its players any other pairs makes no difference to what anyone
-// else is shown, or to how they're refused.
-pub fn queries_hide_pairs(
+// Until a walk ends, giving one of its players any other pairs makes no difference to what a query
+// shows anyone else, or to how they're refused.
+fn query_hides_pairs<T, E>(
   db: State,
   user: User,
-  now: Now,
-  query: Query,
   swap: Swap,
+  ask: fn(State) -> T fails E,
 ) -> ProofOnly<Bool> fails nothing {
+  other = other_world(db, user.id, swap) else return proof_only(true)
+  (here, there) = (outcome(() => ask(db)), outcome(() => ask(other)))
+  proof_only(identical(here, there))
+}
+
+pub fn show_hides_pairs(db: State, user: User, swap: Swap, now: Now, id: Text) -> ProofOnly<Bool> {
   claim result
 
-  other = other_world(db, user.id, swap) else return proof_only(true)
-  here = outcome(() => query.run(user, db, now))
-  there = outcome(() => query.run(user, other, now))
-  proof_only(identical(here, there))
+  query_hides_pairs(db, user, swap, world => walks.show(user, world, now, id))
+}
+
+pub fn open_walks_hides_pairs(db: State, user: User, swap: Swap) -> ProofOnly<Bool> {
+  claim result
+
+  query_hides_pairs(db, user, swap, world => home.open_walks(user, world))
+}
+
+pub fn past_walks_hides_pairs(db: State, user: User, swap: Swap) -> ProofOnly<Bool> {
+  claim result
+
+  query_hides_pairs(db, user, swap, world => home.past_walks(user, world))
+}
+
+pub fn invitation_hides_pairs(db: State, user: User, swap: Swap, code: Text) -> ProofOnly<Bool> {
+  claim result
+
+  query_hides_pairs(db, user, swap, world => lobby.invitation(user, world, code))
+}
+
+pub fn my_name_hides_pairs(db: State, user: User, swap: Swap) -> ProofOnly<Bool> {
+  claim result
+
+  query_hides_pairs(db, user, swap, world => account.my_name(user, world))
 }
 
 // What any mutation is given, and the hand to swap.
@@ -97,9 +104,8 @@ spec fn look_alike(one: State, other: State) -> Bool {
   identical(names, other.names) and identical(saved, other.walks)
 }
 
-// Each mutation has its own proof, since one for them all is too long a search. Those that draw
-// random numbers do so before they read anything, so their proofs take any change that's drawn.
-
+// A mutation that draws random numbers does so before it reads anything, so its proof takes any
+// change that could be drawn.
 pub fn start_hides_pairs(trial: Trial, change: Start) -> ProofOnly<Bool> {
   claim result
 

@@ -103,6 +103,15 @@ pub data WalkIndexes {
 
 pub WalkIndexes is store.Indexes<Text, Walk> {
   fn add_keys(edit self, _id: Text, walk: Walk) {
+    claim every player: Text {
+      @open.has(player)
+        == (old @open.has(player) or (walk.players.has(player) and walk.crossings.size < 18))
+    }
+
+    claim every key: Text {
+      @code.has(key) == (old @code.has(key) or key == codes.key(walk.code))
+    }
+
     @code.add_unique(codes.key(walk.code))
     if walk.next_bot() is not none { @bot_turn.add(walk.moved_at + bots.thinking_time) }
     for player in walk.players {
