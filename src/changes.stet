@@ -25,6 +25,25 @@ pub fn only_the_host_removes(was: Walk?, saved: Walk?, user_id: Text) -> Bool {
   earlier.players.all(player => player == user_id or walk.players.has(player))
 }
 
+pub fn keeps_the_hosts_seat(was: Walk?, saved: Walk?) -> Bool {
+  walk = saved else return true
+  if was is some(earlier) and not earlier.players.has(earlier.host_id) { return true }
+  walk.players.has(walk.host_id)
+}
+
+pub fn lets_a_stranger_only_join(was: Walk?, saved: Walk?, user_id: Text) -> Bool {
+  earlier = was else return true
+  if earlier.players.has(user_id) { return true }
+  walk = saved else return false
+
+  // The server isn't a player either, and only makes the bots' crossings.
+  if user_id == "" and earlier.is_dealt {
+    return walk == Walk { ..earlier, crossings: walk.crossings, moved_at: walk.moved_at }
+  }
+
+  walk.players == earlier.players + [user_id] and walk == Walk { ..earlier, players: walk.players }
+}
+
 pub fn is_dealt_once_by_host(was: Walk?, saved: Walk?, user_id: Text) -> Bool {
   walk = saved else return true
   earlier = was else return not walk.is_dealt

@@ -81,6 +81,11 @@ pub State is saved_state.Stored {
     kept_removals = tx.keeps_rule("only the host removes others or calls a walk off", removals)
     proved require kept_removals
 
+    stays =
+      walks.all_changes(before.walks, (_, was, saved) => changes.keeps_the_hosts_seat(was, saved))
+    kept_stays = tx.keeps_rule("a host stays on their walk", stays)
+    proved require kept_stays
+
     deals = walks.all_changes(
       before.walks,
       (_, was, saved) => changes.is_dealt_once_by_host(was, saved, user_id),
@@ -113,6 +118,13 @@ pub State is saved_state.Stored {
     )
     kept_times = tx.keeps_rule("every turn gets its full time", times)
     proved require kept_times
+
+    strangers = walks.all_changes(
+      before.walks,
+      (_, was, saved) => changes.lets_a_stranger_only_join(was, saved, user_id),
+    )
+    kept_strangers = tx.keeps_rule("a stranger changes a walk only by joining it", strangers)
+    proved require kept_strangers
 
     fixed_hands = hands.all_changes(before.hands, (key, was, saved) => {
       if saved is none { return not walks.has(key.0) }

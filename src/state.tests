@@ -67,6 +67,25 @@ test "only the host removes others or calls a walk off" {
   expect broken_rule(gathering(), "bo", db => db.walks.remove("w")) == rule
 }
 
+test "a host stays on their walk" {
+  rule = "a host stays on their walk"
+  expect broken_by_walk(gathering(), "ann", walk => { walk.players = ["bo"] }) == rule
+  deserted = Walk { ..gathering().walks.get("w") else never, players: [] }
+  expect broken_rule(State {}, "ann", db => db.walks.put("w", deserted)) == rule
+}
+
+test "a stranger changes a walk only by joining it" {
+  rule = "a stranger changes a walk only by joining it"
+  (db, stranger) = (if each(true, false) { gathering() } else { dealt() }, each("cy", ""))
+  expect broken_by_walk(db, "ann", walk => { walk.code = "B" }) == ""
+  expect broken_by_walk(db, stranger, walk => { walk.code = "B" }) == rule
+  expect broken_by_walk(gathering(), "cy", walk => { walk.players = ["cy", "ann", "bo"] }) == rule
+  expect broken_by_walk(gathering(), "cy", walk => {
+    walk.players = ["ann", "bo", "cy"]
+    walk.title = "Cy's pond"
+  }) == rule
+}
+
 // No two seats have a pair in common.
 fn sample_hand(seat: Int) -> Hand {
   Hand { entwine: dogs.all_pairs()[2 * seat], apart: dogs.all_pairs()[2 * seat + 1] }
