@@ -94,7 +94,7 @@ export mutation call_off(user: User, edit db: State, id: Text) {
 }
 
 pub fn check_walk_limit(db: State, user: User) {
-  if access.open_walks(db, user).size >= max_open_walks {
+  if db.walks.count_by(it => it.open, user.id) >= max_open_walks {
     fail calls.invalid(
       "You're on {max_open_walks} walks already. Finish, leave or call off one first."
     )

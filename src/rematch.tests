@@ -5,7 +5,7 @@ import ../share/braid { sample_walk }
 import ./account { joined }
 import ./dealing { deal_as }
 import ./game_page { open_as }
-import ./lobby { shown }
+import ./lobby { gathered, shown }
 import ./main { play }
 import ./turns { Game, set_off }
 
@@ -64,5 +64,14 @@ test "only its players go round again, and only after the end" {
     expect again(game, 0) fails e and e.message == "Finish this walk first."
     game.make(sample_walk())
     expect joined("mal").send(Server.rematch.walk_again(game.id)) fails e and e.kind is :not_found
+  })
+}
+
+test "a finished walk doesn't count toward the thirty, but going round again does" {
+  play(() => {
+    game = finished()
+    for _ in 0..30 { _ = gathered(game.players[0], []) }
+    if each(false, true) { _ = again(game, 1) }
+    expect again(game, 0) fails e and e.message.contains("You're on 30 walks already.")
   })
 }

@@ -5,6 +5,7 @@ import server/private_rows { Private }
 import server/saved_state
 import server/store
 import ../share/scoring { Hand }
+import ../share/setup { max_open_walks }
 import ./access
 import ./changes
 import ./walk { Walk, WalkIndexes }
@@ -125,6 +126,13 @@ pub State is saved_state.Stored {
     )
     kept_strangers = tx.keeps_rule("a stranger changes a walk only by joining it", strangers)
     proved require kept_strangers
+
+    // Nobody else can put a person on a walk, so only the caller's count can have gone up.
+    open_now = walks.count_by(it => it.open, user_id)
+    in_limit =
+      open_now <= max_open_walks or open_now <= before.walks.count_by(it => it.open, user_id)
+    kept_limit = tx.keeps_rule("nobody is on too many unfinished walks", in_limit)
+    proved require kept_limit
 
     fixed_hands = hands.all_changes(before.hands, (key, was, saved) => {
       if saved is none { return not walks.has(key.0) }

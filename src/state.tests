@@ -213,3 +213,13 @@ test "no pair is dealt twice in a walk" {
     db.hands.put(("w", "bo"), Private("bo", bos))
   }) == "no pair is dealt twice in a walk"
 }
+
+test "nobody is on too many unfinished walks" {
+  alone = Walk { ..gathering().walks.get("w") else never, players: ["ann"] }
+  var db = State {}
+  for i in 0..29 { db.walks.put("{i}", Walk { ..alone, code: "{i}" }) }
+  expect broken_rule(db, "ann", it => it.walks.put("w", alone)) == ""
+  db.walks.put("29", Walk { ..alone, code: "29" })
+  expect broken_rule(db, "ann", it => it.walks.put("w", alone))
+    == "nobody is on too many unfinished walks"
+}
