@@ -60,6 +60,24 @@ test "a bot keeps its pairs secret, and takes its turn even after a restart" wit
   })
 }
 
+test "a bot takes its turn after two seconds, and never calls a squirrel" with scenarios {
+  play(() => {
+    ann = joined("ann")
+    id = gathered(ann, [])
+    ann.send(Server.lobby.add_bot(id))
+    deal_as(ann, id)
+    wait(5m)
+    before = shown(ann, id)
+    made = before.crossings.size
+    expect made == if before.seats[0].is_bot { 1 } else { 0 }
+    ann.send(Server.turns.cross(id, made, 0, before.crossings.last()?.way else :over))
+    wait(1.8s)
+    expect shown(ann, id).crossings.size == made + 1
+    wait(400ms)
+    expect shown(ann, id).crossings.size == made + 2
+  })
+}
+
 test "someone plays a whole walk against two bots, who come round again" with scenarios, test_tabs {
   play(() => {
     tab = joined("ann").open_tab("/")

@@ -1,13 +1,13 @@
 import tasks
 import test_tabs { css }
 import server/scenarios { move_clock, wait }
-import ../share/braid { over }
+import ../share/braid { Crossing, over }
 import ./account { joined }
 import ./dealing { deal_as }
 import ./game_page { open_as }
-import ./lobby { shown }
+import ./lobby { gathered, shown }
 import ./main { play }
-import ./turns { set_off }
+import ./turns { dealt, set_off }
 
 with scenarios
 
@@ -43,6 +43,25 @@ test "a turn's time comes from the walk's pace, and starts at the deal" with tes
     expect waiting.send(Server.squirrel.call(id, 0)) fails e and e.message.contains("isn't up")
     move_clock(10s)
     waiting.send(Server.squirrel.call(id, 0))
+  })
+}
+
+test "squirrels can finish a walk, and may make any crossing" {
+  play(() => {
+    (ann, bo) = (joined("ann"), joined("bo"))
+    var made = List<Crossing>()
+    for _ in 0..8 {
+      game = dealt([ann, bo], gathered(ann, [bo]))
+      for turn in 0..18 {
+        move_clock(1m)
+        game.players[(turn + 1) % 2].send(Server.squirrel.call(game.id, turn))
+      }
+
+      expect shown(ann, game.id).squirrel_turns == List.filled_by(18, turn => turn)
+      made.extend(game.crossings())
+    }
+
+    expect Set.of(made).size == 10
   })
 }
 

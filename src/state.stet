@@ -26,7 +26,7 @@ pub type State {
 pub State is store.Tables
 
 // Whether `hand` is what's saved for that player of that walk.
-pub spec fn State.holds(self, id: Text, player: Text, hand: Hand) -> Bool {
+pub spec fn State.holds(self, id: Str, player: Str, hand: Hand) -> Bool {
   @hands.get((id, player)) == Private(player, hand)
 }
 

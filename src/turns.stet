@@ -2,6 +2,7 @@
 import calls
 import server/backend { Tx, User }
 import ../share/braid { Braid, Crossing, Gap, Way, may_follow }
+import ../share/scoring { Hand }
 import ./access
 import ./bots
 import ./state { State }
@@ -38,6 +39,16 @@ export mutation cross(
 
 // The server runs this once a bot has had its time to think.
 pub fn cross_for_bot(edit db: State, edit tx: Tx, id: Str) {
+  // It plays for the pairs that it was dealt.
+  claim if old db.walks.get(id) is some(was) and was.next_player() is some(player) {
+    every own: Hand {
+      if (old db).holds(id, player, own) {
+        db.walks.get(id)?.crossings.last()
+          == bots.choose(own, Braid.after(was.crossings), tx.now.ms())
+      }
+    }
+  }
+
   var walk = db.walks.get(id) else panic("a walk that's due is there")
   bot = walk.next_bot() else panic("a walk is only due on a bot's turn")
   hand = access.hand(db, bot, id, bot) else panic("every player is dealt a hand")
