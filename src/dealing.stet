@@ -48,6 +48,16 @@ pub type Deal { id: Text, players: Seen<List<Text>>, hands: List<Hand>, cut: Siz
 
 pub Deal is backend.Change {
   fn save(self, user: User, edit db: State, edit tx: Tx) {
+    // Turns go in the order that people joined, starting from whoever was drawn.
+    claim if succeeds and old db.walks.get(@id) is some(was) {
+      db.walks.get(@id) is some(saved)
+        and saved.players.size == was.players.size
+        and every seat in 0..was.players.size {
+          saved.players[seat] == was.players[(@cut % was.players.size + seat) % was.players.size]
+        }
+    }
+
+    // `State.invariants` needs this of each hand that's saved.
     claim if succeeds {
       every key: (Text, Text) {
         identical(db.hands.row(key), (old db).hands.row(key)) or db.shares_no_pair(key.0, key.1)

@@ -38,6 +38,25 @@ test "each player, even the host, is shown their own pairs and no others" with s
   })
 }
 
+test "the host and a guest can each be dealt any pair" with scenarios {
+  play(() => {
+    players = [joined("ann"), joined("bo")]
+    var seen = Set<(Int, dogs.Pair)>()
+    for _ in 0..150 {
+      id = gathered(players[0], players[1..])
+      deal_as(players[0], id)
+      for i, player in players {
+        hand = shown(player, id).seats.first_where(seat => seat.is_mine)?.hand else never
+        _ = seen.add((i, hand.entwine))
+      }
+
+      players[0].send(Server.lobby.call_off(id))
+    }
+
+    expect seen.size == 2 * 15
+  })
+}
+
 test "anyone may be drawn to go first" with scenarios {
   play(() => {
     (ann, guests) = (joined("ann"), [joined("bo"), joined("cy")])
