@@ -144,6 +144,14 @@ pub State is saved_state.Stored {
     kept_hands = tx.keeps_rule("pairs come with the deal, and never change", fixed_hands)
     proved require kept_hands
 
+    cleared = walks.all_changes(before.walks, (id, was, saved) => {
+      (some(removed), none) = (was, saved) else return true
+      removed.players.all(player => not hands.has((id, player)))
+    })
+
+    kept_cleared = tx.keeps_rule("a walk that's called off takes its pairs with it", cleared)
+    proved require kept_cleared
+
     // Only the tests that break a rule on purpose skip the proof (package.stet).
     if not tx.skips_proof {
       proved require if before.has_every_hand() { after.has_every_hand() }

@@ -121,6 +121,14 @@ test "pairs come with the deal, and never change" {
   expect broken_rule(dealt(), "ann", db => db.hands.remove(("w", "bo"))) == rule
 }
 
+test "a walk that's called off takes its pairs with it" {
+  (cleared, rule) = each((2, ""), (1, "a walk that's called off takes its pairs with it"))
+  expect broken_rule(dealt(), "ann", db => {
+    for player in ["ann", "bo"][..cleared] { db.hands.remove(("w", player)) }
+    db.walks.remove("w")
+  }) == rule
+}
+
 fn after(crossings: List<Crossing>) -> State {
   var db = dealt()
   _ = db.walks.update("w", walk => { walk.crossings = crossings })
