@@ -1,13 +1,17 @@
+import calls { Seen }
 import server/access_test { Customer }
-import server/scenarios { anonymous }
+import server/scenarios { TestClient, anonymous }
 import server/two_worlds
 import ../share/braid { sample_walk }
 import ./account { joined, mailed_code }
-import ./lobby { shown }
+import ./dealing
+import ./lobby { gathered, shown }
 import ./main { play }
+import ./rematch
 import ./squirrel
 import ./turns { dealt, set_off }
 import ./reset
+import ./walks
 
 // This fails if a user can see or change what's another's. It finds each export by itself.
 test "each route keeps users apart" with scenarios {
@@ -35,6 +39,38 @@ test "a stranger can't tell what has happened on a walk" with scenarios {
       outsider.send(Server.reset.send_link("forgetful{i}@example.com"))
       outsider.send(Server.reset.set_password(mailed_code("forgetful{i}", since), "a-new-password"))
     }
+  })
+}
+
+// What `client` is told by each call that takes a walk's id.
+fn refusals(client: TestClient, id: Text) -> List<(Int, Text)> {
+  replies = [
+    client.post_call(Server.walks.show(id)),
+    client.post_call(Server.lobby.add_bot(id)),
+    client.post_call(Server.lobby.leave(id)),
+    client.post_call(Server.lobby.remove(id, "gizmo")),
+    client.post_call(Server.lobby.call_off(id)),
+    client.post_call(Server.dealing.deal(id, Seen.of(List<Text>()))),
+    client.post_call(Server.turns.cross(id, 0, 0, :over)),
+    client.post_call(Server.squirrel.call(id, 0)),
+    client.post_call(Server.rematch.walk_again(id)),
+  ]
+
+  replies.map(reply => (Int(reply.status()), Text(reply.body)))
+}
+
+test "a stranger is refused just as if the walk didn't exist, at every stage" with scenarios {
+  play(() => {
+    (ann, bo, stranger) = (joined("ann"), joined("bo"), joined("mal"))
+    ids = List.filled_by(4, _ => gathered(ann, [bo]))
+    ann.send(Server.lobby.call_off(ids[0]))
+    _ = dealt([ann, bo], ids[2])
+    dealt([ann, bo], ids[3]).make(sample_walk())
+    scenarios.move_clock(1m)
+
+    missing = refusals(stranger, "no-such-walk")
+    expect missing.all(((status, _)) => status == 404)
+    for id in ids { expect refusals(stranger, id) == missing }
   })
 }
 
