@@ -3,6 +3,9 @@
 pub type Title = Text
   where not it.is_blank() and it.char_count() <= 60, "Name the walk, in up to 60 characters."
 
+expect Title.of("é".repeat(60)) is not none
+expect Title.of("a".repeat(61)) is none and Title.of(" ") is none
+
 // How long a player has for a turn before the others may call a squirrel.
 pub table Pace | turn_time: Duration | title: Str {
   brisk        | 1m                  | "Brisk: a minute a turn"

@@ -17,3 +17,9 @@ pub fn draw() -> Text {
 pub fn key(typed: Str) -> Text { typed.upper_ascii().replace("-", "").replace(" ", "") }
 
 expect key(" k7qm 2x9d") == key("K7QM-2X9D")
+
+test "each of a code's eight characters is drawn from the whole alphabet" {
+  drawn = List.filled_by(1000, _ => key(draw()))
+  expect Set.of(drawn).size == 1000
+  for i in 0..8 { expect Set.of(drawn.map(code => code[i])).size == 31 }
+}

@@ -7,7 +7,7 @@ import ./dealing { deal_as }
 import ./game_page { open_as }
 import ./lobby { gathered, shown }
 import ./main { play }
-import ./turns { Game, set_off }
+import ./turns { Game, dealt, set_off }
 
 with scenarios
 
@@ -73,5 +73,23 @@ test "a finished walk doesn't count toward the thirty, but going round again doe
     for _ in 0..30 { _ = gathered(game.players[0], []) }
     if each(false, true) { _ = again(game, 1) }
     expect again(game, 0) fails e and e.message.contains("You're on 30 walks already.")
+  })
+}
+
+test "the next walk has the same name and pace, and is offered until it's full" {
+  play(() => {
+    (ann, bo) = (joined("ann"), joined("bo"))
+    id = ann.send(Server.lobby.start("Up the hill", :leisurely))
+    _ = bo.send(Server.lobby.join(shown(ann, id).code))
+    dealt([ann, bo], id).make(sample_walk())
+    next = shown(bo, bo.send(Server.rematch.walk_again(id)))
+    expect next.title == "Up the hill" and next.pace == :leisurely and next.is_hosting
+    for _ in 0..5 {
+      expect shown(ann, id).rematch_host == "bo"
+      bo.send(Server.lobby.add_bot(next.id))
+    }
+
+    expect shown(ann, id).rematch_host is none
+    expect ann.send(Server.rematch.walk_again(id)) != next.id
   })
 }

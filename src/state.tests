@@ -16,6 +16,11 @@ fn broken_rule(
   if tx.broken_rule is some(rule) { "{rule.text()}" } else { "" }
 }
 
+test "a name has up to 30 characters" {
+  expect UserName.of("é".repeat(30)) is not none
+  expect UserName.of("a".repeat(31)) is none and UserName.of(" ") is none
+}
+
 test "nobody can set someone else's name" {
   expect broken_rule(State {}, "ann", db => db.names.put("ann", "Ann")) == ""
   expect broken_rule(State {}, "bo", db => db.names.put("ann", "Ann"))
