@@ -76,9 +76,13 @@ pub fn invited_walk(db: State, user: User, code: Str) -> (Text, Walk) {
 
 // The walk that follows `last`, if the user is on it or could still join it.
 pub fn rematch(db: State, user: User, last: Walk) -> Walk? {
+  // Someone who was removed from it can't come straight back this way.
+  claim if result is some(found) and last.uninvited.has(user.id) { found.players.has(user.id) }
+
   (_, next) = try db.walks.find(it => it.code, codes.key(try last.rematch_code))
   has_room = not next.is_dealt and next.players.size < max_players
-  if has_room or next.players.has(user.id) { next } else { none }
+  may_join = has_room and not last.uninvited.has(user.id)
+  if may_join or next.players.has(user.id) { next } else { none }
 }
 
 // Returns `player`'s pairs, if the viewer may see them. Nothing else can look inside a saved hand.

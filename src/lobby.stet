@@ -78,8 +78,15 @@ pub Removal is backend.Change {
   fn save(self, user: User, edit db: State, edit tx: Tx) {
     var walk = access.hosted_walk(db, user, @id)
     if not walk.players.has(@player) { return }
-    walk.code = @new_code
+    old_code = replace(edit walk.code, @new_code)
     db.walks.put(@id, without_player(walk, @player))
+
+    // If it follows another walk, the rest of that one's players are still offered it.
+    last_id = walk.follows else return
+    last = access.walk(db, user, last_id)
+    if last.rematch_code != old_code { return }
+    uninvited = last.players.filter(player => player == @player or last.uninvited.has(player))
+    db.walks.put(last_id, Walk { ..last, rematch_code: @new_code, uninvited })
   }
 }
 

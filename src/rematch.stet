@@ -31,10 +31,11 @@ pub Rematch is backend.Change {
       code: @code,
       players: [user.id] + last.players.filter(player => is_bot(player)),
       moved_at: tx.now,
+      follows: @id,
     }
 
     next_id = tx.new_id()
-    db.walks.put(@id, Walk { ..last, rematch_code: @code })
+    db.walks.put(@id, Walk { ..last, rematch_code: @code, uninvited: [] })
     db.walks.insert(next_id, next)
     next_id
   }

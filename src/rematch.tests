@@ -93,3 +93,22 @@ test "the next walk has the same name and pace, and is offered until it's full" 
     expect ann.send(Server.rematch.walk_again(id)) != next.id
   })
 }
+
+test "removing someone from the next walk doesn't take the offer from the others" {
+  play(() => {
+    game = finished()
+    (host, id, _) = (game.players[0], again(game, 0), again(game, 1))
+    host.send(Server.lobby.add_bot(id))
+    for seat in shown(host, id).seats[1..] {
+      host.send(Server.lobby.remove(id, seat.player))
+      expect shown(game.players[1], game.id).rematch_host is none
+      expect shown(game.players[2], game.id).rematch_host == game.names[0]
+    }
+
+    expect again(game, 2) == id
+
+    // The removal was only from that walk.
+    host.send(Server.lobby.call_off(id))
+    expect again(game, 2) == again(game, 1)
+  })
+}

@@ -27,6 +27,8 @@ pub data Walk {
   squirrel_turns: List<Int> = [],  // Which of the crossings were random, counting from 0.
   moved_at: Moment,                // When it was started, dealt or last given a crossing.
   rematch_code: Text? = none,      // The invitation to the walk that follows this one.
+  uninvited: List<Text> = [],      // Which of the players have been removed from that walk.
+  follows: Text? = none,           // The id of the walk that this one follows.
 } where if is_dealt { players.size >= min_players } else { crossings.size == 0 }
 
 pub type Stage = gathering | walking | finished
