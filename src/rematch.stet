@@ -31,6 +31,7 @@ pub Rematch is backend.Change {
       code: @code,
       players: [user.id] + last.players.filter(player => is_bot(player)),
       moved_at: tx.now,
+      uninvited: [],
       follows: @id,
     }
 
