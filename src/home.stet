@@ -60,12 +60,8 @@ fn past_walk(db: State, user: User, id: Text, walk: Walk) -> PastWalk {
         and hand.score(braid) > result.score
     )
 
-  hands = walk.players.map(player => {
-    access.hand(db, user.id, id, player) else panic("a finished walk shows every hand")
-  })
-
-  prove hands.size == walk.players.size
-  prove every i in 0..hands.size { access.hand(db, user.id, id, walk.players[i]) == hands[i] }
+  shown = walk.players.map(player => access.hand(db, user.id, id, player))
+  hands = shown.map(hand => hand else panic("a finished walk shows every hand"))
   seat = walk.players.find(user.id) else panic("it's one of their own walks")
   standing = scoring.standings(hands, Braid.after(walk.crossings))[seat]
   prove db.holds(id, user.id, hands[seat])
