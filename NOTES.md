@@ -16,17 +16,17 @@ Each has the answer that the app goes by for now.
 - A visitor can read how to play, create an account and sign in, and nothing else.
 - Anyone who is signed in can start a walk, and is its host. Nobody is in charge of the site.
 - Someone who has a walk's invitation sees its name, its pace and who is coming, and can join until the pairs are dealt.
-- Only a walk's players see anything more of it. To anyone else, it doesn't exist.
+- Only a walk's players see anything more of it. To anyone else, it doesn't exist, and they can change it only by joining.
 - Nobody is put in a walk by someone else, and nobody has two seats in one.
 - Only the host deals, adds a computer player, removes someone else, or calls the walk off.
 
 ### The game
 - A walk is played by two to six, and its players and their order are fixed once the pairs are dealt.
-- Each player is dealt one pair to entwine and a different pair to keep apart, and those never change.
+- Each player is dealt one pair to entwine and a different pair to keep apart, and those never change. No pair is dealt twice in a walk.
 - Nobody sees another player's pairs until the walk ends, not even the host. Then all of its players see all of them.
 - A computer player goes by its own pairs and the braid, and nothing else.
 - A turn swaps two neighboring dogs. Left over right adds one to that pair's count, left under right subtracts one, and no other count changes.
-- Nobody takes another person's turn, except by calling "Squirrel!" after their time is up.
+- Nobody takes another person's turn, except by calling "Squirrel!" after their time is up. Just those crossings are marked as a squirrel's, and they stay marked.
 - Nobody directly undoes the previous crossing.
 - A crossing is never changed or taken back, and is never made on a braid that its player hadn't seen.
 - A walk ends after exactly eighteen crossings, and a finished walk is never removed.

@@ -15,23 +15,43 @@ It needs Node 22.15 or later for the first two. [NOTES.md](NOTES.md) has the rul
 - site/ is the page. game_view.stet puts a walk's screen together, and park.stet draws the braid.
 
 ## What's proved
-- **The braid.** A crossing swaps two neighbors, adds one to their count for over or subtracts one for under, and changes nothing else. What counts as undoing is just what would put the dogs and their count back.
-- **The end.** A walk takes a crossing exactly when it has been dealt, has fewer than eighteen, and the crossing doesn't undo the last.
-- **The score** is the first pair's twists less the second's, whatever their signs, and first place goes to just those whom nobody outscored.
-- **The secrets.** Until a walk ends, what the server sends for a walk's screen is the same whatever pairs the other players have. One function alone can open a saved hand, and does so only for its owner, or for a fellow player after the end. That its two other callers, a player's record and a computer's turn, ask as the right player is only tested.
+- **The braid.** A crossing swaps two neighbors, adds one to their count for over or subtracts one for under, and changes nothing else. The lineup and the counts after any list of crossings are the ones that this rule leads to. What counts as undoing is just what would put the dogs and their count back.
+- **The choices.** The crossings that the page's buttons, the squirrel and the computer players choose from are just those that the server takes. There are ten at first, and then always nine.
+- **A turn.** A player's crossing is taken exactly when the walk is dealt and has fewer than eighteen, it's their turn, they've seen every crossing so far, and it doesn't undo the last. What's saved is the crossing that they chose. Once their time is up, any other player who has seen every crossing can call a squirrel.
+- **The score** is the first pair's twists less the second's, whatever their signs. Each row of the standings has its own seat's pairs and score, and its place is one more than the number who scored more. A past walk in a player's record has their own score and place.
+- **What's sent for a walk's screen.** Only its players get it. It has the saved crossings, the seats and whose turn it is. From the deal it has the player's own pairs and no others, and at the end it has everyone's.
+- **The secrets.** Until a walk ends, another player's pairs make no difference to what any query, or any mutation of a walk, replies, to how it refuses, or to the walks and names that it saves. A computer player chooses by its own pairs, and makes the same crossing whatever the others have. Nothing can open a saved hand but a walk's screen, a player's record, a computer's turn and the store's own check.
+- **The deal** keeps the order in which people joined, starting from whoever is drawn.
 - **Whatever anyone calls:**
-  - Nobody is put in a walk by someone else.
-  - Only the host deals, adds a computer player, removes others or calls a walk off.
-  - The deal fixes the players, their order and their pairs.
-  - Nobody takes another's turn, except a fellow player after its full time, and that's marked as a squirrel.
-  - No crossing is changed, and no finished walk is removed.
+  - Nobody is put in a walk by someone else, or gets onto more than 30 unfinished ones.
+  - Someone who isn't on a walk can change it only by joining it.
+  - Only the host deals, adds a computer player, removes others or calls a walk off, and the host never leaves.
+  - The deal gives every player pairs, with no pair dealt twice. It fixes the players, their order and their pairs.
+  - Nobody takes another's turn, except a fellow player after its full time. Just those crossings are marked as a squirrel's, and no mark is ever dropped.
+  - No crossing is changed, and no finished walk is removed. One that's called off takes its players' pairs with it.
 
-These take Stet's libraries, such as its store and its sign-in, on trust.
+### Where the proofs stop
+- They take Stet's libraries, such as its store and its sign-in, on trust.
+- They end at what the server sends and what share/ works out. What the page makes of that is only tested.
+- They're about calls that don't panic. A player's crossing, a squirrel and a computer's choice are also proved not to, apart from one check inside the store.
+- The proofs of secrecy say nothing of timing, or of the mutations for accounts and passwords. src/secrecy.stet has one for each call, so a new call isn't covered until it's added there.
+- "Whatever anyone calls" is about changes. Rows that another release saved only get the checks below.
 
 ## What's checked or tested
-Every save checks that a walk has at most six players, none of them twice, and that a dealt walk has at least two, each with two different pairs.
+These are checked as it runs:
+- Every save checks that a walk has at most six players, none of them twice, that a dealt walk has at least two, each with two different pairs, and that nobody sets someone else's name.
+- Every save also checks the rules under "Whatever anyone calls".
+- A release won't start on saved rows in which a dealt player has no pairs, or a pair was dealt twice in a walk.
 
-The rest is only tested: all that the page shows, including the drawing; the shuffle; the computer players; invitations and going round again; that the player whose turn it is can take it; that the pairs do get shown at the end; and that a stranger learns nothing of a walk. The tests include stale screens, races, lost replies, crashes and restarts.
+The rest is only tested:
+- All that the page shows, including the drawing.
+- That the shuffle, the first player, a squirrel's crossing and a code vary as they should. The tests look for every outcome, and not for even odds.
+- That a computer player takes its turn, after two seconds, and plays well.
+- That a fair request to start, join, leave, deal, call off or go round again is accepted, and what an invitation and a next walk have in them. That a code lets a stranger in only before the deal is proved.
+- The order and the wording of a player's lists, which walks are in their record, its limit of 100, and that older ones still open. That their open walks are found, and nobody else's, is proved.
+- That a stranger can't tell that a walk exists or what has happened on it, and that a visitor can only reach the accounts.
+
+The tests include stale screens, races, lost replies, crashes and restarts.
 
 ## Stet's page parts
 It uses the starter's look, data_table, dialog, menus, toasts, avatar, icons and relative_time. It leaves these:
