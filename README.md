@@ -44,7 +44,7 @@ These are checked as it runs:
 - A release won't start on saved rows in which a dealt player has no pairs, or a pair was dealt twice in a walk.
 
 The rest is only tested:
-- All that the page shows, including the drawing.
+- All that the page shows, including the drawing, and which name goes with each seat.
 - That the shuffle, the first player, a squirrel's crossing and a code vary as they should. The tests look for every outcome, and not for even odds.
 - That a computer player takes its turn, after two seconds, and plays well.
 - That a fair request to start, join, leave, deal, call off or go round again is accepted, and what an invitation and a next walk have in them. That a code lets a stranger in only before the deal is proved.
