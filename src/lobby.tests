@@ -79,6 +79,18 @@ test "only the host removes someone, who can't come back by the old code" {
   })
 }
 
+test "a friend's invitation still works after the host removes a bot to make room" {
+  play(() => {
+    (ann, bo) = (joined("ann"), joined("bo"))
+    id = gathered(ann, [])
+    joining = Server.lobby.join(shown(ann, id).code)
+    for _ in 0..5 { ann.send(Server.lobby.add_bot(id)) }
+    expect bo.send(joining) fails e and e.message == "This walk is full."
+    ann.send(Server.lobby.remove(id, "gizmo"))
+    expect bo.send(joining) == id
+  })
+}
+
 test "a guest can leave, and only the host can call the walk off" {
   play(() => {
     (ann, bo) = (joined("ann"), joined("bo"))
