@@ -44,6 +44,14 @@ pub fn lets_a_stranger_only_join(was: Walk?, saved: Walk?, user_id: Text) -> Boo
   walk.players == earlier.players + [user_id] and walk == Walk { ..earlier, players: walk.players }
 }
 
+// A new code breaks every invitation that's been sent, which is only worth it to keep a person out.
+pub fn keeps_its_code(was: Walk?, saved: Walk?, user_id: Text) -> Bool {
+  (some(earlier), some(walk)) = (was, saved) else return true
+  walk.code == earlier.code or earlier.players.any(player => {
+    player != user_id and not is_bot(player) and not walk.players.has(player)
+  })
+}
+
 pub fn is_dealt_once_by_host(was: Walk?, saved: Walk?, user_id: Text) -> Bool {
   walk = saved else return true
   earlier = was else return not walk.is_dealt

@@ -127,6 +127,13 @@ pub State is saved_state.Stored {
     kept_strangers = tx.keeps_rule("a stranger changes a walk only by joining it", strangers)
     proved require kept_strangers
 
+    invitations = walks.all_changes(
+      before.walks,
+      (_, was, saved) => changes.keeps_its_code(was, saved, user_id),
+    )
+    kept_invitations = tx.keeps_rule("a code only changes when a person is removed", invitations)
+    proved require kept_invitations
+
     // Nobody else can put a person on a walk, so only the caller's count can have gone up.
     open_now = walks.count_by(it => it.open, user_id)
     in_limit =

@@ -2,6 +2,7 @@
 // would notice if a rule were weakened or removed.
 import ../share/braid { Crossing, over }
 import ../share/dogs { Pair }
+import ./walk { Players }
 
 // Returns the rule that `user_id` would break by making this edit, or "" if it's allowed.
 fn broken_rule(
@@ -82,13 +83,31 @@ test "a host stays on their walk" {
 test "a stranger changes a walk only by joining it" {
   rule = "a stranger changes a walk only by joining it"
   (db, stranger) = (if each(true, false) { gathering() } else { dealt() }, each("cy", ""))
-  expect broken_by_walk(db, "ann", walk => { walk.code = "B" }) == ""
+  expect broken_by_walk(db, "ann", walk => { walk.title = "Hill" }) == ""
+  expect broken_by_walk(db, stranger, walk => { walk.title = "Hill" }) == rule
   expect broken_by_walk(db, stranger, walk => { walk.code = "B" }) == rule
   expect broken_by_walk(gathering(), "cy", walk => { walk.players = ["cy", "ann", "bo"] }) == rule
   expect broken_by_walk(gathering(), "cy", walk => {
     walk.players = ["ann", "bo", "cy"]
     walk.title = "Cy's pond"
   }) == rule
+}
+
+fn broken_by_new_code(user_id: Str, remaining: Players) -> Text {
+  var db = gathering()
+  _ = db.walks.update("w", walk => { walk.players = ["ann", "bo", "gizmo"] })
+  broken_by_walk(db, user_id, walk => {
+    walk.players = remaining
+    walk.code = "B"
+  })
+}
+
+test "a code only changes when a person is removed" {
+  rule = "a code only changes when a person is removed"
+  expect broken_by_new_code("ann", ["ann", "gizmo"]) == ""
+  expect broken_by_new_code("ann", ["ann", "bo"]) == rule
+  expect broken_by_new_code("bo", ["ann", "gizmo"]) == rule
+  expect broken_by_new_code(each("ann", "bo"), ["ann", "bo", "gizmo"]) == rule
 }
 
 // No two seats have a pair in common.
