@@ -67,7 +67,7 @@ export mutation leave(user: User, edit db: State, id: Text) {
   db.walks.put(id, without_player(access.walk(db, user, id), user.id))
 }
 
-// The walk gets a new code, or else whoever was removed could come straight back.
+// Removing a person gives the walk a new code, or else they could come straight back.
 export mutation remove(_user: User, id: Text, player: Text) -> After<Removal, ()> {
   After(Removal { id, player, new_code: codes.draw() })
 }
@@ -78,6 +78,11 @@ pub Removal is backend.Change {
   fn save(self, user: User, edit db: State, edit tx: Tx) {
     var walk = access.hosted_walk(db, user, @id)
     if not walk.players.has(@player) { return }
+    if bots.is_bot(@player) {
+      db.walks.put(@id, without_player(walk, @player))
+      return
+    }
+
     old_code = replace(edit walk.code, @new_code)
     db.walks.put(@id, without_player(walk, @player))
 
