@@ -112,3 +112,15 @@ test "removing someone from the next walk doesn't take the offer from the others
     expect again(game, 2) == again(game, 1)
   })
 }
+
+test "someone who was removed from the next walk can't take its place in the offer" {
+  play(() => {
+    game = finished()
+    (host, id, _) = (game.players[0], again(game, 0), again(game, 1))
+    host.send(Server.lobby.remove(id, shown(host, id).seats[1].player))
+    own = again(game, 1)
+    if each(false, true) { game.players[1].send(Server.lobby.call_off(own)) }
+    expect shown(game.players[2], game.id).rematch_host == game.names[0]
+    expect again(game, 2) == id
+  })
+}
