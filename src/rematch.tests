@@ -8,6 +8,7 @@ import ./game_page { open_as }
 import ./lobby { gathered, shown }
 import ./main { play }
 import ./turns { Game, dealt, set_off }
+import ./walks
 
 with scenarios
 
@@ -122,5 +123,78 @@ test "someone who was removed from the next walk can't take its place in the off
     if each(false, true) { game.players[1].send(Server.lobby.call_off(own)) }
     expect shown(game.players[2], game.id).rematch_host == game.names[0]
     expect again(game, 2) == id
+  })
+}
+
+type SeatNumber = Int where 0 <= it <= 2
+
+// Apart from going round again, each step is done to the walk that's on offer.
+type Step =
+  | go_again(SeatNumber)
+  | join_and_leave(SeatNumber)
+  | join_and_be_removed(SeatNumber)
+  | add_bots
+  | remove_last_bot
+  | deal_it
+  | call_it_off
+
+// The next walk that the players ought to be offered. `host` and `removed` are seats of the last.
+data Offer { id: Text, host: Int, removed: List<Int> = [] }
+
+fn Offer.is_open(self, game: Game) -> Bool {
+  next = game.players[@host].send(Server.walks.show(@id)) catch _ { return false }
+  next.stage == :gathering and next.seats.size < 6
+}
+
+fn Offer.go_again(edit self, game: Game, seat: Int) {
+  (was_open, id) = (@is_open(game), again(game, seat))
+  if was_open {
+    expect (id == @id) == not @removed.has(seat)
+  } else if id != @id {
+    self = Offer { id, host: seat }
+  }
+}
+
+// A step may be refused, as when a host tries to leave.
+fn Offer.take_step(edit self, game: Game, step: Step) {
+  if step is :go_again(seat) | :join_and_leave(seat) | :join_and_be_removed(seat) {
+    @go_again(game, seat)
+  }
+
+  host = game.players[@host]
+  next = host.send(Server.walks.show(@id)) catch _ { return }
+  match step {
+    :go_again(_) => {}
+    :join_and_leave(seat) => _ = game.players[seat].post_call(Server.lobby.leave(@id))
+    :join_and_be_removed(seat) => {
+      guest = next.seats.first_where(it => it.name == game.names[seat]) else return
+      if host.post_call(Server.lobby.remove(@id, guest.player)).status() < 300 {
+        @removed.push(seat)
+      }
+    }
+    :add_bots => for _ in 0..3 { _ = host.post_call(Server.lobby.add_bot(@id)) }
+    :remove_last_bot => {
+      bot = next.seats.last_where(it => it.is_bot) else return
+      _ = host.post_call(Server.lobby.remove(@id, bot.player))
+    }
+    :deal_it => if next.stage == :gathering and next.seats.size > 1 { deal_as(host, @id) }
+    :call_it_off => host.send(Server.lobby.call_off(@id))
+  }
+}
+
+test "while a next walk has room, it's offered to all who haven't been removed from it" (
+  steps: [Step; 20],
+) {
+  play(() => {
+    game = finished()
+    var offer = Offer { id: again(game, 0), host: 0 }
+    for step in steps {
+      offer.take_step(game, step)
+      if not offer.is_open(game) { continue }
+      for seat, player in game.players {
+        expect shown(player, game.id).rematch_host
+          == if offer.removed.has(seat) { none } else { game.names[offer.host] }
+      }
+    }
   })
 }
