@@ -4,7 +4,7 @@ import calls
 import server/backend { User }
 import server/private_rows
 import ../share/scoring { Hand }
-import ../share/setup { max_players, past_walks_listed }
+import ../share/setup { past_walks_listed }
 import ./codes
 import ./state { State }
 import ./walk { Walk }
@@ -79,9 +79,8 @@ pub fn rematch(db: State, user: User, last: Walk) -> Walk? {
   // Someone who was removed from it can't come straight back this way.
   claim if result is some(found) and last.uninvited.has(user.id) { found.players.has(user.id) }
 
-  (_, next) = try db.walks.find(it => it.code, codes.key(try last.rematch_code))
-  has_room = not next.is_dealt and next.players.size < max_players
-  may_join = has_room and not last.uninvited.has(user.id)
+  next = try db.walk_after(last)
+  may_join = next.has_room() and not last.uninvited.has(user.id)
   if may_join or next.players.has(user.id) { next } else { none }
 }
 

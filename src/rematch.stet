@@ -35,8 +35,12 @@ pub Rematch is backend.Change {
       follows: @id,
     }
 
+    // Someone who was removed from the walk that's on offer mustn't take the others away from it.
+    if db.walk_after(last)?.has_room() != true {
+      db.walks.put(@id, Walk { ..last, rematch_code: @code, uninvited: [] })
+    }
+
     next_id = tx.new_id()
-    db.walks.put(@id, Walk { ..last, rematch_code: @code, uninvited: [] })
     db.walks.insert(next_id, next)
     next_id
   }

@@ -8,6 +8,7 @@ import ../share/scoring { Hand }
 import ../share/setup { max_open_walks }
 import ./access
 import ./changes
+import ./codes
 import ./walk { Walk, WalkIndexes }
 
 // A form shows the message that follows each `where`.
@@ -24,6 +25,12 @@ pub type State {
 }
 
 pub State is store.Tables
+
+// The next walk that's on offer to the players of `last`, unless it has been called off.
+pub fn State.walk_after(self, last: Walk) -> Walk? {
+  (_, next) = try @walks.find(it => it.code, codes.key(try last.rematch_code))
+  next
+}
 
 // Whether `hand` is what's saved for that player of that walk.
 pub spec fn State.holds(self, id: Str, player: Str, hand: Hand) -> Bool {

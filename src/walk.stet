@@ -40,6 +40,8 @@ pub fn Walk.stage(self) -> Stage {
   if @crossings.size < crossings_in_a_walk { :walking } else { :finished }
 }
 
+pub fn Walk.has_room(self) -> Bool { not @is_dealt and @players.size < max_players }
+
 // The id of the player whose turn it is.
 pub fn Walk.next_player(self) -> Text? {
   if @stage() == :walking { @players[@crossings.size % @players.size] } else { none }
