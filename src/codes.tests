@@ -1,0 +1,12 @@
+// Nothing limits wrong codes but the server's speed, which was measured at 180,000 a second. This
+// is how long a stranger would take to find any of a thousand lobbies, going by how `drawn` vary.
+pub fn years_to_guess(drawn: [Text]) -> F64 {
+  keys = drawn.map(code => key(code))
+  var possible = 1.0
+  for i in 0..keys[0].size { possible *= F64(Set.of(keys.map(it => it[i])).size) }
+  possible / 1000.0 / 180_000.0 / (365.0 * 24.0 * 3600.0)
+}
+
+test "a stranger can't find a lobby by trying codes" {
+  expect years_to_guess(List.filled_by(1000, _ => draw())) > 10.0
+}
