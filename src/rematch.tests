@@ -3,6 +3,7 @@ import test_tabs { css }
 import server/scenarios { wait }
 import ../share/braid { sample_walk }
 import ./account { joined }
+import ./codes { years_to_guess }
 import ./dealing { deal_as }
 import ./game_page { open_as }
 import ./lobby { gathered, shown }
@@ -123,6 +124,27 @@ test "someone who was removed from the next walk can't take its place in the off
     if each(false, true) { game.players[1].send(Server.lobby.call_off(own)) }
     expect shown(game.players[2], game.id).rematch_host == game.names[0]
     expect again(game, 2) == id
+  })
+}
+
+test "every way that a walk gets a code gives one that can't be guessed" {
+  play(() => {
+    (game, way) = (finished(), each("start", "walk again", "removal"))
+    (host, guest) = (game.players[0], game.players[1])
+    drawn = List.filled_by(120, _ => {
+      id = if way == "start" { gathered(host, []) } else { again(game, 0) }
+      if way == "removal" {
+        _ = guest.send(Server.lobby.join(shown(host, id).code))
+        host.send(Server.lobby.remove(id, shown(host, id).seats[1].player))
+      }
+
+      code = shown(host, id).code
+      host.send(Server.lobby.call_off(id))
+      code
+    })
+
+    expect Set.of(drawn).size == drawn.size
+    expect years_to_guess(drawn) > 10.0
   })
 }
 
