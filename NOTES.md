@@ -36,7 +36,7 @@ Each has the answer that the app goes by for now.
 - Everyone who has the top score wins.
 - Turns go in the order that people joined, starting from whoever is drawn to go first.
 - A player's name has up to 30 characters, and a walk's up to 60.
-- An invitation's code works whatever its case, hyphen or spaces. Removing a person changes the code, so that they can't come straight back, and earlier invitations stop working. Nothing else changes it.
+- An invitation's code has twelve characters, so that nobody can guess one. It works whatever its case, hyphen or spaces. Removing a person changes the code, so that they can't come straight back, and earlier invitations stop working. Nothing else changes it.
 - The host can't leave a walk, but can call it off until it has ended. That removes it for everyone, and shows nobody's pairs.
 - A computer player takes its turn after two seconds.
 - The host chooses a pace of a minute, ten minutes or a day for each turn. Nothing happens by itself when that time is up, and a late crossing counts unless a squirrel was called first. Computer players never call one.

@@ -89,7 +89,7 @@ view JoinForm() {
     <Field
       label="Invitation code"
       name="code"
-      placeholder="K7QM-2X9D"
+      placeholder="K7QM-2X9D-4HTB"
       required
       autocomplete="off"
       autocapitalize="characters"

@@ -4,7 +4,7 @@
   padding: .4rem 1.2rem;
   border: 2px dashed var(--primary);
   border-radius: var(--radius);
-  font: 700 1.9rem ui-monospace, monospace;
+  font: 700 min(1.9rem, 6vw) ui-monospace, monospace;
   letter-spacing: .08em;
   user-select: all;
 }
