@@ -1,6 +1,6 @@
 import tasks
 import test_tabs { css }
-import server/scenarios { wait }
+import server/scenarios { move_clock, wait }
 import ../share/braid { sample_walk }
 import ./account { joined }
 import ./codes { years_to_guess }
@@ -75,6 +75,29 @@ test "a finished walk doesn't count toward the thirty, but going round again doe
     for _ in 0..30 { _ = gathered(game.players[0], []) }
     if each(false, true) { _ = again(game, 1) }
     expect again(game, 0) fails e and e.message.contains("You're on 30 walks already.")
+  })
+}
+
+test "nobody hosts another walk after finishing 500 in a day" {
+  set_time_limit(5m)
+  play(() => {
+    (ann, bo) = (joined("ann"), joined("bo"))
+    var last_id = ""
+    for _ in 0..500 {
+      last_id = gathered(ann, [bo])
+      dealt([ann, bo], last_id).make(sample_walk())
+    }
+
+    move_clock(23h)
+    too_many = "You've finished 500 walks in a day. The dogs need a rest before you host another."
+    expect gathered(ann, []) fails e and e.message == too_many
+    expect bo.send(Server.rematch.walk_again(last_id)) fails e and e.message == too_many
+
+    // Other people can still host, and these two can still be their guests.
+    _ = gathered(joined("cy"), [ann, bo])
+    move_clock(1h)
+    _ = gathered(ann, [])
+    _ = bo.send(Server.rematch.walk_again(last_id))
   })
 }
 
