@@ -19,3 +19,6 @@ pub const max_players = 6
 // These keep the first screen quick, however long someone has been playing.
 pub const max_open_walks = 30
 pub const past_walks_listed = 100
+
+// A finished walk is never removed, so this keeps one account from filling the server.
+pub const max_daily_walks = 500

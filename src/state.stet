@@ -5,7 +5,7 @@ import server/private_rows { Private }
 import server/saved_state
 import server/store
 import ../share/scoring { Hand }
-import ../share/setup { max_open_walks }
+import ../share/setup { max_daily_walks, max_open_walks }
 import ./access
 import ./changes
 import ./codes
@@ -30,6 +30,11 @@ pub State is store.Tables
 pub fn State.walk_after(self, last: Walk) -> Walk? {
   (_, next) = try @walks.find(it => it.code, codes.key(try last.rematch_code))
   next
+}
+
+// How many of that player's walks ended in the 24 hours before `now`.
+pub fn State.finished_in_a_day(self, player: Text, now: Moment) -> Int {
+  @walks.all_by(it => it.finished).under(player).after((player, now - 24h)).count()
 }
 
 // Whether `hand` is what's saved for that player of that walk.
@@ -147,6 +152,13 @@ pub State is saved_state.Stored {
       open_now <= max_open_walks or open_now <= before.walks.count_by(it => it.open, user_id)
     kept_limit = tx.keeps_rule("nobody is on too many unfinished walks", in_limit)
     proved require kept_limit
+
+    rested = walks.all_changes(
+      before.walks,
+      (_, was, _) => was is not none or before.finished_in_a_day(user_id, now) < max_daily_walks,
+    )
+    kept_rested = tx.keeps_rule("nobody hosts a walk after finishing too many in a day", rested)
+    proved require kept_rested
 
     fixed_hands = hands.all_changes(before.hands, (key, was, saved) => {
       if saved is none { return not walks.has(key.0) }

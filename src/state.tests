@@ -255,3 +255,13 @@ test "nobody is on too many unfinished walks" {
   expect broken_rule(db, "ann", it => it.walks.put("w", alone))
     == "nobody is on too many unfinished walks"
 }
+
+test "nobody hosts a walk after finishing too many in a day" {
+  ended = after(List.filled(18, over(0))).walks.get("w") else never
+  alone = Walk { ..gathering().walks.get("w") else never, players: ["ann"] }
+  rule = "nobody hosts a walk after finishing too many in a day"
+  (finished, later, broken) = each((499, 0s, ""), (500, 24h - 1ms, rule), (500, 24h, ""))
+  var db = State {}
+  for i in 0..finished { db.walks.put("{i}", Walk { ..ended, code: "{i}" }) }
+  expect broken_rule(db, "ann", later, it => it.walks.put("w", alone)) == broken
+}
