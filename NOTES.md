@@ -40,5 +40,6 @@ Each has the answer that the app goes by for now.
 - The host can't leave a walk, but can call it off until it has ended. That removes it for everyone, and shows nobody's pairs.
 - A computer player takes its turn after two seconds.
 - The host chooses a pace of a minute, ten minutes or a day for each turn. Nothing happens by itself when that time is up, and a late crossing counts unless a squirrel was called first. Computer players never call one.
-- Nobody is on more than 30 unfinished walks. A player's record covers their last 100 finished walks, and older ones still open by their links.
+- Nobody is on more than 30 unfinished walks. Someone who has finished 500 in the last 24 hours can join another, but not host one.
+- A player's record covers their last 100 finished walks, and older ones still open by their links.
 - "Walk again" starts a new walk with the same name, pace and computer players, and whoever pressed it is its host. The others are offered that walk while it has room, unless they've been removed from it. Someone who can't join it starts another. That only becomes the one on offer if the first is full, dealt or called off.

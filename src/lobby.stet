@@ -1,7 +1,7 @@
 // Gathering the players for a walk.
 import calls
 import server/backend { After, Tx, User }
-import ../share/setup { Pace, Title, max_open_walks, max_players }
+import ../share/setup { Pace, Title, max_daily_walks, max_open_walks, max_players }
 import ./access
 import ./account
 import ./bots { Bot }
@@ -20,7 +20,7 @@ pub data Start { title: Title, pace: Pace, code: Text }
 
 pub Start is backend.Change {
   fn save(self, user: User, edit db: State, edit tx: Tx) -> Text {
-    check_walk_limit(db, user)
+    check_may_host(db, user, tx.now)
     id = tx.new_id()
     db.walks.insert(id, Walk {
       title: @title,
@@ -105,7 +105,18 @@ export mutation call_off(user: User, edit db: State, id: Text) {
   db.walks.remove(id)
 }
 
-pub fn check_walk_limit(db: State, user: User) {
+pub fn check_may_host(db: State, user: User, now: Moment) {
+  claim if succeeds { db.finished_in_a_day(user.id, now) < max_daily_walks }
+
+  check_walk_limit(db, user)
+  if db.finished_in_a_day(user.id, now) >= max_daily_walks {
+    fail calls.invalid(
+      "You've finished {max_daily_walks} walks in a day. The dogs need a rest before you host another."
+    )
+  }
+}
+
+fn check_walk_limit(db: State, user: User) {
   if db.walks.count_by(it => it.open, user.id) >= max_open_walks {
     fail calls.invalid(
       "You're on {max_open_walks} walks already. Finish, leave or call off one first."

@@ -23,7 +23,7 @@ pub Rematch is backend.Change {
       return lobby.join(user, edit db, started.code)
     }
 
-    lobby.check_walk_limit(db, user)
+    lobby.check_may_host(db, user, tx.now)
     next = Walk {
       title: last.title,
       pace: last.pace,
