@@ -60,3 +60,12 @@ test "guests find out when they're removed, or the walk is called off" {
     expect host.address() == "/" and becomes_true(3s, () => kept.is_visible(gone))
   })
 }
+
+test "one player's name can't make the next one's read backwards" {
+  play(() => {
+    ann = joined("ann")
+    id = gathered(ann, [joined("bo", shown_as: "Bo\u{202e}"), joined("cy")])
+    tab = joined("di").open_tab("/join/{shown(ann, id).code}")
+    expect tab.texts(css("main p")).last() == "Coming so far: ann, Bo, cy"
+  })
+}
