@@ -7,6 +7,7 @@ import ./lobby { gathered, shown }
 import ./main { play }
 import ./results_page { sample_scores }
 import ./turns { dealt, set_off }
+import ./rematch
 
 test "a newcomer's walks are listed newest first, until they sign out" with scenarios, test_tabs {
   play(() => {
@@ -127,5 +128,27 @@ test "visitors and players can both read the rules" with scenarios, test_tabs {
     expect tab.has_text(css("dialog"), "Get two secret pairs.")
     tab.click("Got it")
     expect tab.count(css("dialog")) == 0
+  })
+}
+
+test "no screen is sent a name that changes the direction of the text after it" with scenarios {
+  play(() => {
+    // These are all of Unicode's embeddings, overrides and isolates. The marks in the last name
+    // only affect their neighbors, and people who write from right to left need them.
+    controls = "\u{202a}\u{202b}\u{202c}\u{202d}\u{202e}\u{2066}\u{2067}\u{2068}\u{2069}"
+    persian = "علی\u{200c}رضا\u{200f}"
+    (typed, name) = each(("B{controls}o{controls}", "Bo"), (controls, ""), (persian, persian))
+    (ann, bo) = (joined("ann"), joined("bo", shown_as: typed))
+    id = gathered(bo, [ann])
+    invitation = ann.send(Server.lobby.invitation(shown(bo, id).code))
+    expect invitation.host == name and invitation.names == [name, "ann"]
+    expect shown(ann, id).seats.map(seat => seat.name) == [name, "ann"]
+    expect ann.send(Server.home.open_walks())[0].names == [name, "ann"]
+
+    dealt([bo, ann], id).make(sample_walk())
+    _ = bo.send(Server.rematch.walk_again(id))
+    expect ann.send(Server.home.past_walks())[0].rivals == name
+    expect shown(ann, id).rematch_host == name
+    expect bo.send(Server.account.my_name()) == name
   })
 }
