@@ -35,7 +35,7 @@ Each has the answer that the app goes by for now.
 ## Other rules
 - Everyone who has the top score wins.
 - Turns go in the order that people joined, starting from whoever is drawn to go first.
-- A player's name has up to 30 characters, and a walk's up to 60.
+- A player's name has up to 30 characters, and a walk's up to 60. A player's is shown without any invisible characters that would change the direction of the text after it.
 - An invitation's code has twelve characters, so that nobody can guess one. It works whatever its case, hyphen or spaces. Removing a person changes the code, so that they can't come straight back, and earlier invitations stop working. Nothing else changes it.
 - The host can't leave a walk, but can call it off until it has ended. That removes it for everyone, and shows nobody's pairs.
 - A computer player takes its turn after two seconds.

@@ -1,4 +1,5 @@
 // Joining, signing in, and a user's own account.
+import unicode
 import server/backend { Password, Session, User }
 import ./account_mail
 import ./bots { Bot }
@@ -8,7 +9,13 @@ pub type UserName = state.UserName
 
 pub fn name_of(db: State, player: Str) -> Text {
   if Bot.from_name(player) is some(bot) { return bot.title }
-  db.names.get(player) else panic("joining saves a name")
+  without_direction_controls(db.names.get(player) else panic("joining saves a name"))
+}
+
+// These are invisible, and would turn the rest of a line backwards, with other people's names in
+// it.
+fn without_direction_controls(name: Str) -> Text {
+  unicode.split_where(name, c => c is '\u{202a}'..='\u{202e}' | '\u{2066}'..='\u{2069}').join("")
 }
 
 export query my_name(user: User, db: State) -> Text { name_of(db, user.id) }
