@@ -1,10 +1,10 @@
 // How the screens fit a phone.
-import test_tabs { css }
+import test_tabs { BrowserTab, css }
 import server/scenarios { move_clock }
 import ../share/braid { sample_walk }
 import ./account { joined }
 import ./game_page { open_as }
-import ./lobby { gathered }
+import ./lobby { gathered, shown }
 import ./main { play }
 import ./rematch
 import ./squirrel
@@ -32,5 +32,36 @@ test "the offer of a next walk fits a phone, even with a long name" {
     tab = ann.open_tab("/walks/{game.id}")
     tab.resize(360, 740)
     expect not tab.overflows_horizontally(css("html"))
+  })
+}
+
+fn expect_fits(tab: BrowserTab, address: Str) {
+  tab.visit(address)
+  expect not tab.overflows_horizontally(
+    css("html, main, .card, .card :is(li, p, h3, span, button)")
+  )
+}
+
+test "no screen spills out or cuts off its text, with the widest names" {
+  set_time_limit(2m)
+  play(() => {
+    players = ["ann", "bo"].map(name => joined(name, shown_as: name.pad_start(30, 'W')))
+    id = players[0].send(Server.lobby.start("W".repeat(60)))
+    code = shown(players[0], id).code
+    _ = players[1].send(Server.lobby.join(code))
+    tabs = players.map(player => player.open_tab("/"))
+    for tab in tabs { tab.resize(360, 740) }
+    for address in ["/", "/join/{code}", "/walks/{id}"] { expect_fits(tabs[0], address) }
+
+    game = dealt(players, id)
+    game.make(sample_walk()[..17])
+    move_clock(1m)
+    for tab in tabs {
+      for address in ["/", "/walks/{id}"] { expect_fits(tab, address) }
+    }
+
+    game.players[0].send(Server.squirrel.call(id, 17))
+    _ = players[1].send(Server.rematch.walk_again(id))
+    for address in ["/", "/walks/{id}"] { expect_fits(tabs[0], address) }
   })
 }
