@@ -11,4 +11,4 @@
 }
 
 .turn-order [aria-current] { background: var(--primary); color: var(--primary-foreground) }
-.player { padding-inline: .5rem }
+.player { padding-inline: .5rem; overflow-wrap: anywhere }

@@ -3,3 +3,4 @@
 .open-walk:hover { border-color: var(--primary) }
 .columns { align-items: start }
 input[name=code] { text-transform: uppercase }
+.badge { max-width: 100%; height: auto; white-space: normal; overflow-wrap: anywhere }

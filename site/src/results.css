@@ -21,3 +21,5 @@ h3 { margin: 0 }
 .revealed { display: flex; align-items: center; gap: .5rem; padding: .35rem .7rem; border-radius: var(--radius) }
 .words { flex: 1; line-height: 1.2 }
 .words small { display: block }
+
+button { height: auto; padding-block: .35rem; white-space: normal; overflow-wrap: anywhere }
