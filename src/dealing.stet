@@ -46,6 +46,12 @@ spec fn are_from_one_deck(hands: [Hand]) -> Bool {
 pub type Deal { id: Text, players: Seen<List<Text>>, hands: List<Hand>, cut: Size }
   claim @hands.size == max_players and are_from_one_deck(@hands)
 
+pub spec fn Deal.differs_only_in_hands(self, other: Deal) -> Bool {
+  // A new field won't compile until it's listed here.
+  Deal { id, players, cut, hands: _ } = self
+  id == other.id and identical(players, other.players) and cut == other.cut
+}
+
 pub Deal is backend.Change {
   fn save(self, user: User, edit db: State, edit tx: Tx) {
     // Turns go in the order that people joined, starting from whoever was drawn.

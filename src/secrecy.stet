@@ -148,6 +148,21 @@ pub fn deal_hides_pairs(trial: Trial, change: Deal) -> ProofOnly<Bool> {
   trial.hides_pairs((db, tx) => change.save(trial.user, edit db, edit tx))
 }
 
+// The pairs that a deal hands out aren't saved yet, so it's the draw that differs in this one.
+pub fn deal_hides_its_draw(db: State, user: User, tx: Tx, one: Deal, other: Deal) -> ProofOnly<Bool>
+    fails nothing {
+  claim result
+
+  (here, saved_here) =
+    try_out(copy db, copy tx, (world, own) => one.save(user, edit world, edit own))
+  (there, saved_there) =
+    try_out(copy db, copy tx, (world, own) => other.save(user, edit world, edit own))
+  proof_only(
+    not one.differs_only_in_hands(other)
+      or (identical(here, there) and look_alike(saved_here, saved_there))
+  )
+}
+
 pub fn cross_hides_pairs(trial: Trial, id: Text, seen: Int, gap: Gap, way: Way) -> ProofOnly<Bool> {
   claim result
 
