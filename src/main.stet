@@ -13,6 +13,7 @@ import server/http
 import server/private_rows
 import server/saved_state
 import ./access
+import ./dealing
 import ./home
 import ./routes
 import ./secrecy
@@ -22,8 +23,12 @@ import ./walks
 
 // Only access.hand can look at a saved secret pair.
 claim never uses private_rows.read_as except [access.hand]
+claim never uses private_rows.Private.read_for_index
 
-// It takes its caller's word for who is looking, so only these may call it.
+// Any code could compare a saved hand with one of its own making, and there are only 210 to try.
+claim never uses private_rows.Private.new except [dealing.Deal.save]
+
+// `access.hand` takes its caller's word for who is looking, so only these may call it.
 claim never uses access.hand except [
   walks.show,
   home.past_walks,
