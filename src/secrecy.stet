@@ -1,5 +1,6 @@
 // Proofs that the secret pairs stay secret. Nothing calls them. Each makes the same call in two
-// worlds, which differ only in one hidden hand. Give any new query or mutation a proof here.
+// worlds, which differ only in one hidden hand. Each query and mutation needs one that has its
+// name, which test/secrecy.sh checks.
 import server/backend { Now, Tx, User }
 import server/private_rows { Private }
 import ../share/braid { Gap, Way }
@@ -169,7 +170,7 @@ pub fn cross_hides_pairs(trial: Trial, id: Text, seen: Int, gap: Gap, way: Way) 
   trial.hides_pairs((db, tx) => turns.cross(trial.user, edit db, edit tx, id, seen, gap, way))
 }
 
-pub fn squirrel_hides_pairs(trial: Trial, change: Squirrel) -> ProofOnly<Bool> {
+pub fn call_hides_pairs(trial: Trial, change: Squirrel) -> ProofOnly<Bool> {
   claim result
 
   trial.hides_pairs((db, tx) => change.save(trial.user, edit db, edit tx))
