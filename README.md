@@ -20,10 +20,12 @@ It needs Node 22.15 or later for the first two. [NOTES.md](NOTES.md) has the rul
 - **A turn.** A player's crossing is taken exactly when the walk is dealt and has fewer than eighteen, it's their turn, they've seen every crossing so far, and it doesn't undo the last. What's saved is the crossing that they chose. Once their time is up, any other player who has seen every crossing can call a squirrel.
 - **The score** is the first pair's twists less the second's, whatever their signs. Each row of the standings has its own seat's pairs and score, and its place is one more than the number who scored more. A past walk in a player's record has their own score and place.
 - **What's sent for a walk's screen.** Only its players get it. It has the saved crossings, the seats and whose turn it is. From the deal it has the player's own pairs and no others, and at the end it has everyone's.
-- **The secrets.** Until a walk ends, another player's pairs make no difference to what any query, or any mutation of a walk, replies, to how it refuses, or to the walks and names that it saves. A computer player chooses by its own pairs, and makes the same crossing whatever the others have. Nothing can open a saved hand but a walk's screen, a player's record, a computer's turn and the store's own check.
+- **The secrets.** Until a walk ends, another player's pairs make no difference to what any query, or any mutation of a walk, replies, to how it refuses, or to the walks and names that it saves. That includes the deal, with the pairs that it has just drawn. A computer player chooses by its own pairs, and makes the same crossing whatever the others have. Nothing can open a saved hand but a walk's screen, a player's record, a computer's turn and the store's own check, and only the deal can make a hand to compare it with.
 - **The deal** keeps the order in which people joined, starting from whoever is drawn.
 - **Whatever anyone calls:**
   - Nobody is put in a walk by someone else, or gets onto more than 30 unfinished ones.
+  - Nobody hosts a walk when 500 of theirs are counted as finished in the last day. The counting is only tested.
+  - A walk's code only changes when its host removes a person. That it does change then is only tested.
   - Someone who isn't on a walk can change it only by joining it.
   - Only the host deals, adds a computer player, removes others or calls a walk off, and the host never leaves.
   - The deal gives every player pairs, with no pair dealt twice. It fixes the players, their order and their pairs.
@@ -34,7 +36,7 @@ It needs Node 22.15 or later for the first two. [NOTES.md](NOTES.md) has the rul
 - They take Stet's libraries, such as its store and its sign-in, on trust.
 - They end at what the server sends and what share/ works out. What the page makes of that is only tested.
 - They're about calls that don't panic. A player's crossing, a squirrel and a computer's choice are also proved not to, apart from one check inside the store.
-- The proofs of secrecy say nothing of timing, or of the mutations for accounts and passwords. src/secrecy.stet has one for each call, so a new call isn't covered until it's added there.
+- The proofs of secrecy say nothing of timing, or of the mutations for accounts and passwords. src/secrecy.stet has one for each other call, and test/secrecy.sh fails if a call has none by its name. They start once a mutation has drawn its random numbers, so they don't cover the draw itself.
 - "Whatever anyone calls" is about changes. Rows that another release saved only get the checks below.
 
 ## What's checked or tested
@@ -44,10 +46,10 @@ These are checked as it runs:
 - A release won't start on saved rows in which a dealt player has no pairs, or a pair was dealt twice in a walk.
 
 The rest is only tested:
-- All that the page shows, including the drawing, and which name goes with each seat.
-- That the shuffle, the first player, a squirrel's crossing and a code vary as they should. The tests look for every outcome, and not for even odds.
+- All that the page shows, including the drawing and which name goes with each seat, and that it fits a phone.
+- That the shuffle, the first player, a squirrel's crossing and a code vary as they should. The tests look for every outcome, and not for even odds. They also check that there are too many codes to guess.
 - That a computer player takes its turn, after two seconds, and plays well.
-- That a fair request to start, join, leave, deal, call off or go round again is accepted, and what an invitation and a next walk have in them. That a code lets a stranger in only before the deal is proved.
+- That a fair request to start, join, leave, deal, call off or go round again is accepted, what an invitation and a next walk have in them, and who is offered a next walk. That a code lets a stranger in only before the deal is proved.
 - The order and the wording of a player's lists, which walks are in their record, its limit of 100, and that older ones still open. That their open walks are found, and nobody else's, is proved.
 - That a stranger can't tell that a walk exists or what has happened on it, and that a visitor can only reach the accounts.
 

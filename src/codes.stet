@@ -14,7 +14,7 @@ pub fn draw() -> Text {
   code
 }
 
-// What a code is looked up by, so that its case, its hyphen and any spaces don't matter.
+// What a code is looked up by, so that its case, its hyphens and any spaces don't matter.
 pub fn key(typed: Str) -> Text { typed.upper_ascii().replace("-", "").replace(" ", "") }
 
 expect key(" k7qm 2x9d") == key("K7QM-2X9D")
