@@ -40,6 +40,25 @@ pub fn hosted_walk(db: State, user: User, id: Text) -> Walk {
   found
 }
 
+pub fn walk_to_call_off(db: State, user: User, id: Text, now: Moment) -> Walk {
+  found = hosted_walk(db, user, id)
+  if found.stage() == :finished {
+    fail calls.invalid("This walk is over, so its result stands.")
+  }
+
+  if not may_call_off(user, found, now) {
+    fail calls.forbidden(
+      "You can only call a walk off before its first crossing, if you're the only person on it, or once another person's time has been up for 24 hours."
+    )
+  }
+
+  found
+}
+
+pub fn may_call_off(user: User, found: Walk, now: Moment) -> Bool {
+  found.host_id == user.id and found.can_be_called_off(now)
+}
+
 // `seen` is how many crossings the user had on their screen.
 pub fn walk_on_own_turn(db: State, user: User, id: Text, seen: Int) -> Walk {
   found = walk(db, user, id)

@@ -25,6 +25,15 @@ pub fn only_the_host_removes(was: Walk?, saved: Walk?, user_id: Text) -> Bool {
   earlier.players.all(player => player == user_id or walk.players.has(player))
 }
 
+pub fn lets_a_result_stand(was: Walk?, saved: Walk?, user_id: Text, now: Moment) -> Bool {
+  (some(earlier), none) = (was, saved) else return true
+  made = earlier.crossings.size
+  if made == 0 or earlier.players.all(player => player == user_id or is_bot(player)) { return true }
+  awaited = earlier.players[made % earlier.players.size]
+  is_a_day_overdue = now >= earlier.moved_at + earlier.pace.turn_time + 24h
+  awaited != user_id and not is_bot(awaited) and is_a_day_overdue
+}
+
 pub fn keeps_the_hosts_seat(was: Walk?, saved: Walk?) -> Bool {
   walk = saved else return true
   if was is some(earlier) and not earlier.players.has(earlier.host_id) { return true }

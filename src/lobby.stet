@@ -95,12 +95,11 @@ pub Removal is backend.Change {
   }
 }
 
-export mutation call_off(user: User, edit db: State, id: Text) {
-  walk = access.hosted_walk(db, user, id)
-  if walk.stage() == :finished {
-    fail calls.invalid("This walk is over, so its result stands.")
-  }
+export mutation call_off(user: User, edit db: State, edit tx: Tx, id: Text) {
+  claim succeeds
+    == (old db.walks.get(id) is some(was) and was.allows_calling_off(user.id, old tx.now))
 
+  walk = access.walk_to_call_off(db, user, id, tx.now)
   for player in walk.players { db.hands.remove((id, player)) }
   db.walks.remove(id)
 }

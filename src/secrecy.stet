@@ -140,7 +140,7 @@ pub fn remove_hides_pairs(trial: Trial, change: Removal) -> ProofOnly<Bool> {
 pub fn call_off_hides_pairs(trial: Trial, id: Text) -> ProofOnly<Bool> {
   claim result
 
-  trial.hides_pairs((db, _) => lobby.call_off(trial.user, edit db, id))
+  trial.hides_pairs((db, tx) => lobby.call_off(trial.user, edit db, edit tx, id))
 }
 
 pub fn deal_hides_pairs(trial: Trial, change: Deal) -> ProofOnly<Bool> {

@@ -111,6 +111,14 @@ pub State is saved_state.Stored {
     kept_braids = tx.keeps_rule("a crossing is never changed, and a finished walk stays", braids)
     proved require kept_braids
 
+    results = walks.all_changes(
+      before.walks,
+      (_, was, saved) => changes.lets_a_result_stand(was, saved, user_id, now),
+    )
+    kept_results =
+      tx.keeps_rule("a walk in play is only taken from people if one is a day overdue", results)
+    proved require kept_results
+
     turns = walks.all_changes(
       before.walks,
       (_, was, saved) => changes.is_in_turn(was, saved, user_id, now),

@@ -168,6 +168,30 @@ test "a crossing is never changed, and a finished walk stays" {
   expect broken_rule(after(List.filled(18, over(0))), "ann", db => db.walks.remove("w")) == rule
 }
 
+// Ann calls off her walk, that long after its last crossing.
+fn broken_by_calling_off(players: Players, made: Int, later: Duration) -> Text {
+  var before = gathering()
+  _ = before.walks.update("w", walk => { walk.players = players })
+  deal(edit before)
+  _ = before.walks.update("w", walk => { walk.crossings = List.filled(made, over(0)) })
+  broken_rule(before, "ann", later, db => {
+    for player in players { db.hands.remove(("w", player)) }
+    db.walks.remove("w")
+  })
+}
+
+test "a walk in play is only taken from people if one is a day overdue" {
+  rule = "a walk in play is only taken from people if one is a day overdue"
+  mixed: Players = ["ann", "bo", "gizmo"]
+  expect broken_by_calling_off(mixed, 0, 0s) == ""
+  expect broken_by_calling_off(["ann", "gizmo"], 17, 0s) == ""
+  expect broken_by_calling_off(mixed, 1, 24h + 1m) == ""
+  expect broken_by_calling_off(mixed, 1, 24h + 1m - 1ms) == rule
+
+  // It's the computer's turn, and then Ann's own.
+  expect broken_by_calling_off(mixed, each(2, 3), 168h) == rule
+}
+
 test "nobody takes another player's turn" {
   expect broken_by_walk(dealt(), "ann", walk => { walk.crossings = [over(0)] }) == ""
   expect broken_by_walk(dealt(), each("bo", "cy", ""), walk => { walk.crossings = [over(0)] })

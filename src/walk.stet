@@ -61,6 +61,29 @@ pub spec fn Walk.is_turn_of(self, player: Str) -> Bool {
 // When the time for the present turn is up.
 pub fn Walk.due_at(self) -> Moment { @moved_at + @pace.turn_time }
 
+pub fn Walk.can_be_called_off(self, now: Moment) -> Bool {
+  if @stage() == :finished { return false }
+  guests = @players.filter(player => player != @host_id and not bots.is_bot(player))
+  if @crossings.is_empty() or guests.is_empty() { return true }
+  @next_player() is some(player) and guests.has(player) and now >= @due_at() + 24h
+}
+
+// Claims use this and not `can_be_called_off`, so that a mistake there can't hide itself.
+pub spec fn Walk.allows_calling_off(self, user_id: Str, now: Moment) -> Bool {
+  is_alone = every player in @players { player == user_id or bots.is_bot(player) }
+  is_abandoned = any player in @players {
+    player != user_id
+      and not bots.is_bot(player)
+      and @is_turn_of(player)
+      and now >= @moved_at + @pace.turn_time + 24h
+  }
+
+  @host_id == user_id
+    and @players.has(user_id)
+    and @crossings.size < 18
+    and (@crossings.size == 0 or is_alone or is_abandoned)
+}
+
 pub fn Walk.cross(edit self, crossing: Crossing, now: Moment) {
   spec is_under_way = old @is_dealt and old @crossings.size < 18
   claim succeeds == (is_under_way and may_follow(old @crossings, crossing))

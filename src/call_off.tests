@@ -1,0 +1,155 @@
+// When a host may call a walk off.
+import tasks
+import server/scenarios { TestClient, kill, move_clock, start, wait }
+import ../share/braid { over, sample_walk }
+import ../share/setup { Pace }
+import ./account { joined }
+import ./dealing { deal_as }
+import ./lobby { gathered, shown }
+import ./main { play }
+import ./home
+import ./squirrel
+import ./turns { Game, dealt, set_off }
+
+with scenarios
+
+const refusal = "You can only call a walk off before its first crossing, if you're the only person on it, or once another person's time has been up for 24 hours."
+
+fn seat_of(game: Game, name: Str) -> Int { game.names.find(name) else never }
+
+fn client(game: Game, name: Str) -> TestClient { game.players[seat_of(game, name)] }
+
+// Makes one crossing, and then as many more as it takes for it to be that player's turn.
+fn play_until_turn_of(game: Game, name: Str) {
+  game.make([over(0)])
+  while game.crossings().size % game.players.size != seat_of(game, name) { game.make([over(0)]) }
+}
+
+fn expect_refused(host: TestClient, id: Text) {
+  before = shown(host, id)
+  expect host.send(Server.lobby.call_off(id)) fails e and e.message == refusal
+  after = shown(host, id)
+  expect after.crossings == before.crossings and after.seats == before.seats
+}
+
+fn expect_called_off(host: TestClient, id: Text) {
+  host.send(Server.lobby.call_off(id))
+  expect shown(host, id) fails e and e.kind is :not_found
+}
+
+test "a walk can be called off after the deal, while no crossing has been made" {
+  play(() => {
+    game = set_off(["ann", "bo"])
+    expect_called_off(client(game, "ann"), game.id)
+  })
+}
+
+test "after a crossing, a walk with a friend is played out, and is in both records" {
+  play(() => {
+    (game, made) = (set_off(["ann", "bo"]), each(1, 17))
+    game.make(sample_walk()[..made])
+    expect_refused(client(game, "ann"), game.id)
+    game.make(sample_walk()[made..])
+    for player in game.players {
+      expect player.send(Server.home.past_walks()).map(walk => walk.id) == [game.id]
+    }
+  })
+}
+
+test "the host can call a walk off once another person's time has been up for a day" {
+  play(() => {
+    (pace, time) = each((Pace.brisk, 1m), (Pace.steady, 10m), (Pace.leisurely, 24h))
+    (ann, bo) = (joined("ann"), joined("bo"))
+    id = ann.send(Server.lobby.start("Up the hill", pace))
+    _ = bo.send(Server.lobby.join(shown(ann, id).code))
+    play_until_turn_of(dealt([ann, bo], id), "bo")
+    move_clock(time + 24h - 1s)
+    expect_refused(ann, id)
+    move_clock(1s)
+    expect bo.send(Server.lobby.call_off(id)) fails e and e.message == "Only the host can do that."
+    expect_called_off(ann, id)
+  })
+}
+
+test "a late crossing or a squirrel ends the host's chance to call a walk off" {
+  play(() => {
+    game = set_off(["ann", "bo", "cy"][..each(2, 3)])
+    play_until_turn_of(game, "bo")
+    move_clock(48h)
+    if each(true, false) {
+      game.make([over(0)])
+    } else {
+      client(game, "ann").send(Server.squirrel.call(game.id, game.crossings().size))
+    }
+
+    expect_refused(client(game, "ann"), game.id)
+  })
+}
+
+test "a host can't call a walk off by sitting on their own turn" {
+  play(() => {
+    game = set_off(["ann", "bo"])
+    play_until_turn_of(game, "ann")
+    move_clock(168h)
+    expect_refused(client(game, "ann"), game.id)
+  })
+}
+
+test "a turn's time, and the day after it, run while the server is down" {
+  play(() => {
+    game = set_off(["ann", "bo"])
+    play_until_turn_of(game, "bo")
+    kill()
+    wait(24h + 1m)
+    start([])
+    expect_called_off(client(game, "ann"), game.id)
+  })
+}
+
+test "a host who is alone with computer players can call a walk off until it ends" {
+  play(() => {
+    (ann, made) = (joined("ann"), each(17, 18))
+    id = gathered(ann, [])
+    for _ in 0..2 { ann.send(Server.lobby.add_bot(id)) }
+    deal_as(ann, id)
+    while shown(ann, id).crossings.size < made {
+      walk = shown(ann, id)
+      if walk.seats.any(seat => seat.is_next and seat.is_mine) {
+        ann.send(
+          Server.turns.cross(id, walk.crossings.size, 0, walk.crossings.last()?.way else :over)
+        )
+      } else {
+        wait(1s)
+      }
+    }
+
+    expect shown(ann, id).crossings.size == made
+    if made == 17 { return expect_called_off(ann, id) }
+    expect ann.send(Server.lobby.call_off(id)) fails e
+      and e.message == "This walk is over, so its result stands."
+  })
+}
+
+test "when an overdue player crosses just as the host calls off, one of them is refused" {
+  play(() => {
+    game = set_off(["ann", "bo"])
+    play_until_turn_of(game, "bo")
+    (ann, bo, made) = (client(game, "ann"), client(game, "bo"), game.crossings().size)
+    move_clock(48h)
+    simulate(only: [], () => {
+      statuses = tasks.map_index(2, i => {
+        if i == 0 {
+          return ann.post_call(Server.lobby.call_off(game.id)).status()
+        }
+
+        bo.post_call(Server.turns.cross(game.id, made, 0, :over)).status()
+      })
+
+      if statuses[0] < 300 {
+        expect statuses[1] == 404
+      } else {
+        expect statuses[0] == 403 and game.crossings().size == made + 1
+      }
+    })
+  })
+}
