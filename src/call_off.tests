@@ -1,10 +1,12 @@
 // When a host may call a walk off.
 import tasks
+import test_tabs { css, role }
 import server/scenarios { TestClient, kill, move_clock, start, wait }
 import ../share/braid { over, sample_walk }
 import ../share/setup { Pace }
 import ./account { joined }
 import ./dealing { deal_as }
+import ./game_page { open_as }
 import ./lobby { gathered, shown }
 import ./main { play }
 import ./home
@@ -27,12 +29,14 @@ fn play_until_turn_of(game: Game, name: Str) {
 
 fn expect_refused(host: TestClient, id: Text) {
   before = shown(host, id)
+  expect not before.may_call_off
   expect host.send(Server.lobby.call_off(id)) fails e and e.message == refusal
   after = shown(host, id)
   expect after.crossings == before.crossings and after.seats == before.seats
 }
 
 fn expect_called_off(host: TestClient, id: Text) {
+  expect shown(host, id).may_call_off
   host.send(Server.lobby.call_off(id))
   expect shown(host, id) fails e and e.kind is :not_found
 }
@@ -151,5 +155,39 @@ test "when an overdue player crosses just as the host calls off, one of them is 
         expect statuses[0] == 403 and game.crossings().size == made + 1
       }
     })
+  })
+}
+
+test "the host's page has the button until the first crossing, and again after a day"
+    with test_tabs {
+  play(() => {
+    game = set_off(["ann", "bo"])
+    (host, guest) = (open_as(game, seat_of(game, "ann")), open_as(game, seat_of(game, "bo")))
+    expect host.is_visible("Call off") and not guest.is_visible("Call off")
+    host.click("Call off")
+    play_until_turn_of(game, "bo")
+    wait(3s)
+    expect host.screen().contains("This page changed before you could answer")
+    expect not host.is_visible(role(:button, "Call off"))
+    move_clock(24h)
+    wait(50s)
+    expect not host.is_visible(role(:button, "Call off"))
+    wait(15s)
+    expect not guest.is_visible("Call off")
+    host.click("Call off")
+    host.click("Call it off")
+    expect host.address() == "/" and host.count(css(".open-walk")) == 0
+  })
+}
+
+test "a host whose screen hasn't caught up with the first crossing is told why not" with test_tabs {
+  play(() => {
+    game = set_off(["ann", "bo"])
+    host = open_as(game, seat_of(game, "ann"))
+    host.click("Call off")
+    game.make([over(0)])
+    host.click("Call it off")
+    expect host.screen().contains(refusal)
+    expect host.address() == "/walks/{game.id}" and game.crossings().size == 1
   })
 }

@@ -26,6 +26,7 @@ pub data ShownWalk {
   pace: Pace,
   code: Text,
   is_hosting: Bool,
+  may_call_off: Bool,
   stage: Stage,
   seats: List<Seat>,
   crossings: List<Crossing>,
@@ -45,6 +46,11 @@ export query show(user: User, db: State, now: Now, id: Text) -> ShownWalk {
       and every seat in result.seats {
         seat.is_mine == (seat.player == user.id) and seat.is_next == saved.is_turn_of(seat.player)
       }
+  }
+
+  // They're offered "Call off" just when the server would take it.
+  claim if succeeds and db.walks.get(id) is some(saved) {
+    result.may_call_off == saved.allows_calling_off(user.id, now)
   }
 
   // They're shown their own pairs, and everyone's at the end. Until then, they're shown no others.
@@ -75,6 +81,7 @@ export query show(user: User, db: State, now: Now, id: Text) -> ShownWalk {
     pace: walk.pace,
     code: walk.code,
     is_hosting: walk.host_id == user.id,
+    may_call_off: access.may_call_off(user, walk, now),
     stage: walk.stage(),
     seats,
     crossings: walk.crossings,

@@ -32,7 +32,7 @@ view WalkScreen(id: Text) at "/walks/{id}" in Shell {
       <hgroup>
         <h1>{@walk.title}</h1> if @walk.stage == :gathering { <p>{@walk.pace.title}</p> }
       </hgroup>
-      if @walk.is_hosting and @walk.stage != :finished { <CallOffButton walk={@walk}/> }
+      if @walk.may_call_off { <CallOffButton walk={@walk}/> }
     </div>
     match @walk.stage {
       :gathering => <Lobby walk={@walk}/>
