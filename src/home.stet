@@ -5,7 +5,7 @@ import ../share/braid { Braid }
 import ../share/dogs { Dog }
 import ../share/scoring { Hand }
 import ./access
-import ./account { name_of }
+import ./names
 import ./state { State }
 import ./walk { Walk }
 
@@ -25,7 +25,7 @@ export query open_walks(user: User, db: State) -> List<OpenWalk> {
   walks = access.open_walks(db, user).map(((id, walk)) => OpenWalk {
     id,
     title: walk.title,
-    names: walk.players.map(player => name_of(db, player)),
+    names: names.of_players(db, walk),
     lineup: Braid.after(walk.crossings).lineup,
     crossings: walk.crossings.size,
     waiting_for: waiting_for(db, user, walk),
@@ -36,7 +36,7 @@ export query open_walks(user: User, db: State) -> List<OpenWalk> {
 
 fn waiting_for(db: State, user: User, walk: Walk) -> WaitingFor {
   next = walk.next_player() else return :the_deal
-  if next == user.id { :me } else { :player(name_of(db, next)) }
+  if next == user.id { :me } else { :player(names.of_player(db, walk, next)) }
 }
 
 pub data PastWalk { id: Text, title: Text, rivals: Text, place: Int, score: Int, ended: Moment }
@@ -67,7 +67,8 @@ fn past_walk(db: State, user: User, id: Text, walk: Walk) -> PastWalk {
   prove db.holds(id, user.id, hands[seat])
   prove standing.score == hands[seat].score(braid)
   prove standing.place == 1 + hands.count(hand => hand.score(braid) > standing.score)
-  rivals = walk.players.filter(player => player != user.id).map(player => name_of(db, player))
+  var rivals = names.of_players(db, walk)
+  _ = rivals.remove(seat)
   PastWalk {
     id,
     title: walk.title,

@@ -137,7 +137,8 @@ test "no screen is sent a name that changes the direction of the text after it" 
     // only affect their neighbors, and people who write from right to left need them.
     controls = "\u{202a}\u{202b}\u{202c}\u{202d}\u{202e}\u{2066}\u{2067}\u{2068}\u{2069}"
     persian = "علی\u{200c}رضا\u{200f}"
-    (typed, name) = each(("B{controls}o{controls}", "Bo"), (controls, ""), (persian, persian))
+    (typed, own_name) = each(("B{controls}o{controls}", "Bo"), (controls, ""), (persian, persian))
+    name: Text = if own_name == "" { "Player" } else { own_name }
     (ann, bo) = (joined("ann"), joined("bo", shown_as: typed))
     id = gathered(bo, [ann])
     invitation = ann.send(Server.lobby.invitation(shown(bo, id).code))
@@ -149,6 +150,6 @@ test "no screen is sent a name that changes the direction of the text after it" 
     _ = bo.send(Server.rematch.walk_again(id))
     expect ann.send(Server.home.past_walks())[0].rivals == name
     expect shown(ann, id).rematch_host == name
-    expect bo.send(Server.account.my_name()) == name
+    expect bo.send(Server.account.my_name()) == own_name
   })
 }

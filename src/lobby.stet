@@ -3,9 +3,9 @@ import calls
 import server/backend { After, Tx, User }
 import ../share/setup { Pace, Title, max_daily_walks, max_open_walks, max_players }
 import ./access
-import ./account
 import ./bots { Bot }
 import ./codes
+import ./names
 import ./state { State }
 import ./walk { Walk }
 
@@ -39,12 +39,14 @@ pub Start is backend.Change {
 pub data Invitation { title: Text, pace: Pace, host: Text, names: List<Text>, walk_id: Text? }
 
 export query invitation(user: User, db: State, code: Text) -> Invitation {
+  claim if succeeds { names.are_distinct(result.names) }
+
   (id, walk) = access.invited_walk(db, user, code)
   Invitation {
     title: walk.title,
     pace: walk.pace,
-    host: account.name_of(db, walk.host_id),
-    names: walk.players.map(player => account.name_of(db, player)),
+    host: names.of_player(db, walk, walk.host_id),
+    names: names.of_players(db, walk),
     walk_id: if walk.players.has(user.id) { id } else { none },
   }
 }

@@ -13,8 +13,10 @@ import server/http
 import server/private_rows
 import server/saved_state
 import ./access
+import ./account
 import ./dealing
 import ./home
+import ./names
 import ./routes
 import ./secrecy
 import ./state { database }
@@ -35,6 +37,9 @@ claim never uses access.hand except [
   turns.cross_for_bot,
   state.State.invariants,
 ]
+
+// A screen that named a player by their account's own name would leave out their number.
+claim never uses account.name_of except [account.my_name, names.of_players]
 
 fn main() {
   system.private_file_modes()  // so that this machine's other users can't read what it saves

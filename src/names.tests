@@ -1,3 +1,15 @@
+import test_tabs { css }
+import server/scenarios { TestClient }
+import ../share/braid { sample_walk }
+import ./account { joined }
+import ./dealing { deal_as }
+import ./game_page { open_as }
+import ./home
+import ./lobby { gathered, shown }
+import ./main { play }
+import ./rematch
+import ./turns { dealt }
+
 test numbered {
   []                                    => []
   ["Ann", "Bo"]                         => ["Ann", "Bo"]
@@ -38,4 +50,98 @@ test "the first keeps a name, and each later one gets the lowest number that's f
       _ = taken.add("{spelling.plain} ({number})")
     }
   }
+}
+
+fn people(own_names: [Str]) -> List<TestClient> {
+  List.filled_by(own_names.size, i => joined("person{i}", shown_as: own_names[i]))
+}
+
+fn name_on(player: TestClient, id: Text) -> Text {
+  shown(player, id).seats.first_where(seat => seat.is_mine)?.name else never
+}
+
+const sams: List<Text> = ["Sam", "sam (3)", "Sam (2)", "Sam (4)"]
+
+test "four Sams are sent the same numbers everywhere, whoever goes first" with scenarios {
+  play(() => {
+    players = people(["Sam", "sam", "Sam (2)", "Sam"])
+    var openers = Set<Text>()
+    while openers.size < 4 {
+      id = gathered(players[0], players[1..])
+      for player in players {
+        invitation = player.send(Server.lobby.invitation(shown(player, id).code))
+        expect invitation.host == "Sam" and invitation.names == sams
+        expect shown(player, id).seats.map(seat => seat.name) == sams
+      }
+
+      game = dealt(players, id)
+      _ = openers.add(game.names[0])
+      expect players.map(player => name_on(player, id)) == sams
+      for player in game.players[1..] {
+        [listed] = player.send(Server.home.open_walks()) else never
+        expect listed.names == game.names and listed.waiting_for == :player(game.names[0])
+      }
+
+      game.make(sample_walk())
+      for i, player in players {
+        expect shown(player, id).seats.map(seat => seat.name) == game.names
+        expect player.send(Server.home.past_walks()).first_where(walk => walk.id == id)?.rivals
+          == game.names.filter(name => name != sams[i]).join(", ")
+      }
+    }
+
+    expect players[3].send(Server.account.my_name()) == "Sam"
+  })
+}
+
+test "the page tells four Sams apart, from the lobby to the offer of a next walk"
+    with scenarios, test_tabs {
+  play(() => {
+    players = people(["Sam", "sam", "Sam (2)", "Sam"])
+    id = gathered(players[0], players[1..])
+    tab = players[0].open_tab("/walks/{id}")
+    expect tab.texts(css(".guest")) == ["Sam (you)", "sam (3)", "Sam (2)", "Sam (4)"]
+
+    game = dealt(players, id)
+    expect open_as(game, 1).is_visible("{game.names[0]} is choosing")
+    game.make(sample_walk())
+    next_id = players[3].send(Server.rematch.walk_again(id))
+    tab.reload()
+    expect tab.texts(css(".maker")).reversed()[..4] == game.names.map(name => "by {name}")
+    expect tab.texts(css(".standings h3")).sorted() == sams.sorted()
+
+    // The next walk has numbers of its own.
+    tab.click("Join Sam (4)'s next walk")
+    expect tab.address() == "/walks/{next_id}"
+      and tab.texts(css(".guest")) == ["Sam", "Sam (2) (you)"]
+  })
+}
+
+test "the numbers follow whoever is in the lobby" with scenarios {
+  play(() => {
+    [ann, first, second] = people(["Ann", "Sam", "Sam"]) else never
+    id = gathered(ann, [first, second])
+    expect name_on(first, id) == "Sam" and name_on(second, id) == "Sam (2)"
+    first.send(Server.lobby.leave(id))
+    expect name_on(second, id) == "Sam"
+    _ = first.send(Server.lobby.join(shown(ann, id).code))
+    expect name_on(first, id) == "Sam (2)" and name_on(second, id) == "Sam"
+  })
+}
+
+test "computer players and empty names are numbered too" with scenarios {
+  play(() => {
+    players = people(["Sprocket", "\u{202e}", "\u{202e}", "widget"])
+    id = gathered(players[0], [])
+    for _ in 0..2 { players[0].send(Server.lobby.add_bot(id)) }
+    for guest in players[1..] {
+      _ = guest.send(Server.lobby.join(shown(players[0], id).code))
+    }
+
+    before = shown(players[0], id).seats.map(seat => (seat.player, seat.name))
+    expect before.map(it => it.1)
+      == ["Sprocket", "Sprocket (2)", "Widget", "Player", "Player (2)", "widget (2)"]
+    deal_as(players[0], id)
+    expect shown(players[0], id).seats.all(seat => before.has((seat.player, seat.name)))
+  })
 }

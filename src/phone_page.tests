@@ -45,7 +45,7 @@ fn expect_fits(tab: BrowserTab, address: Str) {
 test "no screen spills out or cuts off its text, with the widest names" {
   set_time_limit(2m)
   play(() => {
-    players = ["ann", "bo"].map(name => joined(name, shown_as: name.pad_start(30, 'W')))
+    players = ["ann", "bo"].map(name => joined(name, shown_as: "W".repeat(30)))
     id = players[0].send(Server.lobby.start("W".repeat(60)))
     code = shown(players[0], id).code
     _ = players[1].send(Server.lobby.join(code))

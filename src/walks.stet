@@ -4,8 +4,8 @@ import ../share/braid { Crossing }
 import ../share/scoring { Hand }
 import ../share/setup { Pace }
 import ./access
-import ./account
 import ./bots
+import ./names
 import ./state { State }
 import ./walk { Stage, Walk }
 
@@ -48,6 +48,8 @@ export query show(user: User, db: State, now: Now, id: Text) -> ShownWalk {
       }
   }
 
+  claim if succeeds { names.are_distinct(result.seats.map(seat => seat.name)) }
+
   // They're offered "Call off" just when the server would take it.
   claim if succeeds and db.walks.get(id) is some(saved) {
     result.may_call_off == saved.allows_calling_off(user.id, now)
@@ -65,14 +67,18 @@ export query show(user: User, db: State, now: Now, id: Text) -> ShownWalk {
   }
 
   walk = access.walk(db, user, id)
-  seats = walk.players.map(player => Seat {
-    player,
-    name: account.name_of(db, player),
-    is_mine: player == user.id,
-    is_host: player == walk.host_id,
-    is_bot: bots.is_bot(player),
-    is_next: walk.next_player() == player,
-    hand: access.hand(db, user.id, id, player),
+  seat_names = names.of_players(db, walk)
+  seats = List.filled_by(walk.players.size, seat => {
+    player = walk.players[seat]
+    Seat {
+      player,
+      name: seat_names[seat],
+      is_mine: player == user.id,
+      is_host: player == walk.host_id,
+      is_bot: bots.is_bot(player),
+      is_next: walk.next_player() == player,
+      hand: access.hand(db, user.id, id, player),
+    }
   })
 
   ShownWalk {
@@ -87,7 +93,8 @@ export query show(user: User, db: State, now: Now, id: Text) -> ShownWalk {
     crossings: walk.crossings,
     squirrel_turns: walk.squirrel_turns,
     seconds_left: seconds_left(walk, now),
-    rematch_host: access.rematch(db, user, walk).map(next => account.name_of(db, next.host_id)),
+    rematch_host: access.rematch(db, user, walk)
+      .map(next => names.of_player(db, walk, next.host_id)),
   }
 }
 
