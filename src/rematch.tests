@@ -150,6 +150,31 @@ test "someone who was removed from the next walk can't take its place in the off
   })
 }
 
+test "going round again takes each player to the next walk that they're already on" {
+  play(() => {
+    game = finished()
+    (ann, bo, cy) = (0, 1, 2)
+    (anns, _) = (again(game, ann), again(game, bo))
+    game.players[ann].send(
+      Server.lobby.remove(anns, shown(game.players[ann], anns).seats[1].player)
+    )
+    bos = again(game, bo)
+    expect bos != anns and again(game, bo) == bos
+    expect again(game, cy) == anns and again(game, ann) == anns
+
+    deal_as(game.players[ann], anns)
+    expect again(game, bo) == bos
+    expect again(game, ann) == anns and again(game, cy) == anns
+    expect shown(game.players[bo], bos).seats.size == 1
+
+    game.players[bo].send(Server.lobby.call_off(bos))
+    newest = again(game, bo)
+    expect newest != bos and newest != anns
+    expect again(game, ann) == anns and again(game, cy) == anns
+    expect shown(game.players[bo], newest).seats.size == 1
+  })
+}
+
 test "every way that a walk gets a code gives one that can't be guessed" {
   play(() => {
     (game, way) = (finished(), each("start", "walk again", "removal"))
