@@ -17,6 +17,18 @@ pub data Rematch { id: Text, code: Text }
 
 pub Rematch is backend.Change {
   fn save(self, user: User, edit db: State, edit tx: Tx) -> Text {
+    // Someone who is on a next walk already is taken to one of those, and no walk changes.
+    spec may_ask =
+      old db.walks.get(@id) is some(was) and was.players.has(user.id) and was.crossings.size == 18
+    claim if may_ask and any id: Text { is_next_walk_of(old db, id, @id, user.id) } {
+      succeeds
+        and is_next_walk_of(db, result, @id, user.id)
+        and every id: Text { db.walks.get(id) == old db.walks.get(id) }
+    }
+
+    // A walk that it starts is such a walk, the next time that they ask.
+    claim if succeeds and not old db.walks.has(result) { is_next_walk_of(db, result, @id, user.id) }
+
     last = access.walk(db, user, @id)
     if last.stage() != :finished { fail calls.invalid("Finish this walk first.") }
     if access.rematch(db, user, last) is some(started) {
@@ -44,4 +56,9 @@ pub Rematch is backend.Change {
     db.walks.insert(next_id, next)
     next_id
   }
+}
+
+// Whether the walk `id` was started from the walk `last_id`, and has that player on it.
+spec fn is_next_walk_of(db: State, id: Text, last_id: Text, player: Text) -> Bool {
+  db.walks.get(id) is some(next) and next.follows == last_id and next.players.has(player)
 }

@@ -1,11 +1,13 @@
+import calls { Seen }
 import tasks
 import test_tabs { css }
-import server/scenarios { move_clock, wait }
+import server/scenarios { TestClient, move_clock, wait }
 import ../share/braid { sample_walk }
 import ./account { joined }
 import ./codes { years_to_guess }
 import ./dealing { deal_as }
 import ./game_page { open_as }
+import ./home
 import ./lobby { gathered, shown }
 import ./main { play }
 import ./turns { Game, dealt, set_off }
@@ -265,6 +267,52 @@ test "while a next walk has room, it's offered to all who haven't been removed f
         expect shown(player, game.id).rematch_host
           == if offer.removed.has(seat) { none } else { game.names[offer.host] }
       }
+    }
+  })
+}
+
+// The ids among `started` of the walks that this player is on.
+fn walks_of(player: TestClient, started: [Text]) -> List<Text> {
+  started.filter(id => player.post_call(Server.walks.show(id)).status() == 200)
+}
+
+// What a player does to a next walk that they're on. It may be refused.
+type Deed = nothing | invite(SeatNumber) | remove_guest | leave | fill | deal | call_off
+
+fn try_deed(game: Game, player: TestClient, id: Text, deed: Deed) {
+  next = shown(player, id)
+  match deed {
+    :nothing => {}
+    :invite(seat) => _ = game.players[seat].post_call(Server.lobby.join(next.code))
+    :remove_guest => {
+      guest = next.seats.first_where(it => not it.is_host and not it.is_bot) else return
+      _ = player.post_call(Server.lobby.remove(id, guest.player))
+    }
+    :leave => _ = player.post_call(Server.lobby.leave(id))
+    :fill => for _ in 0..5 { _ = player.post_call(Server.lobby.add_bot(id)) }
+    :deal => _ = player.post_call(Server.dealing.deal(id, Seen.of(next.seats.map(it => it.player))))
+    :call_off => _ = player.post_call(Server.lobby.call_off(id))
+  }
+}
+
+test "whoever is on a next walk is offered it, and is never put in another" (
+  steps: [(SeatNumber, Deed); 20],
+) {
+  play(() => {
+    game = finished()
+    var started = List<Text>()
+    for (seat, deed) in steps {
+      player = game.players[seat]
+      (own, offer) = (walks_of(player, started), shown(player, game.id).rematch_host)
+      id = again(game, seat)
+      if not started.has(id) { started.push(id) }
+      if not own.is_empty() {
+        expect own.has(id)
+        expect player.send(Server.home.open_walks()).map(it => it.id).sorted() == own.sorted()
+        expect offer == shown(player, id).seats.first_where(it => it.is_host)?.name
+      }
+
+      try_deed(game, player, id, deed)
     }
   })
 }
