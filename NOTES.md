@@ -17,6 +17,7 @@ Each has the answer that the app goes by for now.
 - Only the host deals, adds a computer player, removes someone else, or calls the walk off.
 - Once a crossing has been made, a host can't take a walk away from other people unless one of them is a full day overdue.
 - No two players of a walk are shown with the same name.
+- Pressing "Walk again" a second time, while still on the walk that it gave, never puts someone in another.
 - An invitation's code can't be guessed, and only changes when the host removes a person.
 
 ### The game
@@ -50,4 +51,6 @@ Each has the answer that the app goes by for now.
 - Nobody is on more than 30 unfinished walks. Someone who has finished 500 in the last 24 hours can join another, but not host one.
 - Sign-ups have no limit but Stet's own, of 600 an hour from one address.
 - A player's record covers their last 100 finished walks, and older ones still open by their links.
-- "Walk again" starts a new walk with the same name, pace and computer players, and whoever pressed it is its host. The others are offered that walk while it has room, unless they've been removed from it. Someone who can't join it starts another. That only becomes the one on offer if the first is full, dealt or called off.
+- "Walk again" starts a new walk with the same name, pace and computer players, and whoever pressed it is its host.
+  - Anyone who is already on a walk that it started from this one is taken there, even if that has been dealt or has ended, and the button names that walk's host. If they're on several, any will do.
+  - The others are offered the new walk while it has room, unless they've been removed from it. Someone who can't join it starts another. That only becomes the one on offer if the first is full, dealt or called off.

@@ -93,11 +93,16 @@ pub fn invited_walk(db: State, user: User, code: Str) -> (Text, Walk) {
   (id, found)
 }
 
-// The walk that follows `last`, if the user is on it or could still join it.
-pub fn rematch(db: State, user: User, last: Walk) -> Walk? {
+// Where "Walk again" takes the user from the walk `last`, whose id is `id`. That's a next walk that
+// they're on, or else the one on offer if they could still join it.
+pub fn rematch(db: State, user: User, id: Text, last: Walk) -> Walk? {
   // Someone who was removed from it can't come straight back this way.
   claim if result is some(found) and last.uninvited.has(user.id) { found.players.has(user.id) }
 
+  started = db.walks.all_with_key(it => it.follows, id).values()
+  if started.first_where(it => it.players.has(user.id)) is some(own) { return own }
+
+  // They may be on this one too, if it was saved before walks said which they follow.
   next = try db.walk_after(last)
   may_join = next.has_room() and not last.uninvited.has(user.id)
   if may_join or next.players.has(user.id) { next } else { none }

@@ -31,7 +31,7 @@ pub Rematch is backend.Change {
 
     last = access.walk(db, user, @id)
     if last.stage() != :finished { fail calls.invalid("Finish this walk first.") }
-    if access.rematch(db, user, last) is some(started) {
+    if access.rematch(db, user, @id, last) is some(started) {
       return lobby.join(user, edit db, started.code)
     }
 

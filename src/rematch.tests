@@ -1,7 +1,7 @@
 import calls { Seen }
 import tasks
 import test_tabs { css }
-import server/scenarios { TestClient, move_clock, wait }
+import server/scenarios { TestClient, kill, move_clock, start, wait }
 import ../share/braid { sample_walk }
 import ./account { joined }
 import ./codes { years_to_guess }
@@ -44,6 +44,31 @@ test "players who all ask at once end up on the same walk" {
       ids = tasks.map_index(3, seat => again(game, seat))
       expect Set.of(ids).size == 1 and shown(game.players[0], ids[0]).seats.size == 3
     })
+  })
+}
+
+test "a removed player who asks several times at once gets one walk" {
+  play(() => {
+    game = finished()
+    (host, id, _) = (game.players[0], again(game, 0), again(game, 1))
+    host.send(Server.lobby.remove(id, shown(host, id).seats[1].player))
+    simulate(only: [], () => {
+      ids = tasks.map_index(3, _ => again(game, 1))
+      expect game.players[1].send(Server.home.open_walks()).map(walk => walk.id) == [ids[0]]
+      expect Set.of(ids).size == 1
+    })
+  })
+}
+
+test "a player is still taken to their next walk once it has ended, and after a restart" {
+  play(() => {
+    game = finished()
+    (id, _) = (again(game, 0), again(game, 1))
+    dealt(game.players[..2], id).make(sample_walk())
+    expect again(game, 2) != id
+    kill()
+    start([])
+    expect again(game, 0) == id and again(game, 1) == id
   })
 }
 
@@ -211,7 +236,15 @@ type Step =
   | call_it_off
 
 // The next walk that the players ought to be offered. `host` and `removed` are seats of the last.
-data Offer { id: Text, host: Int, removed: List<Int> = [] }
+// `hosts` has the seat that started each next walk, whether or not that's on offer.
+data Offer { id: Text, host: Int, removed: List<Int> = [], hosts: Map<Text, Int> }
+
+// These steps never put a player on two next walks.
+fn Offer.walk_of(self, player: TestClient) -> Text? {
+  own = walks_of(player, @hosts.keys())
+  expect own.size <= 1
+  own.first()
+}
 
 fn Offer.is_open(self, game: Game) -> Bool {
   next = game.players[@host].send(Server.walks.show(@id)) catch _ { return false }
@@ -219,11 +252,16 @@ fn Offer.is_open(self, game: Game) -> Bool {
 }
 
 fn Offer.go_again(edit self, game: Game, seat: Int) {
-  (was_open, id) = (@is_open(game), again(game, seat))
-  if was_open {
-    expect (id == @id) == not @removed.has(seat)
-  } else if id != @id {
-    self = Offer { id, host: seat }
+  (was_open, own) = (@is_open(game), @walk_of(game.players[seat]))
+  id = again(game, seat)
+  if own is not none {
+    expect id == own
+  } else if was_open and not @removed.has(seat) {
+    expect id == @id
+  } else {
+    expect not @hosts.has(id)
+    @hosts[id] = seat
+    if not was_open { self = Offer { id, host: seat, hosts: @hosts } }
   }
 }
 
@@ -254,18 +292,23 @@ fn Offer.take_step(edit self, game: Game, step: Step) {
   }
 }
 
-test "while a next walk has room, it's offered to all who haven't been removed from it" (
+test "while a next walk has room, it's offered to all who have none and weren't removed from it" (
   steps: [Step; 20],
 ) {
   play(() => {
     game = finished()
-    var offer = Offer { id: again(game, 0), host: 0 }
+    first = again(game, 0)
+    var offer = Offer { id: first, host: 0, hosts: Map.of([first], id => (id, 0)) }
     for step in steps {
       offer.take_step(game, step)
       if not offer.is_open(game) { continue }
       for seat, player in game.players {
-        expect shown(player, game.id).rematch_host
-          == if offer.removed.has(seat) { none } else { game.names[offer.host] }
+        offered = shown(player, game.id).rematch_host
+        if offer.walk_of(player) is some(own) {
+          expect offered == game.names[offer.hosts.get(own) else never]
+        } else {
+          expect offered == if offer.removed.has(seat) { none } else { game.names[offer.host] }
+        }
       }
     }
   })

@@ -125,6 +125,7 @@ pub data WalkIndexes {
   code: store.Index<Text>,
   open: store.Index<Text>,                // by each player
   finished: store.Index<(Text, Moment)>,  // by each player, and when it ended
+  follows: store.Index<Text>,
   bot_turn: store.Due,
 }
 
@@ -139,7 +140,12 @@ pub WalkIndexes is store.Indexes<Text, Walk> {
       @code.has(key) == (old @code.has(key) or key == codes.key(walk.code))
     }
 
+    claim every id: Text {
+      @follows.has(id) == (old @follows.has(id) or walk.follows == id)
+    }
+
     @code.add_unique(codes.key(walk.code))
+    if walk.follows is some(last_id) { @follows.add(last_id) }
     if walk.next_bot() is not none { @bot_turn.add(walk.moved_at + bots.thinking_time) }
     for player in walk.players {
       if walk.stage() == :finished {

@@ -93,7 +93,7 @@ export query show(user: User, db: State, now: Now, id: Text) -> ShownWalk {
     crossings: walk.crossings,
     squirrel_turns: walk.squirrel_turns,
     seconds_left: seconds_left(walk, now),
-    rematch_host: access.rematch(db, user, walk)
+    rematch_host: access.rematch(db, user, id, walk)
       .map(next => names.of_player(db, walk, next.host_id)),
   }
 }
