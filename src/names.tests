@@ -101,8 +101,10 @@ test "the page tells four Sams apart, from the lobby to the offer of a next walk
     id = gathered(players[0], players[1..])
     tab = players[0].open_tab("/walks/{id}")
     expect tab.texts(css(".guest")) == ["Sam (you)", "sam (3)", "Sam (2)", "Sam (4)"]
+    expect tab.texts(css(".guests .avatar")) == ["S", "s3", "S2", "S4"]
 
     game = dealt(players, id)
+    expect open_as(game, 0).texts(css(".turn-order .avatar")).sorted() == ["S", "S2", "S4", "s3"]
     expect open_as(game, 1).is_visible("{game.names[0]} is choosing")
     game.make(sample_walk())
     next_id = players[3].send(Server.rematch.walk_again(id))

@@ -11,6 +11,7 @@ import ./results { Results }
 import ./turn_clock { TurnClock }
 import ./turn_controls { TurnControls }
 import ./twist_chart { TwistChart }
+import ./wording { for_avatar }
 
 // A crossing that has been picked but not yet made. It's only good for the turn it was picked on.
 data Choice { turn: Int, crossing: Crossing }
@@ -79,7 +80,7 @@ view TurnOrder(seats: [Seat]) {
   <ol class="turn-order" aria-label="Order of turns">
     for seat in seats {
       <li aria-current={if seat.is_next { "step" }}>
-        <Avatar class="wide-only" name={seat.name}/>
+        <Avatar class="wide-only" name={for_avatar(seat.name)}/>
         <span class="player">
           {seat.name} if seat.is_mine { " (you)" }
         </span>

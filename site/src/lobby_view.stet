@@ -10,6 +10,7 @@ import ../../share/setup { max_players, min_players }
 import ../../src/dealing
 import ../../src/walks { Seat, ShownWalk }
 import ./dog_faces { Pack }
+import ./wording { for_avatar }
 import ../../src/lobby
 
 pub view Lobby(walk: ShownWalk) {
@@ -35,7 +36,7 @@ fn turn_share(players: Int) -> Text {
 
 view Guest(walk: ShownWalk, seat: Seat) {
   <li>
-    <Avatar name={seat.name}/>
+    <Avatar name={for_avatar(seat.name)}/>
     <div class="guest">
       {seat.name} if seat.is_mine { " (you)" }
     </div>

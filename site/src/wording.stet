@@ -15,6 +15,9 @@ pub table ordinal(place: Int) -> Text {
   else => "{place}th"
 }
 
+// An avatar shows the start of each word, which for "Sam (2)" should be "S2" and not "S(".
+pub fn for_avatar(name: Str) -> Text { name.replace(" (", " ") }
+
 // As in "Ann, Bo and Cy".
 pub fn listed(names: [Text]) -> Text {
   if names.size < 2 { return names.join("") }
