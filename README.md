@@ -4,6 +4,8 @@ A braiding game for two to six friends. Six dogs trot ahead of one walker, and e
 
 A host starts a walk, sends round its link or code, and deals. Computer players can fill seats, so you can try it alone.
 
+Players of a walk who have the same name are numbered, as in "Sam" and "Sam (2)". That ignores spacing and the case of A to Z, and goes no further. Names that differ only by look-alike letters, by the case of other letters or by invisible characters aren't numbered, and may look the same.
+
     stet run --watch    # serves it at http://127.0.0.1:8081, and prints the code for joining that it would mail
     stet test           # checks the code and runs its tests
     stet prove          # proves its claims
@@ -22,12 +24,16 @@ It needs Node 22.15 or later for the first two. [NOTES.md](NOTES.md) has the rul
 - **What's sent for a walk's screen.** Only its players get it. It has the saved crossings, the seats and whose turn it is. From the deal it has the player's own pairs and no others, and at the end it has everyone's.
 - **The secrets.** Until a walk ends, another player's pairs make no difference to what any query, or any mutation of a walk, replies, to how it refuses, or to the walks and names that it saves. That includes the deal, with the pairs that it has just drawn. A computer player chooses by its own pairs, and makes the same crossing whatever the others have. Nothing can open a saved hand but a walk's screen, a player's record, a computer's turn and the store's own check, and only the deal can make a hand to compare it with.
 - **The deal** keeps the order in which people joined, starting from whoever is drawn.
+- **Calling off** is taken exactly when the host asks, the walk is unfinished, and no crossing has been made, the host is its only person, or another person's time has been up for 24 hours. A walk's screen is told to offer it at just those times.
+- **Names.** No two names on a walk's screen or in its invitation count as the same. Which names count as the same, and who gets which number, is only tested.
+- **"Walk again"** takes a finished walk's player who is on a walk that's saved as following it to such a walk, and changes no walk. Each walk that it starts is saved that way, with them on it. That the walk on offer is saved that way too, and that this lasts, is only tested.
 - **Whatever anyone calls:**
   - Nobody is put in a walk by someone else, or gets onto more than 30 unfinished ones.
   - Nobody hosts a walk when 500 of theirs are counted as finished in the last day. The counting is only tested.
   - A walk's code only changes when its host removes a person. That it does change then is only tested.
   - Someone who isn't on a walk can change it only by joining it.
   - Only the host deals, adds a computer player, removes others or calls a walk off, and the host never leaves.
+  - Once a crossing has been made, a walk with another person on it is only removed if it's such a person's turn, and their time has been up for 24 hours.
   - The deal gives every player pairs, with no pair dealt twice. It fixes the players, their order and their pairs.
   - Nobody takes another's turn, except a fellow player after its full time. Just those crossings are marked as a squirrel's, and no mark is ever dropped.
   - No crossing is changed, and no finished walk is removed. One that's called off takes its players' pairs with it.
@@ -47,9 +53,10 @@ These are checked as it runs:
 
 The rest is only tested:
 - All that the page shows, including the drawing and which name goes with each seat, and that it fits a phone.
+- That a player has the same number on every screen, before and after the deal.
 - That the shuffle, the first player, a squirrel's crossing and a code vary as they should. The tests look for every outcome, and not for even odds. They also check that there are too many codes to guess.
 - That a computer player takes its turn, after two seconds, and plays well.
-- That a fair request to start, join, leave, deal, call off or go round again is accepted, what an invitation and a next walk have in them, and who is offered a next walk. That a code lets a stranger in only before the deal is proved.
+- That a fair request to start, join, leave, deal or go round again is accepted, what an invitation and a next walk have in them, and who is offered a next walk. That a code lets a stranger in only before the deal is proved.
 - The order and the wording of a player's lists, which walks are in their record, its limit of 100, and that older ones still open. That their open walks are found, and nobody else's, is proved.
 - That a stranger can't tell that a walk exists or what has happened on it, and that a visitor can only reach the accounts.
 
