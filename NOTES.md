@@ -52,5 +52,5 @@ Each has the answer that the app goes by for now.
 - Sign-ups have no limit but Stet's own, of 600 an hour from one address.
 - A player's record covers their last 100 finished walks, and older ones still open by their links.
 - "Walk again" starts a new walk with the same name, pace and computer players, and whoever pressed it is its host.
-  - Anyone who is already on a walk that it started from this one is taken there, even if that has been dealt or has ended, and the button names that walk's host. If they're on several, any will do.
+  - Anyone who is already on a walk that it started from this one is taken there, even if that has been dealt or has ended, and the button names that walk's host. If they're on several, any will do. A next walk that was started before saved/0002 doesn't say which it follows, so it only counts while it's the one on offer.
   - The others are offered the new walk while it has room, unless they've been removed from it. Someone who can't join it starts another. That only becomes the one on offer if the first is full, dealt or called off.

@@ -4,7 +4,7 @@ A braiding game for two to six friends. Six dogs trot ahead of one walker, and e
 
 A host starts a walk, sends round its link or code, and deals. Computer players can fill seats, so you can try it alone.
 
-Players of a walk who have the same name are numbered, as in "Sam" and "Sam (2)". That ignores spacing and the case of A to Z, and goes no further. Names that differ only by look-alike letters, by the case of other letters or by invisible characters aren't numbered, and may look the same.
+Players of a walk who have the same name are numbered, as in "Sam" and "Sam (2)". That ignores spacing and the case of A to Z, and goes no further. Names that differ only by look-alike letters, by the case of other letters or by invisible characters aren't numbered, and may look the same. Nor is someone who calls themselves "Sam (you)", which is how Sam's own seat is marked for Sam.
 
     stet run --watch    # serves it at http://127.0.0.1:8081, and prints the code for joining that it would mail
     stet test           # checks the code and runs its tests
