@@ -3,21 +3,22 @@
 ## Open questions
 Each has the answer that the app goes by for now.
 
-- **Are names the same if they differ only in how many spaces are between their words?** Yes. A browser shows any run of spaces, tabs and line breaks as one space, so they match as shown.
-- **Whose numbers does the offer of a next walk use?** The finished walk's, beside whose results it stands. So "Join Sam (2)'s next walk" leads to a lobby in which that host is plain "Sam".
+- **Does "Call off" work from an earlier walk of a match?** Yes. It applies to the whole match, so each of its walks offers it, going by the latest one.
+- **Is a press for an earlier break refused?** Only once the match is over. Until then it's taken and changes nothing, so that someone who loses a race sees no error.
+- **Where does a match's invitation lead its players after the deal?** To its latest walk.
 
 ## Rules that must always hold
 
 ### Who may see and do what
 - A visitor can read how to play, create an account and sign in, and nothing else.
 - Anyone who is signed in can start a walk, and is its host. The host plays too. Nobody is in charge of the site.
-- Someone who has a walk's invitation sees its name, its pace and who is coming, and can join until the pairs are dealt.
+- Someone who has a walk's invitation sees its name, its pace, its length and who is coming, and can join until the pairs are dealt.
 - Only a walk's players see anything more of it. To anyone else, it doesn't exist, and they can change it only by joining.
-- Nobody is put in a walk by someone else, and nobody has two seats in one.
-- Only the host deals, adds a computer player, removes someone else, or calls the walk off.
-- Once a crossing has been made, a host can't take a walk away from other people unless one of them is a full day overdue.
+- Nobody is put in a walk by someone else, and nobody has two seats in one. Joining a match is joining all of its walks.
+- Only the host deals, adds a computer player, removes someone else, or calls the walk off. The exception is a match's later walks, which are dealt from its breaks.
+- Once a crossing has been made, a host can't take a walk or a match away from other people unless one of them is a full day overdue.
 - No two players of a walk are shown with the same name.
-- Pressing "Walk again" a second time, while still on the walk that it gave, never puts someone in another.
+- Pressing "Walk again" a second time, while still on the walk or match that it gave, never puts someone in another.
 - An invitation's code can't be guessed, and only changes when the host removes a person.
 
 ### The game
@@ -32,25 +33,46 @@ Each has the answer that the app goes by for now.
 - A walk ends after exactly eighteen crossings, and a finished walk is never removed.
 - A player's score is their first pair's twists less their second pair's, whichever way each pair is twisted. Counts of −1 and +3 score 1 − 3 = −2, so a score can be below zero.
 
+### Matches
+- A player's total is always the sum of their scores in that match's finished walks, each counted once.
+- A match has one walk in play at most, never has more walks than its length, and has the same players in each.
+- Nobody is hurried into the next walk before they're ready or the break's time is up.
+- Only a match's players see its scoreboard.
+
 ## Other rules
 - Everyone who has the top score wins.
 - Turns go in the order that people joined, starting from whoever is drawn at random to go first. With four or five players, the earlier seats get one turn more, and the lobby says so.
 - A player's name has up to 30 characters, and a walk's up to 60. A player's is shown without any invisible characters that would change the direction of the text after it.
 - Players may have the same name, or a computer player's, and are then numbered within a walk. An account's own name is unchanged.
-  - Two names are the same if they match as shown, ignoring the case of A to Z and any spaces at either end. One that comes out empty is shown as "Player".
+  - Two names are the same if they match as shown, ignoring the case of A to Z, any spaces at either end and how many are between words. One that comes out empty is shown as "Player".
   - Whoever joined first keeps the name, and a computer player joins when it's added. Each later one gets " (2)", " (3)" and so on: the lowest number that leaves it unlike every other name in that walk.
-  - Everyone sees the same numbers, on every screen. They follow whoever is in the lobby at the time, and the deal doesn't change them.
+  - Everyone sees the same numbers, on every screen. They follow whoever is in the lobby at the time, and the deal fixes them, for the whole of a match.
+  - The offer of a next walk uses the finished walk's numbers. So "Join Sam (2)'s next walk" leads to a lobby in which that host is plain "Sam".
 - An invitation's code has twelve characters, and works whatever its case, hyphens or spaces. Removing a person changes it, so that they can't come straight back, and earlier invitations then stop working.
 - The host can't leave a walk. Calling it off removes it for everyone, and shows nobody's pairs. That's only offered and allowed on an unfinished walk, when one of these is true:
-  - No crossing has been made, whether or not the pairs are dealt.
+  - No crossing has been made, whether or not the pairs are dealt. In a match, that means in any of its walks.
   - The host is its only person.
   - It's another person's turn, and their time has been up for 24 hours or more. The host's own turn never counts, nor does a computer's.
 - A computer player takes its turn after two seconds.
 - The host chooses a pace of a minute, ten minutes or a day for each turn. That time keeps running while the server is down.
 - Nothing happens by itself when a turn's time is up, but another player may call "Squirrel!", and the dogs then make a random crossing in its place. A late crossing counts unless a squirrel was called first. Computer players never call one.
-- Nobody is on more than 30 unfinished walks. Someone who has finished 500 in the last 24 hours can join another, but not host one.
+- Nobody is on more than 30 unfinished walks. Someone who has finished 500 in the last 24 hours can join another, but not host one. An unfinished match is one of the 30, also in a break, and each of its finished walks is one of the 500. Neither limit stops its next walk.
 - Sign-ups have no limit but Stet's own, of 600 an hour from one address.
-- A player's record covers their last 100 finished walks, and older ones still open by their links.
-- "Walk again" starts a new walk with the same name, pace and computer players, and whoever pressed it is its host.
-  - Anyone who is already on a walk that it started from this one is taken there, even if that has been dealt or has ended, and the button names that walk's host. If they're on several, any will do. A next walk that was started before saved/0002 doesn't say which it follows, so it only counts while it's the one on offer.
+- A player's record covers their last 100 finished walks, and older ones still open by their links. A match's are marked, as in "Walk 2 of 4". If it has any of those, it also says how many matches they won, of those whose last walk it covers.
+- "Walk again" starts a new walk with the same name, pace, length and computer players, and whoever pressed it is its host.
+  - Anyone who is already on a walk that it started from this one is taken there, even if that has been dealt or has ended, and the button names that walk's host. If it's a match, they're taken to its latest walk. If they're on several, any will do. A next walk that was started before saved/0002 doesn't say which it follows, so it only counts while it's the one on offer.
   - The others are offered the new walk while it has room, unless they've been removed from it. Someone who can't join it starts another. That only becomes the one on offer if the first is full, dealt or called off.
+
+### Matches
+- The host chooses a single walk, which is the default, or a match of two to six. The invitation and the lobby give the length, and the lobby says so if the players won't all go first equally often.
+- Each walk starts afresh, from the starting lineup and a newly shuffled deck. The first player is drawn for the first walk, and moves on one seat for each later one.
+- A break follows each walk but the last, and nothing in it happens by itself.
+  - Each person may press "Ready", and everyone sees who hasn't. Computer players are always ready. The last person's press deals the next walk.
+  - Once it has lasted a turn's time, any person in the match may press "Deal now".
+  - Repeated presses, and those meant for earlier breaks, change nothing.
+  - Whoever is watching it is taken to the new walk. Someone who opens an earlier walk later stays on it.
+- Each dealt walk shows its number and the current scoreboard, with links to the dealt walks. A walk in play adds nothing to that.
+- The higher total is ahead, and then more walks won, counting shared wins. Players who are still level share a place. After the last walk, everyone in first place wins the match.
+- An unfinished match is one entry on the first screen. It's waiting for a player if it's their turn or they aren't ready.
+- Calling off removes any unfinished walk and ends the match. In a break, it's only allowed if the host is the only person. Finished walks stay, and their scoreboard says that it was called off, with no winner.
+- "Walk again" is only offered and allowed once the match has ended or been called off, on its last finished walk. The new match starts from zero.
