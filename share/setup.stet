@@ -13,6 +13,11 @@ pub table Pace | turn_time: Duration | title: Str {
   leisurely    | 24h                 | "Leisurely: a day a turn"
 }
 
+pub const max_length = 6
+
+// How many walks there are to play. One is a single walk, and more are a match.
+pub type Length = Int where 1 <= it <= max_length, "Choose a single walk, or a match of two to six."
+
 pub const min_players = 2
 pub const max_players = 6
 

@@ -1,7 +1,7 @@
 // Gathering the players for a walk.
 import calls
 import server/backend { After, Tx, User }
-import ../share/setup { Pace, Title, max_daily_walks, max_open_walks, max_players }
+import ../share/setup { Length, Pace, Title, max_daily_walks, max_open_walks, max_players }
 import ./access
 import ./bots { Bot }
 import ./codes
@@ -12,11 +12,16 @@ import ./walk { Walk }
 const no_room = "This walk is full."
 
 // Returns the new walk's id. A transaction can't draw random numbers, so the code is drawn first.
-export mutation start(_user: User, title: Title, pace: Pace = :brisk) -> After<Start, Text> {
-  After(Start { title, pace, code: codes.draw() })
+export mutation start(
+  _user: User,
+  title: Title,
+  pace: Pace = :brisk,
+  length: Length = 1,
+) -> After<Start, Text> {
+  After(Start { title, pace, length, code: codes.draw() })
 }
 
-pub data Start { title: Title, pace: Pace, code: Text }
+pub data Start { title: Title, pace: Pace, length: Length, code: Text }
 
 pub Start is backend.Change {
   fn save(self, user: User, edit db: State, edit tx: Tx) -> Text {
@@ -25,6 +30,7 @@ pub Start is backend.Change {
     db.walks.insert(id, Walk {
       title: @title,
       pace: @pace,
+      length: @length,
       host_id: user.id,
       code: @code,
       players: [user.id],
@@ -36,7 +42,14 @@ pub Start is backend.Change {
 }
 
 // `walk_id` is only given to someone who has joined already.
-pub data Invitation { title: Text, pace: Pace, host: Text, names: List<Text>, walk_id: Text? }
+pub data Invitation {
+  title: Text,
+  pace: Pace,
+  length: Length,
+  host: Text,
+  names: List<Text>,
+  walk_id: Text?,
+}
 
 export query invitation(user: User, db: State, code: Text) -> Invitation {
   claim if succeeds { names.are_distinct(result.names) }
@@ -45,6 +58,7 @@ export query invitation(user: User, db: State, code: Text) -> Invitation {
   Invitation {
     title: walk.title,
     pace: walk.pace,
+    length: walk.length,
     host: names.of_player(db, walk, walk.host_id),
     names: names.of_players(db, walk),
     walk_id: if walk.players.has(user.id) { id } else { none },

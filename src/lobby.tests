@@ -9,8 +9,8 @@ with scenarios
 pub fn shown(player: TestClient, id: Text) -> ShownWalk { player.send(Server.walks.show(id)) }
 
 // Starts a walk, has the guests join it, and returns its id.
-pub fn gathered(host: TestClient, guests: [TestClient]) -> Text {
-  id = host.send(Server.lobby.start("Round the pond"))
+pub fn gathered(host: TestClient, guests: [TestClient], length: Length = 1) -> Text {
+  id = host.send(Server.lobby.start("Round the pond", :brisk, length))
   for guest in guests { _ = guest.send(Server.lobby.join(shown(host, id).code)) }
   id
 }
@@ -27,6 +27,7 @@ test "a friend joins by the code, however they type it, and gets one seat" {
     expect bo.send(Server.lobby.invitation(code)) == Invitation {
       title: "Round the pond",
       pace: :brisk,
+      length: 1,
       host: "ann",
       names: ["ann"],
       walk_id: none,
@@ -101,5 +102,17 @@ test "a guest can leave, and only the host can call the walk off" {
     expect names(ann, id) == ["ann"]
     ann.send(Server.lobby.call_off(id))
     expect shown(ann, id) fails e and e.kind is :not_found
+  })
+}
+
+test "a host gets a single walk unless they choose two to six, and no other length" {
+  play(() => {
+    ann = joined("ann")
+    expect shown(ann, ann.send(Server.lobby.start("Pond"))).length == 1
+    for length in -1..=7 {
+      body = "\{\"title\":\"Pond\",\"pace\":\"brisk\",\"length\":{length}}"
+      expect ann.post("/_calls/lobby/start", body).status()
+        == if length is 1..=6 { 200 } else { 400 }
+    }
   })
 }

@@ -69,3 +69,29 @@ test "one player's name can't make the next one's read backwards" {
     expect tab.texts(css("main p")).last() == "Coming so far: ann, Bo, cy"
   })
 }
+
+test "the invitation and the lobby give a match's length, and the lobby says if it's uneven" {
+  play(() => {
+    host = joined("ann").open_tab("/")
+    host.type("Length", "A match of 4 walks")
+    host.click("Start a walk")
+    expect host.is_visible("A match of 4 walks")
+    path = "/join/{host.texts(css(".code"))[0]}"
+    for (name, is_uneven) in [("bo", false), ("cy", true), ("di", false), ("ed", true)] {
+      guest = joined(name).open_tab(path)
+      expect guest.is_visible("A match of 4 walks")
+      guest.click("Join the walk")
+      expect guest.is_visible("A match of 4 walks")
+      expect guest.has_text(css(".first-turns"), "won't all go first equally often") == is_uneven
+    }
+  })
+}
+
+test "the form starts a single walk unless it's changed" {
+  play(() => {
+    host = joined("ann").open_tab("/")
+    host.click("Start a walk")
+    host.click("Add a computer player")
+    expect host.is_visible("A single walk") and host.count(css(".first-turns")) == 0
+  })
+}

@@ -32,7 +32,7 @@ test "a turn's time comes from the walk's pace, and starts at the deal" with tes
     (pace, time) = each(("steady", 10m), ("leisurely", 24h))
     (ann, bo) = (joined("ann"), joined("bo"))
     tab = ann.open_tab("/")
-    tab.type(css("select"), pace)
+    tab.type(css("select[name=pace]"), pace)
     tab.click("Start a walk")
     id = bo.send(Server.lobby.join(tab.texts(css(".code"))[0]))
     tab.close()

@@ -2,7 +2,7 @@
 import calls
 import server/store
 import ../share/braid { Braid, Crossing, crossings_in_a_walk, may_follow }
-import ../share/setup { Pace, Title, max_players, min_players }
+import ../share/setup { Length, Pace, Title, max_players, min_players }
 import ./bots
 import ./codes
 
@@ -29,6 +29,7 @@ pub data Walk {
   rematch_code: Text? = none,      // The invitation to the walk that follows this one.
   uninvited: List<Text> = [],      // Which of the players have been removed from that walk.
   follows: Text? = none,           // The id of the walk that this one follows.
+  length: Length = 1,
 } where if is_dealt { players.size >= min_players } else { crossings.size == 0 }
 
 pub type Stage = gathering | walking | finished

@@ -2,7 +2,7 @@
 import server/backend { Now, User }
 import ../share/braid { Crossing }
 import ../share/scoring { Hand }
-import ../share/setup { Pace }
+import ../share/setup { Length, Pace }
 import ./access
 import ./bots
 import ./names
@@ -24,6 +24,7 @@ pub data ShownWalk {
   id: Text,
   title: Text,
   pace: Pace,
+  length: Length,
   code: Text,
   is_hosting: Bool,
   may_call_off: Bool,
@@ -85,6 +86,7 @@ export query show(user: User, db: State, now: Now, id: Text) -> ShownWalk {
     id,
     title: walk.title,
     pace: walk.pace,
+    length: walk.length,
     code: walk.code,
     is_hosting: walk.host_id == user.id,
     may_call_off: access.may_call_off(user, walk, now),

@@ -1,13 +1,13 @@
 // The first screen has a player's own walks, and the ways into a new one.
 import router
 import ../../share/braid { crossings_in_a_walk }
-import ../../share/setup { Pace }
+import ../../share/setup { Pace, max_length }
 import ../../src/home { OpenWalk }
 import ../../src/lobby
 import ./dog_faces { Pack }
 import ./layout { Field, Shell }
 import ./past_walks { PastWalks }
-import ./wording { listed }
+import ./wording { length_title, listed }
 
 view HomeScreen() at "/" in Shell {
   live walks = await Server.home.open_walks()
@@ -71,6 +71,12 @@ view StartForm() {
         for pace in Pace.all { <option value={pace.name}>{pace.title}</option> }
       </select>
       <small>"If someone takes longer, the others may have the dogs cross at random."</small>
+    </label>
+    <label>
+      "Length"
+      <select name="length" value="1">
+        for length in 1..=max_length { <option value="{length}">{length_title(length)}</option> }
+      </select>
     </label>
     <button class="primary">"Start a walk"</button>
   </form>

@@ -3,6 +3,7 @@ import router
 import ../../src/lobby
 import ./dog_faces { Pack }
 import ./layout { Shell }
+import ./wording { length_title }
 
 view JoinScreen(code: Text) at "/join/{code}" in Shell {
   live invitation = await Server.lobby.invitation(code)
@@ -13,6 +14,7 @@ view JoinScreen(code: Text) at "/join/{code}" in Shell {
       <Pack/>
       <p class="muted">"{@invitation.host} invites you to"</p>
       <h1>{@invitation.title}</h1>
+      <span class="badge">{length_title(@invitation.length)}</span>
       <span class="badge">{@invitation.pace.title}</span>
       <p>"Coming so far: {@invitation.names.join(", ")}"</p>
       if @invitation.walk_id is some(id) {

@@ -21,6 +21,9 @@ pub view Lobby(walk: ShownWalk) {
         for seat in walk.seats { <Guest walk={walk} seat={seat}/> }
       </ul>
       <p class="muted turn-share">{turn_share(walk.seats.size)}</p>
+      if walk.length > 1 {
+        <p class="muted first-turns">{first_turns(walk.seats.size, walk.length)}</p>
+      }
       if walk.is_hosting { <HostButtons walk={walk}/> } else { <GuestButtons walk={walk}/> }
     </section>
     <InvitationCard code={walk.code}/>
@@ -32,6 +35,11 @@ fn turn_share(players: Int) -> Text {
   (turns, spare) = (crossings_in_a_walk / players, crossings_in_a_walk % players)
   extra = if spare == 0 { "" } else { ", and the first {spare} get one more" }
   "Everyone gets {turns} turns{extra}. Who goes first is drawn at random."
+}
+
+fn first_turns(players: Int, length: Int) -> Text {
+  uneven = if length % players == 0 { "" } else { " You won't all go first equally often." }
+  "The first turn moves on one seat for each walk.{uneven}"
 }
 
 view Guest(walk: ShownWalk, seat: Seat) {

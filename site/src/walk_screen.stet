@@ -6,6 +6,7 @@ import ../../src/walks { ShownWalk }
 import ./game_view { FinishedGame, Game }
 import ./layout { Shell }
 import ./lobby_view { Lobby }
+import ./wording { length_title }
 import ../../src/lobby
 
 view WalkScreen(id: Text) at "/walks/{id}" in Shell {
@@ -30,7 +31,11 @@ view WalkScreen(id: Text) at "/walks/{id}" in Shell {
   <main class="flow">
     <div class="row">
       <hgroup>
-        <h1>{@walk.title}</h1> if @walk.stage == :gathering { <p>{@walk.pace.title}</p> }
+        <h1>{@walk.title}</h1>
+        if @walk.stage == :gathering {
+          <p>{length_title(@walk.length)}</p>
+          <p>{@walk.pace.title}</p>
+        }
       </hgroup>
       if @walk.may_call_off { <CallOffButton walk={@walk}/> }
     </div>

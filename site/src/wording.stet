@@ -15,6 +15,10 @@ pub table ordinal(place: Int) -> Text {
   else => "{place}th"
 }
 
+pub fn length_title(length: Int) -> Text {
+  if length == 1 { "A single walk" } else { "A match of {length} walks" }
+}
+
 // An avatar shows the start of each word, which for "Sam (2)" should be "S2" and not "S(".
 pub fn for_avatar(name: Str) -> Text { name.replace(" (", " ") }
 
