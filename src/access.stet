@@ -9,11 +9,11 @@ import ./codes
 import ./state { State }
 import ./walk { Walk }
 
-// The user's walks that haven't ended, newest first, each with its id.
+// The user's walks that haven't ended or are in a break, newest first, each with its id.
 pub fn open_walks(db: State, user: User) -> List<(Text, Walk)> {
   claim every id: Text, found: Walk {
     result.has((id, found))
-      == (db.walks.get(id) == found and found.players.has(user.id) and found.crossings.size < 18)
+      == (db.walks.get(id) == found and found.players.has(user.id) and found.is_open())
   }
 
   db.walks.all_with_key(it => it.open, user.id).reversed().to_list()
@@ -76,6 +76,25 @@ pub fn overdue_walk(db: State, user: User, id: Text, seen: Int, now: Moment) -> 
   }
 
   if now < found.due_at() { fail calls.forbidden("Their time isn't up yet.") }
+  found
+}
+
+// The walk whose break a press was meant for, or none if its match has gone on since.
+pub fn walk_in_break(db: State, user: User, id: Text) -> Walk? {
+  found = walk(db, user, id)
+  if found.is_in_break() { return found }
+  if found.stage() != :finished { fail calls.invalid("Finish this walk first.") }
+  if not db.latest_of(id, found).1.is_open() {
+    fail calls.invalid("There are no more walks to deal.")
+  }
+
+  none
+}
+
+// The same for "Deal now".
+pub fn walk_in_overdue_break(db: State, user: User, id: Text, now: Moment) -> Walk? {
+  found = try walk_in_break(db, user, id)
+  if now < found.due_at() { fail calls.forbidden("The break's time isn't up yet.") }
   found
 }
 

@@ -4,6 +4,7 @@ import server/scenarios { TestClient, anonymous }
 import server/two_worlds
 import ../share/braid { sample_walk }
 import ./account { joined, mailed_code }
+import ./breaks
 import ./dealing
 import ./lobby { gathered, shown }
 import ./main { play }
@@ -54,6 +55,8 @@ fn refusals(client: TestClient, id: Text) -> List<(Int, Text)> {
     client.post_call(Server.turns.cross(id, 0, 0, :over)),
     client.post_call(Server.squirrel.call(id, 0)),
     client.post_call(Server.rematch.walk_again(id)),
+    client.post_call(Server.breaks.ready(id)),
+    client.post_call(Server.breaks.deal_now(id)),
   ]
 
   replies.map(reply => (Int(reply.status()), Text(reply.body)))
@@ -66,11 +69,15 @@ test "a stranger is refused just as if the walk didn't exist, at every stage" wi
     ann.send(Server.lobby.call_off(ids[0]))
     _ = dealt([ann, bo], ids[2])
     dealt([ann, bo], ids[3]).make(sample_walk())
+    match_ids = List.filled_by(2, _ => gathered(ann, [bo], 2))
+    matches = match_ids.map(id => dealt([ann, bo], id))
+    for game in matches { game.make(sample_walk()) }
+    second = matches[1].go_on()
     scenarios.move_clock(1m)
 
     missing = refusals(stranger, "no-such-walk")
     expect missing.all(((status, _)) => status == 404)
-    for id in ids { expect refusals(stranger, id) == missing }
+    for id in ids + match_ids + [second.id] { expect refusals(stranger, id) == missing }
   })
 }
 
@@ -88,5 +95,13 @@ fn set_up_users(name: Str) -> Customer {
   scenarios.move_clock(1m)
   stalled.players[1].send(Server.squirrel.call(stalled.id, 0))
   dealt([user, guest], ids[2]).make(sample_walk())
+
+  // This match is left in its second break.
+  first = dealt([user, guest], gathered(user, [guest], 3))
+  first.make(sample_walk())
+  second = first.go_on()
+  second.make(sample_walk())
+  scenarios.move_clock(1m)
+  user.send(Server.breaks.deal_now(first.id))
   Customer { people: [user, guest], refused: [(signed_out, "/_calls/account/my_name")] }
 }

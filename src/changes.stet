@@ -2,16 +2,21 @@
 // being saved. Those are none before it's started and after it's called off. They don't use the
 // mutations' checks, so that a mistake there can't hide itself here.
 import ./bots { is_bot }
+import ./state { State }
 import ./walk { Walk }
+
+// Whether a later walk of a match is being dealt. It takes its host and its players from the walk
+// before it, as `carries_on_its_match` demands.
+pub fn is_carried_on(was: Walk?, walk: Walk) -> Bool { was is none and walk.previous is not none }
 
 pub fn keeps_its_host(was: Walk?, saved: Walk?, user_id: Text) -> Bool {
   walk = saved else return true
-  walk.host_id == (was?.host_id else user_id)
+  is_carried_on(was, walk) or walk.host_id == (was?.host_id else user_id)
 }
 
 pub fn seats_only_the_caller(was: Walk?, saved: Walk?, user_id: Text) -> Bool {
   walk = saved else return true
-  walk.players.all(player => {
+  is_carried_on(was, walk) or walk.players.all(player => {
     player == user_id
       or (is_bot(player) and user_id == walk.host_id)
       or (was is some(earlier) and earlier.players.has(player))
@@ -63,7 +68,7 @@ pub fn keeps_its_code(was: Walk?, saved: Walk?, user_id: Text) -> Bool {
 
 pub fn is_dealt_once_by_host(was: Walk?, saved: Walk?, user_id: Text) -> Bool {
   walk = saved else return true
-  earlier = was else return not walk.is_dealt
+  earlier = was else return not walk.is_dealt or is_carried_on(was, walk)
   if earlier.is_dealt { return walk.is_dealt and walk.players == earlier.players }
   not walk.is_dealt or user_id == earlier.host_id
 }
@@ -105,4 +110,46 @@ pub fn gives_each_turn_its_time(was: Walk?, saved: Walk?, now: Moment) -> Bool {
   (some(earlier), some(walk)) = (was, saved) else return true
   is_new_turn = walk.is_dealt != earlier.is_dealt or walk.crossings.size != earlier.crossings.size
   walk.pace == earlier.pace and walk.moved_at == if is_new_turn { now } else { earlier.moved_at }
+}
+
+// A later walk comes out of the break after the one before it, and ends that break. It has nothing
+// of that walk's play, and its first turn is one seat on.
+pub fn carries_on_its_match(before: State, after: State, id: Text, now: Moment) -> Bool {
+  walk = after.walks.get(id) else return true
+  if before.walks.get(id) is some(was) {
+    return (walk.length, walk.number, walk.previous) == (was.length, was.number, was.previous)
+  }
+
+  last_id = walk.previous else return true
+  last = before.walks.get(last_id) else return false
+  last.is_in_break()
+    and after.walks.get(last_id)?.next_id() == id
+    and (walk.host_id, walk.code, walk.pace) == (last.host_id, last.code, last.pace)
+    and (walk.length, walk.number) == (last.length, last.number + 1)
+    and walk.players == last.players[1..] + last.players[..1]
+    and walk.crossings.is_empty()
+    and walk.moved_at == now
+}
+
+pub fn readies_only_the_caller(was: Walk?, saved: Walk?, user_id: Text) -> Bool {
+  walk = saved else return true
+  earlier = was else return walk.ready.is_empty()
+  walk.ready == earlier.ready or (earlier.is_in_break() and walk.ready == earlier.ready + [user_id])
+}
+
+pub fn hurries_nobody(was: Walk?, saved: Walk?, now: Moment) -> Bool {
+  (some(earlier), some(walk)) = (was, saved) else return true
+  if earlier.sequel is :dealt(_) or walk.sequel is not :dealt(_) { return true }
+  now >= earlier.moved_at + earlier.pace.turn_time
+    or earlier.players.all(player => is_bot(player) or walk.ready.has(player))
+}
+
+pub fn ends_a_break_once(before: State, after: State, id: Text) -> Bool {
+  (some(earlier), some(walk)) = (before.walks.get(id), after.walks.get(id)) else return true
+  match (earlier.sequel, walk.sequel) {
+    (:nothing_yet, :dealt(next_id)) => {
+      not before.walks.has(next_id) and after.walks.get(next_id)?.previous == id
+    }
+    else => walk.sequel == earlier.sequel
+  }
 }

@@ -7,6 +7,7 @@ import ../share/scoring { Hand }
 import ../share/setup { max_players, min_players }
 import ./access
 import ./state { State }
+import ./walk { Players }
 
 // Each number of players divides this, so each player is as likely to go first.
 const cuts = 60
@@ -17,7 +18,7 @@ export mutation deal(_user: User, id: Text, players: Seen<List<Text>>) -> After<
 }
 
 // Draws enough hands for a full walk from one deck, so no pair is dealt twice.
-fn draw_hands() -> List<Hand> {
+pub fn draw_hands() -> List<Hand> {
   claim result.size == max_players and are_from_one_deck(result)
 
   var deck = dogs.all_pairs(), hands = List<Hand>()
@@ -37,9 +38,20 @@ fn draw_hands() -> List<Hand> {
   hands
 }
 
-spec fn are_from_one_deck(hands: [Hand]) -> Bool {
+pub spec fn are_from_one_deck(hands: [Hand]) -> Bool {
   every i in 0..hands.size {
     every j in 0..i { not hands[i].overlaps(hands[j]) }
+  }
+}
+
+pub fn hand_out(edit db: State, id: Text, players: Players, hands: [Hand]) {
+  for seat, player in players {
+    invariant every i in 0..seat { db.holds(id, players[i], hands[i]) }
+    invariant every key: (Text, Text) {
+      identical(db.hands.row(key), (old db).hands.row(key)) or (key.0 == id and players.has(key.1))
+    }
+
+    db.hands.insert((id, player), Private(player, hands[seat]))
   }
 }
 
@@ -79,16 +91,7 @@ pub Deal is backend.Change {
     if walk.players.size < min_players { fail calls.invalid("A walk needs at least two players.") }
 
     spec arrivals = walk.players
-    for seat, player in walk.players {
-      invariant every i in 0..seat { db.holds(@id, arrivals[i], @hands[i]) }
-      invariant every key: (Text, Text) {
-        identical(db.hands.row(key), (old db).hands.row(key))
-          or (key.0 == @id and arrivals.has(key.1))
-      }
-
-      db.hands.insert((@id, player), Private(player, @hands[seat]))
-    }
-
+    hand_out(edit db, @id, walk.players, @hands)
     first = @cut % walk.players.size
     walk.players = walk.players[first..] + walk.players[..first]
     walk.is_dealt = true

@@ -14,6 +14,7 @@ import server/private_rows
 import server/saved_state
 import ./access
 import ./account
+import ./breaks
 import ./dealing
 import ./home
 import ./names
@@ -28,7 +29,11 @@ claim never uses private_rows.read_as except [access.hand]
 claim never uses private_rows.Private.read_for_index
 
 // Any code could compare a saved hand with one of its own making, and there are only 210 to try.
-claim never uses private_rows.Private.new except [dealing.Deal.save]
+claim never uses private_rows.Private.new except [
+  dealing.Deal.save,
+  breaks.Ready.save,
+  breaks.DealNow.save,
+]
 
 // `access.hand` takes its caller's word for who is looking, so only these may call it.
 claim never uses access.hand except [

@@ -4,6 +4,7 @@ import server/http
 import server/jobs
 import ./account
 import ./account_mail
+import ./breaks
 import ./dealing
 import ./home
 import ./lobby
@@ -23,6 +24,7 @@ pub fn config() -> http.Config {
 // A file's add_routes serves its queries and mutations.
 pub fn add(edit router: backend.Router) {
   account.add_routes(edit router)
+  breaks.add_routes(edit router)
   dealing.add_routes(edit router)
   home.add_routes(edit router)
   lobby.add_routes(edit router)

@@ -6,6 +6,7 @@ import server/private_rows { Private }
 import ../share/braid { Gap, Way }
 import ../share/scoring { Hand }
 import ./account
+import ./breaks { DealNow, Ready }
 import ./dealing { Deal }
 import ./home
 import ./lobby { Removal, Start }
@@ -162,6 +163,18 @@ pub fn deal_hides_its_draw(db: State, user: User, tx: Tx, one: Deal, other: Deal
     not one.differs_only_in_hands(other)
       or (identical(here, there) and look_alike(saved_here, saved_there))
   )
+}
+
+pub fn ready_hides_pairs(trial: Trial, change: Ready) -> ProofOnly<Bool> {
+  claim result
+
+  trial.hides_pairs((db, tx) => change.save(trial.user, edit db, edit tx))
+}
+
+pub fn deal_now_hides_pairs(trial: Trial, change: DealNow) -> ProofOnly<Bool> {
+  claim result
+
+  trial.hides_pairs((db, tx) => change.save(trial.user, edit db, edit tx))
 }
 
 pub fn cross_hides_pairs(trial: Trial, id: Text, seen: Int, gap: Gap, way: Way) -> ProofOnly<Bool> {

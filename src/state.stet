@@ -32,6 +32,13 @@ pub fn State.walk_after(self, last: Walk) -> Walk? {
   next
 }
 
+// The latest walk of the match that the walk `id` is part of, with its id. A single walk is its
+// own.
+pub fn State.latest_of(self, id: Text, walk: Walk) -> (Text, Walk) {
+  if walk.next_id() is none { return (id, walk) }
+  @walks.find(it => it.code, codes.key(walk.code)) else panic("a match has a latest walk")
+}
+
 // How many of that player's walks ended in the 24 hours before `now`.
 pub fn State.finished_in_a_day(self, player: Text, now: Moment) -> Int {
   @walks.all_by(it => it.finished).under(player).after((player, now - 24h)).count()
@@ -154,24 +161,51 @@ pub State is saved_state.Stored {
     kept_invitations = tx.keeps_rule("a code only changes when a person is removed", invitations)
     proved require kept_invitations
 
-    // Nobody else can put a person on a walk, so only the caller's count can have gone up.
+    chained = walks.all_changes(
+      before.walks,
+      (id, _, _) => changes.carries_on_its_match(before, after, id, now),
+    )
+    kept_chained = tx.keeps_rule("a match's next walk carries on from its last", chained)
+    proved require kept_chained
+
+    presses = walks.all_changes(
+      before.walks,
+      (_, was, saved) => changes.readies_only_the_caller(was, saved, user_id),
+    )
+    kept_presses = tx.keeps_rule("people only say for themselves that they're ready", presses)
+    proved require kept_presses
+
+    unhurried =
+      walks.all_changes(before.walks, (_, was, saved) => changes.hurries_nobody(was, saved, now))
+    kept_unhurried = tx.keeps_rule("a break lasts until all are ready or its time is up", unhurried)
+    proved require kept_unhurried
+
+    sequels =
+      walks.all_changes(before.walks, (id, _, _) => changes.ends_a_break_once(before, after, id))
+    kept_sequels = tx.keeps_rule("a break ends once, and in one walk at most", sequels)
+    proved require kept_sequels
+
+    // Nobody else can put a person on a walk, and a match's next walk takes the place of its last.
+    // So only the caller's count can have gone up.
     open_now = walks.count_by(it => it.open, user_id)
     in_limit =
       open_now <= max_open_walks or open_now <= before.walks.count_by(it => it.open, user_id)
     kept_limit = tx.keeps_rule("nobody is on too many unfinished walks", in_limit)
     proved require kept_limit
 
-    rested = walks.all_changes(
-      before.walks,
-      (_, was, _) => was is not none or before.finished_in_a_day(user_id, now) < max_daily_walks,
-    )
+    rested = walks.all_changes(before.walks, (_, was, saved) => {
+      (none, some(started)) = (was, saved) else return true
+      changes.is_carried_on(was, started)
+        or before.finished_in_a_day(user_id, now) < max_daily_walks
+    })
+
     kept_rested = tx.keeps_rule("nobody hosts a walk after finishing too many in a day", rested)
     proved require kept_rested
 
     fixed_hands = hands.all_changes(before.hands, (key, was, saved) => {
       if saved is none { return not walks.has(key.0) }
       was is none
-        and before.walks.get(key.0)?.is_dealt == false
+        and before.walks.get(key.0)?.is_dealt != true
         and walks.get(key.0)?.is_dealt == true
     })
 

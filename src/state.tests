@@ -289,3 +289,81 @@ test "nobody hosts a walk after finishing too many in a day" {
   for i in 0..finished { db.walks.put("{i}", Walk { ..ended, code: "{i}" }) }
   expect broken_rule(db, "ann", later, it => it.walks.put("w", alone)) == broken
 }
+
+// "w" is the first of three walks, and has just ended.
+fn in_break(ready: List<Text> = [], players: Players = ["ann", "bo"]) -> State {
+  var db = gathering()
+  _ = db.walks.update("w", walk => { walk.players = players })
+  deal(edit db)
+  _ = db.walks.update("w", walk => {
+    walk.length = 3
+    walk.crossings = List.filled(18, over(0))
+    walk.ready = ready
+  })
+
+  db
+}
+
+// Deals the second walk as "x".
+fn deal_next(edit db: State, later: Duration = 0s) {
+  last = db.walks.get("w") else never
+  db.walks.put("w", Walk { ..last, sequel: :dealt("x") })
+  db.walks.put("x", Walk {
+    ..last,
+    players: last.players[1..] + last.players[..1],
+    crossings: [],
+    moved_at: Moment.epoch() + later,
+    number: 2,
+    previous: "w",
+    ready: [],
+  })
+
+  for seat, player in last.players {
+    db.hands.put(("x", player), Private(player, sample_hand(seat)))
+  }
+}
+
+fn broken_by_next_walk(make_edit: fn(edit Walk)) -> Text {
+  broken_rule(in_break(["ann", "bo"]), "bo", db => {
+    deal_next(edit db)
+    _ = db.walks.update("x", make_edit)
+  })
+}
+
+test "a match's next walk carries on from its last" {
+  rule = "a match's next walk carries on from its last"
+  expect broken_by_next_walk(_ => {}) == ""
+  expect broken_by_next_walk(walk => { walk.players = ["ann", "bo"] }) == rule
+  expect broken_by_next_walk(walk => { walk.players = ["bo", "ann", "cy"] }) == rule
+  expect broken_by_next_walk(walk => { walk.host_id = "bo" }) == rule
+  expect broken_by_next_walk(walk => { walk.code = "B" }) == rule
+  expect broken_by_next_walk(walk => { walk.length = 4 }) == rule
+  expect broken_by_next_walk(walk => { walk.number = 3 }) == rule
+  expect broken_by_next_walk(walk => { walk.crossings = [over(0)] }) == rule
+  expect broken_by_next_walk(walk => { walk.moved_at = Moment.epoch() - 1s }) == rule
+  expect broken_by_walk(in_break(), "ann", walk => { walk.length = 4 }) == rule
+}
+
+test "people only say for themselves that they're ready" {
+  rule = "people only say for themselves that they're ready"
+  expect broken_by_walk(in_break(), "bo", walk => walk.ready.push("bo")) == ""
+  expect broken_by_walk(in_break(), "ann", walk => walk.ready.push("bo")) == rule
+  expect broken_by_walk(in_break(["bo"]), "ann", walk => walk.ready.clear()) == rule
+  expect broken_by_walk(dealt(), "bo", walk => walk.ready.push("bo")) == rule
+  expect broken_by_next_walk(walk => walk.ready.push("bo")) == rule
+}
+
+test "a break lasts until all are ready or its time is up" {
+  rule = "a break lasts until all are ready or its time is up"
+  expect broken_rule(in_break(["ann"], ["ann", "gizmo"]), "ann", db => deal_next(edit db)) == ""
+  (later, broken) = each((1m - 1ms, rule), (1m, ""))
+  expect broken_rule(in_break(["bo"]), "bo", later, db => deal_next(edit db, later)) == broken
+}
+
+test "a break ends once, and in one walk at most" {
+  rule = "a break ends once, and in one walk at most"
+  var db = in_break(["ann", "bo"])
+  expect broken_by_walk(db, "bo", walk => { walk.sequel = :dealt(each("x", "w")) }) == rule
+  deal_next(edit db)
+  expect broken_by_walk(db, "bo", walk => { walk.sequel = :dealt("y") }) == rule
+}

@@ -2,6 +2,7 @@ import tasks
 import server/scenarios { TestClient, kill, start }
 import ../share/braid { over, under }
 import ./account { joined }
+import ./breaks
 import ./dealing { deal_as }
 import ./lobby { gathered, shown }
 import ./main { play }
@@ -36,6 +37,21 @@ pub fn Game.make(self, crossings: [Crossing]) {
 }
 
 pub fn Game.crossings(self) -> List<Crossing> { shown(@players[0], @id).crossings }
+
+pub fn Game.player(self, name: Str) -> TestClient { @players[@names.find(name) else never] }
+
+// The walk that has been dealt after this one.
+pub fn Game.next(self) -> Game {
+  id = shown(@players[0], @id).next_id else panic("the next walk hasn't been dealt")
+  names = shown(@players[0], id).seats.map(seat => seat.name)
+  Game { id, players: names.map(name => @player(name)), names }
+}
+
+// Has everyone press "Ready", and returns the next walk.
+pub fn Game.go_on(self) -> Game {
+  for player in @players { player.send(Server.breaks.ready(@id)) }
+  @next()
+}
 
 test "players take turns in order, and nobody else takes one" {
   play(() => {

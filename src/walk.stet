@@ -1,4 +1,4 @@
-// A walk is one game, as it's saved.
+// A walk is one game, as it's saved. A match is a chain of walks that have the same code.
 import calls
 import server/store
 import ../share/braid { Braid, Crossing, crossings_in_a_walk, may_follow }
@@ -16,6 +16,9 @@ pub type Players = List<Text>
 pub type Crossings = List<Crossing>
   where it.size <= crossings_in_a_walk and every i in 1..it.size { not it[i].undoes(it[i - 1]) }
 
+// What has come of the break after a walk.
+pub type Sequel = nothing_yet | dealt(id: Text)
+
 pub data Walk {
   title: Title,
   pace: Pace = :brisk,
@@ -29,8 +32,16 @@ pub data Walk {
   rematch_code: Text? = none,      // The invitation to the walk that follows this one.
   uninvited: List<Text> = [],      // Which of the players have been removed from that walk.
   follows: Text? = none,           // The id of the walk that this one follows.
-  length: Length = 1,
-} where if is_dealt { players.size >= min_players } else { crossings.size == 0 }
+  length: Length = 1,              // How many walks its match has, or 1 if it's a single walk.
+  number: Length = 1,              // Which of those it is.
+  previous: Text? = none,          // The id of the one before it in its match.
+  ready: List<Text> = [],          // Who has pressed "Ready" in the break after it.
+  sequel: Sequel = :nothing_yet,
+}
+  where (if is_dealt { players.size >= min_players } else { crossings.size == 0 and number == 1 })
+    and number <= length
+    and (previous is none) == (number == 1)
+    and (sequel == :nothing_yet or (crossings.size == crossings_in_a_walk and number < length))
 
 pub type Stage = gathering | walking | finished
 
@@ -39,6 +50,29 @@ pub fn Walk.stage(self) -> Stage {
 
   if not @is_dealt { return :gathering }
   if @crossings.size < crossings_in_a_walk { :walking } else { :finished }
+}
+
+pub fn Walk.is_in_break(self) -> Bool {
+  claim result == (@crossings.size == 18 and @number < @length and @sequel == :nothing_yet)
+
+  @stage() == :finished and @number < @length and @sequel == :nothing_yet
+}
+
+// Whether the break after this walk is waiting for that player to press "Ready".
+pub fn Walk.awaits(self, player: Text) -> Bool {
+  @is_in_break() and not bots.is_bot(player) and not @ready.has(player)
+}
+
+// A walk stands for its match among the unfinished ones until the next is dealt.
+pub fn Walk.is_open(self) -> Bool {
+  claim result == (@crossings.size < 18 or @is_in_break())
+
+  @stage() != :finished or @is_in_break()
+}
+
+// The id of the next walk of its match, once that's dealt.
+pub fn Walk.next_id(self) -> Text? {
+  if @sequel is :dealt(id) { id } else { none }
 }
 
 pub fn Walk.has_room(self) -> Bool { not @is_dealt and @players.size < max_players }
@@ -59,7 +93,7 @@ pub spec fn Walk.is_turn_of(self, player: Str) -> Bool {
   @is_dealt and @crossings.size < 18 and @players[@crossings.size % @players.size] == player
 }
 
-// When the time for the present turn is up.
+// When the time for the present turn or break is up.
 pub fn Walk.due_at(self) -> Moment { @moved_at + @pace.turn_time }
 
 pub fn Walk.can_be_called_off(self, now: Moment) -> Bool {
@@ -123,7 +157,7 @@ pub fn Walk.check_is_gathering(self) {
 }
 
 pub data WalkIndexes {
-  code: store.Index<Text>,
+  code: store.Index<Text>,                // A match's code leads to its latest walk.
   open: store.Index<Text>,                // by each player
   finished: store.Index<(Text, Moment)>,  // by each player, and when it ended
   follows: store.Index<Text>,
@@ -133,27 +167,24 @@ pub data WalkIndexes {
 pub WalkIndexes is store.Indexes<Text, Walk> {
   fn add_keys(edit self, _id: Text, walk: Walk) {
     claim every player: Text {
-      @open.has(player)
-        == (old @open.has(player) or (walk.players.has(player) and walk.crossings.size < 18))
+      @open.has(player) == (old @open.has(player) or (walk.players.has(player) and walk.is_open()))
     }
 
     claim every key: Text {
-      @code.has(key) == (old @code.has(key) or key == codes.key(walk.code))
+      @code.has(key)
+        == (old @code.has(key) or (key == codes.key(walk.code) and walk.next_id() is none))
     }
 
     claim every id: Text {
       @follows.has(id) == (old @follows.has(id) or walk.follows == id)
     }
 
-    @code.add_unique(codes.key(walk.code))
+    if walk.next_id() is none { @code.add_unique(codes.key(walk.code)) }
     if walk.follows is some(last_id) { @follows.add(last_id) }
     if walk.next_bot() is not none { @bot_turn.add(walk.moved_at + bots.thinking_time) }
     for player in walk.players {
-      if walk.stage() == :finished {
-        @finished.add((player, walk.moved_at))
-      } else {
-        @open.add(player)
-      }
+      if walk.stage() == :finished { @finished.add((player, walk.moved_at)) }
+      if walk.is_open() { @open.add(player) }
     }
   }
 }

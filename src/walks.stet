@@ -17,6 +17,7 @@ pub data Seat {
   is_host: Bool,
   is_bot: Bool,
   is_next: Bool,
+  is_awaited: Bool,  // They haven't pressed "Ready" in this break.
   hand: Hand?,
 }
 
@@ -25,10 +26,13 @@ pub data ShownWalk {
   title: Text,
   pace: Pace,
   length: Length,
+  number: Length,
   code: Text,
   is_hosting: Bool,
   may_call_off: Bool,
   stage: Stage,
+  is_in_break: Bool,
+  next_id: Text?,  // The next walk of its match, once that's dealt.
   seats: List<Seat>,
   crossings: List<Crossing>,
   squirrel_turns: List<Int>,
@@ -78,6 +82,7 @@ export query show(user: User, db: State, now: Now, id: Text) -> ShownWalk {
       is_host: player == walk.host_id,
       is_bot: bots.is_bot(player),
       is_next: walk.next_player() == player,
+      is_awaited: walk.awaits(player),
       hand: access.hand(db, user.id, id, player),
     }
   })
@@ -87,10 +92,13 @@ export query show(user: User, db: State, now: Now, id: Text) -> ShownWalk {
     title: walk.title,
     pace: walk.pace,
     length: walk.length,
+    number: walk.number,
     code: walk.code,
     is_hosting: walk.host_id == user.id,
     may_call_off: access.may_call_off(user, walk, now),
     stage: walk.stage(),
+    is_in_break: walk.is_in_break(),
+    next_id: walk.next_id(),
     seats,
     crossings: walk.crossings,
     squirrel_turns: walk.squirrel_turns,

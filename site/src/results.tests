@@ -6,6 +6,7 @@ fn seat(name: Str) -> Seat {
     is_host: false,
     is_bot: false,
     is_next: false,
+    is_awaited: false,
     hand: none,
   }
 }

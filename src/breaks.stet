@@ -1,0 +1,69 @@
+// The break between two walks of a match, which ends when the next is dealt. Each press names the
+// walk that its break follows, so that a late one can't count for the next break.
+import server/backend { After, Tx, User }
+import ../share/scoring { Hand }
+import ../share/setup { max_players }
+import ./access
+import ./bots { is_bot }
+import ./dealing { are_from_one_deck }
+import ./state { State }
+import ./walk { Walk }
+
+export mutation ready(_user: User, id: Text) -> After<Ready, ()> {
+  After(Ready { id, hands: dealing.draw_hands() })
+}
+
+// The hands are only used if this is the last person's press.
+pub type Ready { pub readonly id: Text, hands: List<Hand> }
+  claim @hands.size == max_players and are_from_one_deck(@hands)
+
+pub Ready is backend.Change {
+  fn save(self, user: User, edit db: State, edit tx: Tx) {
+    var walk = access.walk_in_break(db, user, @id) else return
+    if walk.ready.has(user.id) { return }
+    walk.ready = walk.ready + [user.id]
+    if walk.players.any(player => walk.awaits(player)) {
+      db.walks.put(@id, walk)
+    } else {
+      deal_next(edit db, edit tx, @id, walk, @hands)
+    }
+  }
+}
+
+export mutation deal_now(_user: User, id: Text) -> After<DealNow, ()> {
+  After(DealNow { id, hands: dealing.draw_hands() })
+}
+
+pub type DealNow { pub readonly id: Text, hands: List<Hand> }
+  claim @hands.size == max_players and are_from_one_deck(@hands)
+
+pub DealNow is backend.Change {
+  fn save(self, user: User, edit db: State, edit tx: Tx) {
+    walk = access.walk_in_overdue_break(db, user, @id, tx.now) else return
+    deal_next(edit db, edit tx, @id, walk, @hands)
+  }
+}
+
+// The new walk takes the place of `last` among its players' unfinished ones, so no limit applies.
+fn deal_next(edit db: State, edit tx: Tx, last_id: Text, last: Walk, hands: [Hand]) {
+  id = tx.new_id()
+  db.walks.put(last_id, Walk { ..last, sequel: :dealt(id) })
+  next = Walk {
+    title: last.title,
+    pace: last.pace,
+    host_id: last.host_id,
+    code: last.code,
+    players: last.players[1..] + last.players[..1],
+    is_dealt: true,
+    moved_at: tx.now,
+    follows: last.follows,
+    length: last.length,
+    number: last.number + 1,
+    previous: last_id,
+    ready: [],
+    sequel: :nothing_yet,
+  }
+
+  db.walks.insert(id, next)
+  dealing.hand_out(edit db, id, next.players, hands)
+}
