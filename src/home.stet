@@ -4,16 +4,19 @@ import server/backend { User }
 import ../share/braid { Braid }
 import ../share/dogs { Dog }
 import ../share/scoring { Hand }
+import ../share/setup { Length }
 import ./access
 import ./names
 import ./state { State }
 import ./walk { Walk }
 
-pub type WaitingFor = the_deal | me | player(name: Text)
+pub type WaitingFor = the_deal | me | player(name: Text) | my_ready | others_ready
 
 pub data OpenWalk {
   key id: Text,
   title: Text,
+  number: Length,
+  length: Length,
   names: List<Text>,
   lineup: [Dog; 6],
   crossings: Int,
@@ -25,16 +28,22 @@ export query open_walks(user: User, db: State) -> List<OpenWalk> {
   walks = access.open_walks(db, user).map(((id, walk)) => OpenWalk {
     id,
     title: walk.title,
+    number: walk.number,
+    length: walk.length,
     names: names.of_players(db, walk),
     lineup: Braid.after(walk.crossings).lineup,
     crossings: walk.crossings.size,
     waiting_for: waiting_for(db, user, walk),
   })
 
-  walks.sorted_by(walk => walk.waiting_for != :me)
+  walks.sorted_by(walk => walk.waiting_for is not :me | :my_ready)
 }
 
 fn waiting_for(db: State, user: User, walk: Walk) -> WaitingFor {
+  if walk.is_in_break() {
+    return if walk.awaits(user.id) { :my_ready } else { :others_ready }
+  }
+
   next = walk.next_player() else return :the_deal
   if next == user.id { :me } else { :player(names.of_player(db, walk, next)) }
 }

@@ -2,6 +2,7 @@ import test_tabs { css, open_tab }
 import server/scenarios { wait }
 import ../share/braid { over, sample_walk }
 import ./account { join_by_form, joined }
+import ./breaks { match_of }
 import ./game_page { with_minus }
 import ./lobby { gathered, shown }
 import ./main { play }
@@ -151,5 +152,69 @@ test "no screen is sent a name that changes the direction of the text after it" 
     expect ann.send(Server.home.past_walks())[0].rivals == name
     expect shown(ann, id).rematch_host == name
     expect bo.send(Server.account.my_name()) == own_name
+  })
+}
+
+test "a match is listed once, and its break waits for a player until they're ready"
+    with scenarios, test_tabs {
+  play(() => {
+    game = match_of(3, ["ann", "bo"])
+    (bo, first) = (game.player("bo"), css(".open-walk:first-child :is(.walk-number, .badge)"))
+    game.make(sample_walk())
+    _ = gathered(bo, [])
+    tab = bo.open_tab("/")
+    expect tab.texts(first) == ["Walk 1 of 3", "Are you ready?"]
+    bo.send(Server.breaks.ready(game.id))
+    wait(3s)
+    expect tab.texts(css(".open-walk .badge")) == ["Gathering", "Waiting for the others"]
+    second = game.go_on()
+    if second.names[0] != "bo" { second.make([over(0)]) }
+    wait(3s)
+    expect tab.texts(first) == ["Walk 2 of 3", "Your turn"] and tab.count(css(".open-walk")) == 2
+  })
+}
+
+test "a match is one of the thirty until its last walk ends, and is never stopped by that"
+    with scenarios {
+  play(() => {
+    (game, cy) = (match_of(2, ["ann", "bo"]), joined("cy"))
+    (bo, too_many) = (game.player("bo"), "You're on 30 walks already.")
+    for _ in 0..29 { _ = gathered(bo, []) }
+    joining = Server.lobby.join(shown(cy, gathered(cy, [])).code)
+    game.make(sample_walk())
+    expect bo.send(joining) fails e and e.message.contains(too_many)
+    expect bo.send(Server.home.open_walks()).size == 30
+    if each(false, true) { game.player("ann").send(Server.breaks.ready(game.id)) }
+    bo.send(Server.breaks.ready(game.id))
+    second = game.go_on()
+    expect bo.send(joining) fails e and e.message.contains(too_many)
+    second.make(sample_walk())
+    _ = bo.send(joining)
+  })
+}
+
+test "each walk of a match is one of the 500, which never stops its next walk" with scenarios {
+  set_time_limit(5m)
+  play(() => {
+    var game = match_of(6, ["ann", "bo"])
+    (ann, bo) = (game.player("ann"), game.player("bo"))
+
+    // That's 83 whole matches, and two walks of another.
+    for finished in 1..=500 {
+      game.make(sample_walk())
+      if finished == 499 { _ = gathered(ann, []) }
+      if finished == 500 { break }
+      game = if finished % 6 == 0 { dealt([ann, bo], gathered(ann, [bo], 6)) } else { game.go_on() }
+    }
+
+    for player in [ann, bo] {
+      expect gathered(player, []) fails e and e.message.contains("You've finished 500 walks")
+    }
+
+    third = game.go_on()
+    third.make(sample_walk())
+    scenarios.move_clock(1m)
+    bo.send(Server.breaks.deal_now(third.id))
+    expect shown(ann, third.next().id).number == 4
   })
 }

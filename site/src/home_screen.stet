@@ -7,7 +7,7 @@ import ../../src/lobby
 import ./dog_faces { Pack }
 import ./layout { Field, Shell }
 import ./past_walks { PastWalks }
-import ./wording { length_title, listed }
+import ./wording { length_title, listed, walk_number }
 
 view HomeScreen() at "/" in Shell {
   live walks = await Server.home.open_walks()
@@ -34,12 +34,15 @@ view OpenWalkCard(walk: OpenWalk) {
   <a class="card stack open-walk" href="/walks/{walk.id}">
     <Pack lineup={walk.lineup}/>
     <h3>{walk.title}</h3>
+    if walk.length > 1 { <p class="walk-number">{walk_number(walk.number, walk.length)}</p> }
     <p class="muted">{listed(walk.names)}</p>
     <div class="row">
       match walk.waiting_for {
         :the_deal => <span class="badge warning">"Gathering"</span>
         :me => <span class="badge success">"Your turn"</span>
         :player(name) => <span class="badge">"{name}'s turn"</span>
+        :my_ready => <span class="badge success">"Are you ready?"</span>
+        :others_ready => <span class="badge">"Waiting for the others"</span>
       }
       if walk.waiting_for != :the_deal {
         <small class="end">"{walk.crossings} of {crossings_in_a_walk} crossings"</small>

@@ -19,6 +19,8 @@ pub fn length_title(length: Int) -> Text {
   if length == 1 { "A single walk" } else { "A match of {length} walks" }
 }
 
+pub fn walk_number(number: Int, length: Int) -> Text { "Walk {number} of {length}" }
+
 // An avatar shows the start of each word, which for "Sam (2)" should be "S2" and not "S(".
 pub fn for_avatar(name: Str) -> Text { name.replace(" (", " ") }
 
