@@ -40,19 +40,22 @@ pub fn hosted_walk(db: State, user: User, id: Text) -> Walk {
   found
 }
 
-pub fn walk_to_call_off(db: State, user: User, id: Text, now: Moment) -> Walk {
-  found = hosted_walk(db, user, id)
-  if found.stage() == :finished {
+// Calling off applies to a whole match, so this returns its latest walk, with its id.
+pub fn walk_to_call_off(db: State, user: User, id: Text, now: Moment) -> (Text, Walk) {
+  (latest_id, _) = db.latest_of(id, walk(db, user, id))
+  found = hosted_walk(db, user, latest_id)
+  if not found.is_open() {
     fail calls.invalid("This walk is over, so its result stands.")
   }
 
   if not may_call_off(user, found, now) {
+    what = if found.length == 1 { "walk" } else { "match" }
     fail calls.forbidden(
-      "You can only call a walk off before its first crossing, if you're the only person on it, or once another person's time has been up for 24 hours."
+      "You can only call a {what} off before its first crossing, if you're the only person on it, or once another person's time has been up for 24 hours."
     )
   }
 
-  found
+  (latest_id, found)
 }
 
 pub fn may_call_off(user: User, found: Walk, now: Moment) -> Bool {

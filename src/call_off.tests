@@ -5,6 +5,7 @@ import server/scenarios { TestClient, kill, move_clock, start, wait }
 import ../share/braid { over, sample_walk }
 import ../share/setup { Pace }
 import ./account { joined }
+import ./breaks { match_of, play_out }
 import ./dealing { deal_as }
 import ./game_page { open_as }
 import ./lobby { gathered, shown }
@@ -30,7 +31,8 @@ fn play_until_turn_of(game: Game, name: Str) {
 fn expect_refused(host: TestClient, id: Text) {
   before = shown(host, id)
   expect not before.may_call_off
-  expect host.send(Server.lobby.call_off(id)) fails e and e.message == refusal
+  why = refusal.replace("a walk", if before.length == 1 { "a walk" } else { "a match" })
+  expect host.send(Server.lobby.call_off(id)) fails e and e.message == why
   after = shown(host, id)
   expect after.crossings == before.crossings and after.seats == before.seats
 }
@@ -189,5 +191,73 @@ test "a host whose screen hasn't caught up with the first crossing is told why n
     host.click("Call it off")
     expect host.screen().contains(refusal)
     expect host.address() == "/walks/{game.id}" and game.crossings().size == 1
+  })
+}
+
+test "a match with a friend can't be called off in a break, nor until they're a day overdue" {
+  play(() => {
+    first = match_of(3, ["ann", "bo"])
+    (ann, bo) = (client(first, "ann"), client(first, "bo"))
+    first.make(sample_walk())
+    move_clock(168h)
+    expect_refused(ann, first.id)
+
+    // It makes no difference which of the match's walks she's looking at.
+    second = first.go_on()
+    id = each(first.id, second.id)
+    expect_refused(ann, id)
+    if second.names[0] != "bo" { second.make([over(0)]) }
+    move_clock(1m + 24h - 1s)
+    expect_refused(ann, id)
+    move_clock(1s)
+    expect bo.send(Server.lobby.call_off(id)) fails e and e.message == "Only the host can do that."
+    expect shown(ann, id).may_call_off and not shown(bo, id).may_call_off
+    ann.send(Server.lobby.call_off(id))
+
+    for player in [ann, bo] {
+      expect shown(player, second.id) fails e and e.kind is :not_found
+      expect player.send(Server.home.past_walks()).map(walk => walk.id) == [first.id]
+      expect player.send(Server.home.open_walks()).is_empty()
+      expect player.send(Server.breaks.ready(first.id)) fails e and e.kind is :invalid
+      expect player.send(Server.breaks.deal_now(first.id)) fails e and e.kind is :invalid
+    }
+  })
+}
+
+test "a match can be called off before its first crossing, which leaves nothing" {
+  play(() => {
+    game = match_of(3, ["ann", "bo"])
+    expect_called_off(client(game, "ann"), game.id)
+    expect client(game, "bo").send(Server.home.open_walks()).is_empty()
+  })
+}
+
+test "a host who is alone with computer players can call a match off until it ends" {
+  play(() => {
+    (ann, moment) = (joined("ann"), each("break", "second walk", "end"))
+    first = gathered(ann, [], 2)
+    ann.send(Server.lobby.add_bot(first))
+    deal_as(ann, first)
+    play_out([ann], first)
+    if moment != "break" { ann.send(Server.breaks.ready(first)) }
+    latest = shown(ann, first).next_id else first
+    expect (latest == first) == (moment == "break")
+    if moment == "end" {
+      play_out([ann], latest)
+    } else {
+      expect shown(ann, latest).may_call_off
+      ann.send(Server.lobby.call_off(latest))
+    }
+
+    wait(1m)
+    expect ann.send(Server.home.open_walks()).is_empty()
+    finished = ann.send(Server.home.past_walks()).map(walk => walk.id)
+    expect finished.size == if moment == "end" { 2 } else { 1 }
+    for id in finished {
+      expect not shown(ann, id).may_call_off and not shown(ann, id).is_in_break
+      expect ann.send(Server.breaks.ready(id)) fails e and e.kind is :invalid
+      expect ann.send(Server.breaks.deal_now(id)) fails e and e.kind is :invalid
+      expect ann.send(Server.lobby.call_off(id)) fails e and e.kind is :invalid
+    }
   })
 }

@@ -33,10 +33,14 @@ pub fn only_the_host_removes(was: Walk?, saved: Walk?, user_id: Text) -> Bool {
 pub fn lets_a_result_stand(was: Walk?, saved: Walk?, user_id: Text, now: Moment) -> Bool {
   (some(earlier), none) = (was, saved) else return true
   made = earlier.crossings.size
-  if made == 0 or earlier.players.all(player => player == user_id or is_bot(player)) { return true }
+  if (made == 0 and earlier.number == 1) or is_alone(earlier, user_id) { return true }
   awaited = earlier.players[made % earlier.players.size]
   is_a_day_overdue = now >= earlier.moved_at + earlier.pace.turn_time + 24h
   awaited != user_id and not is_bot(awaited) and is_a_day_overdue
+}
+
+fn is_alone(walk: Walk, user_id: Text) -> Bool {
+  walk.players.all(player => player == user_id or is_bot(player))
 }
 
 pub fn keeps_the_hosts_seat(was: Walk?, saved: Walk?) -> Bool {
@@ -150,6 +154,21 @@ pub fn ends_a_break_once(before: State, after: State, id: Text) -> Bool {
     (:nothing_yet, :dealt(next_id)) => {
       not before.walks.has(next_id) and after.walks.get(next_id)?.previous == id
     }
+    (:nothing_yet, :called_off) => true
+    (:dealt(next_id), :called_off) => before.walks.has(next_id) and not after.walks.has(next_id)
     else => walk.sequel == earlier.sequel
   }
+}
+
+// A match that's called off says so on its last finished walk. `lets_a_result_stand` says when its
+// walk in play may be removed.
+pub fn calls_a_match_off_fairly(before: State, after: State, id: Text, user_id: Text) -> Bool {
+  earlier = before.walks.get(id) else return true
+  walk = after.walks.get(id) else {
+    last_id = earlier.previous else return true
+    return after.walks.get(last_id)?.sequel == :called_off
+  }
+
+  if earlier.sequel != :nothing_yet or walk.sequel != :called_off { return true }
+  user_id == earlier.host_id and is_alone(earlier, user_id)
 }

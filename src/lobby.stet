@@ -113,11 +113,25 @@ pub Removal is backend.Change {
 
 export mutation call_off(user: User, edit db: State, edit tx: Tx, id: Text) {
   claim succeeds
-    == (old db.walks.get(id) is some(was) and was.allows_calling_off(user.id, old tx.now))
+    == (old db.walks.get(id) is some(was)
+      and was.players.has(user.id)
+      and (old db).latest_of(id, was).1.allows_calling_off(user.id, old tx.now))
 
-  walk = access.walk_to_call_off(db, user, id, tx.now)
-  for player in walk.players { db.hands.remove((id, player)) }
-  db.walks.remove(id)
+  (latest_id, latest) = access.walk_to_call_off(db, user, id, tx.now)
+  if latest.is_in_break() {
+    db.walks.put(latest_id, Walk { ..latest, sequel: :called_off })
+    return
+  }
+
+  for player in latest.players { db.hands.remove((latest_id, player)) }
+  db.walks.remove(latest_id)
+  last_id = latest.previous else return
+  last = db.walks.get(last_id) else panic("a finished walk stays")
+  if last.next_id() != latest_id or not last.players.has(user.id) {
+    panic("a match's walks lead to each other, and have the same players")
+  }
+
+  db.walks.put(last_id, Walk { ..last, sequel: :called_off })
 }
 
 pub fn check_may_host(db: State, user: User, now: Moment) {

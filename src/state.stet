@@ -185,6 +185,14 @@ pub State is saved_state.Stored {
     kept_sequels = tx.keeps_rule("a break ends once, and in one walk at most", sequels)
     proved require kept_sequels
 
+    endings = walks.all_changes(
+      before.walks,
+      (id, _, _) => changes.calls_a_match_off_fairly(before, after, id, user_id),
+    )
+    kept_endings =
+      tx.keeps_rule("a match that's called off says so, and isn't taken in a break", endings)
+    proved require kept_endings
+
     // Nobody else can put a person on a walk, and a match's next walk takes the place of its last.
     // So only the caller's count can have gone up.
     open_now = walks.count_by(it => it.open, user_id)

@@ -366,4 +366,33 @@ test "a break ends once, and in one walk at most" {
   expect broken_by_walk(db, "bo", walk => { walk.sequel = :dealt(each("x", "w")) }) == rule
   deal_next(edit db)
   expect broken_by_walk(db, "bo", walk => { walk.sequel = :dealt("y") }) == rule
+  expect broken_by_walk(db, "ann", walk => { walk.sequel = :called_off }) == rule
+}
+
+// Ann calls off the second walk before its first crossing, when it's Bo's turn.
+fn broken_by_calling_off_second(later: Duration, is_marked: Bool) -> Text {
+  var before = in_break()
+  deal_next(edit before)
+  broken_rule(before, "ann", later, db => {
+    for player in ["ann", "bo"] { db.hands.remove(("x", player)) }
+    db.walks.remove("x")
+    if is_marked {
+      _ = db.walks.update("w", walk => { walk.sequel = :called_off })
+    }
+  })
+}
+
+test "a match's later walk is in play from its deal" {
+  expect broken_by_calling_off_second(24h + 1m, true) == ""
+  expect broken_by_calling_off_second(24h + 1m - 1ms, true)
+    == "a walk in play is only taken from people if one is a day overdue"
+}
+
+test "a match that's called off says so, and isn't taken in a break" {
+  rule = "a match that's called off says so, and isn't taken in a break"
+  expect broken_by_calling_off_second(48h, false) == rule
+  alone = in_break([], ["ann", "gizmo"])
+  expect broken_by_walk(alone, "ann", walk => { walk.sequel = :called_off }) == ""
+  expect broken_by_walk(in_break(), each("ann", "bo"), walk => { walk.sequel = :called_off })
+    == rule
 }

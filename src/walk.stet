@@ -17,7 +17,7 @@ pub type Crossings = List<Crossing>
   where it.size <= crossings_in_a_walk and every i in 1..it.size { not it[i].undoes(it[i - 1]) }
 
 // What has come of the break after a walk.
-pub type Sequel = nothing_yet | dealt(id: Text)
+pub type Sequel = nothing_yet | dealt(id: Text) | called_off
 
 pub data Walk {
   title: Title,
@@ -96,10 +96,11 @@ pub spec fn Walk.is_turn_of(self, player: Str) -> Bool {
 // When the time for the present turn or break is up.
 pub fn Walk.due_at(self) -> Moment { @moved_at + @pace.turn_time }
 
+// For a match, ask its latest walk.
 pub fn Walk.can_be_called_off(self, now: Moment) -> Bool {
-  if @stage() == :finished { return false }
+  if not @is_open() { return false }
   guests = @players.filter(player => player != @host_id and not bots.is_bot(player))
-  if @crossings.is_empty() or guests.is_empty() { return true }
+  if (@number == 1 and @crossings.is_empty()) or guests.is_empty() { return true }
   @next_player() is some(player) and guests.has(player) and now >= @due_at() + 24h
 }
 
@@ -115,8 +116,8 @@ pub spec fn Walk.allows_calling_off(self, user_id: Str, now: Moment) -> Bool {
 
   @host_id == user_id
     and @players.has(user_id)
-    and @crossings.size < 18
-    and (@crossings.size == 0 or is_alone or is_abandoned)
+    and (@crossings.size < 18 or (@number < @length and @sequel == :nothing_yet))
+    and ((@number == 1 and @crossings.size == 0) or is_alone or is_abandoned)
 }
 
 pub fn Walk.cross(edit self, crossing: Crossing, now: Moment) {

@@ -57,7 +57,7 @@ export query show(user: User, db: State, now: Now, id: Text) -> ShownWalk {
 
   // They're offered "Call off" just when the server would take it.
   claim if succeeds and db.walks.get(id) is some(saved) {
-    result.may_call_off == saved.allows_calling_off(user.id, now)
+    result.may_call_off == db.latest_of(id, saved).1.allows_calling_off(user.id, now)
   }
 
   // They're shown their own pairs, and everyone's at the end. Until then, they're shown no others.
@@ -95,7 +95,7 @@ export query show(user: User, db: State, now: Now, id: Text) -> ShownWalk {
     number: walk.number,
     code: walk.code,
     is_hosting: walk.host_id == user.id,
-    may_call_off: access.may_call_off(user, walk, now),
+    may_call_off: access.may_call_off(user, db.latest_of(id, walk).1, now),
     stage: walk.stage(),
     is_in_break: walk.is_in_break(),
     next_id: walk.next_id(),

@@ -34,7 +34,9 @@ view OpenWalkCard(walk: OpenWalk) {
   <a class="card stack open-walk" href="/walks/{walk.id}">
     <Pack lineup={walk.lineup}/>
     <h3>{walk.title}</h3>
-    if walk.length > 1 { <p class="walk-number">{walk_number(walk.number, walk.length)}</p> }
+    if walk.length > 1 {
+      <p class="walk-number">{walk_number(walk.number, walk.length)}</p>
+    }
     <p class="muted">{listed(walk.names)}</p>
     <div class="row">
       match walk.waiting_for {

@@ -51,13 +51,16 @@ view CallOffButton(walk: ShownWalk) {
   <button
     class="ghost small end"
     on.click={
-      detail = "It's removed for everyone, and nobody's pairs are shown."
-      if await dialog.confirm(
-        "Call off this walk?",
-        detail,
-        accept: "Call it off",
-        is_destructive: true,
-      ) {
+      (question, detail) = if walk.length == 1 {
+        ("Call off this walk?", "It's removed for everyone, and nobody's pairs are shown.")
+      } else {
+        (
+          "Call off this match?",
+          "It ends with no winner. Finished walks stay, and any other is removed without showing its pairs.",
+        )
+      }
+
+      if await dialog.confirm(question, detail, accept: "Call it off", is_destructive: true) {
         await Server.lobby.call_off(walk.id)
         router.push("/")
       }
