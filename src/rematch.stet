@@ -18,8 +18,11 @@ pub data Rematch { id: Text, code: Text }
 pub Rematch is backend.Change {
   fn save(self, user: User, edit db: State, edit tx: Tx) -> Text {
     // Someone who is on a next walk already is taken to one of those, and no walk changes.
-    spec may_ask =
-      old db.walks.get(@id) is some(was) and was.players.has(user.id) and was.crossings.size == 18
+    spec may_ask = old db.walks.get(@id) is some(was)
+      and was.players.has(user.id)
+      and was.crossings.size == 18
+      and (was.number == was.length or was.sequel == :called_off)
+    claim if succeeds { may_ask }
     claim if may_ask and any id: Text { is_next_walk_of(old db, id, @id, user.id) } {
       succeeds
         and is_next_walk_of(db, result, @id, user.id)
@@ -31,6 +34,10 @@ pub Rematch is backend.Change {
 
     last = access.walk(db, user, @id)
     if last.stage() != :finished { fail calls.invalid("Finish this walk first.") }
+    if not last.is_the_end() {
+      fail calls.invalid("You can only walk again once the match is over, from its last walk.")
+    }
+
     if access.rematch(db, user, @id, last) is some(started) {
       return lobby.join(user, edit db, started.code)
     }
@@ -45,6 +52,11 @@ pub Rematch is backend.Change {
       moved_at: tx.now,
       uninvited: [],
       follows: @id,
+      length: last.length,
+      number: 1,
+      previous: none,
+      ready: [],
+      sequel: :nothing_yet,
     }
 
     // Someone who was removed from the walk that's on offer mustn't take the others away from it.
@@ -58,7 +70,11 @@ pub Rematch is backend.Change {
   }
 }
 
-// Whether the walk `id` was started from the walk `last_id`, and has that player on it.
+// Whether the walk `id` was started from the walk `last_id`, and has that player on it. Of a
+// match's walks, only the latest counts.
 spec fn is_next_walk_of(db: State, id: Text, last_id: Text, player: Text) -> Bool {
-  db.walks.get(id) is some(next) and next.follows == last_id and next.players.has(player)
+  db.walks.get(id) is some(next)
+    and next.follows == last_id
+    and next.players.has(player)
+    and next.next_id() is none
 }

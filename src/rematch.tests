@@ -4,6 +4,7 @@ import test_tabs { css }
 import server/scenarios { TestClient, kill, move_clock, start, wait }
 import ../share/braid { sample_walk }
 import ./account { joined }
+import ./breaks { match_of }
 import ./codes { years_to_guess }
 import ./dealing { deal_as }
 import ./game_page { open_as }
@@ -357,5 +358,55 @@ test "whoever is on a next walk is offered it, and is never put in another" (
 
       try_deed(game, player, id, deed)
     }
+  })
+}
+
+fn expect_no_going_again(game: Game) {
+  expect not shown(game.players[0], game.id).may_walk_again
+  expect again(game, 0) fails e and e.message.contains("once the match is over, from its last walk")
+}
+
+test "a match goes round again from its last walk, and takes its players to their latest one"
+    with test_tabs {
+  play(() => {
+    first = match_of(2, ["ann", "bo"])
+    (ann, bo) = (first.player("ann"), first.player("bo"))
+    first.make(sample_walk())
+    expect_no_going_again(first)
+    expect not open_as(first, 0).is_visible("Walk again")
+    second = first.go_on()
+    second.make(sample_walk())
+    expect_no_going_again(first)
+
+    bos = bo.open_tab("/walks/{second.id}")
+    bos.click("Walk again")
+    expect bos.is_visible("A match of 2 walks") and bos.is_visible("Deal and set off")
+    ann.open_tab("/walks/{second.id}").click("Join bo's next walk")
+    again_first = dealt([bo, ann], again(second, 0))
+    expect bos.address() == "/walks/{again_first.id}" and shown(bo, again_first.id).number == 1
+    again_first.make(sample_walk())
+    again_second = again_first.go_on()
+    for seat, player in second.players {
+      expect shown(player, second.id).rematch_host == "bo"
+      expect again(second, seat) == again_second.id
+      expect player.send(Server.home.open_walks()).map(walk => walk.id) == [again_second.id]
+    }
+  })
+}
+
+test "a match that was called off goes round again from its last finished walk" {
+  play(() => {
+    first = match_of(4, ["ann", "bo"])
+    first.make(sample_walk())
+    second = first.go_on()
+    second.make(sample_walk())
+    third = second.go_on()
+    if third.names[0] != "bo" { third.make(sample_walk()[..1]) }
+    move_clock(48h)
+    third.player("ann").send(Server.lobby.call_off(third.id))
+    expect_no_going_again(first)
+    expect shown(second.players[0], second.id).may_walk_again
+    next = shown(second.players[0], again(second, 0))
+    expect (next.number, next.length, next.stage) == (1, 4, :gathering)
   })
 }

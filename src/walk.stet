@@ -31,7 +31,7 @@ pub data Walk {
   moved_at: Moment,                // When it was started, dealt or last given a crossing.
   rematch_code: Text? = none,      // The invitation to the walk that follows this one.
   uninvited: List<Text> = [],      // Which of the players have been removed from that walk.
-  follows: Text? = none,           // The id of the walk that this one follows.
+  follows: Text? = none,           // The id of the walk whose "Walk again" led to it.
   length: Length = 1,              // How many walks its match has, or 1 if it's a single walk.
   number: Length = 1,              // Which of those it is.
   previous: Text? = none,          // The id of the one before it in its match.
@@ -74,6 +74,9 @@ pub fn Walk.is_open(self) -> Bool {
 pub fn Walk.next_id(self) -> Text? {
   if @sequel is :dealt(id) { id } else { none }
 }
+
+// Whether nothing more will be played, and this was the last walk to finish.
+pub fn Walk.is_the_end(self) -> Bool { not @is_open() and @next_id() is none }
 
 pub fn Walk.has_room(self) -> Bool { not @is_dealt and @players.size < max_players }
 
@@ -161,7 +164,7 @@ pub data WalkIndexes {
   code: store.Index<Text>,                // A match's code leads to its latest walk.
   open: store.Index<Text>,                // by each player
   finished: store.Index<(Text, Moment)>,  // by each player, and when it ended
-  follows: store.Index<Text>,
+  follows: store.Index<Text>,             // This too has only a match's latest walk.
   bot_turn: store.Due,
 }
 
@@ -177,11 +180,14 @@ pub WalkIndexes is store.Indexes<Text, Walk> {
     }
 
     claim every id: Text {
-      @follows.has(id) == (old @follows.has(id) or walk.follows == id)
+      @follows.has(id) == (old @follows.has(id) or (walk.follows == id and walk.next_id() is none))
     }
 
-    if walk.next_id() is none { @code.add_unique(codes.key(walk.code)) }
-    if walk.follows is some(last_id) { @follows.add(last_id) }
+    if walk.next_id() is none {
+      @code.add_unique(codes.key(walk.code))
+      if walk.follows is some(last_id) { @follows.add(last_id) }
+    }
+
     if walk.next_bot() is not none { @bot_turn.add(walk.moved_at + bots.thinking_time) }
     for player in walk.players {
       if walk.stage() == :finished { @finished.add((player, walk.moved_at)) }

@@ -30,6 +30,7 @@ pub data ShownWalk {
   code: Text,
   is_hosting: Bool,
   may_call_off: Bool,
+  may_walk_again: Bool,
   stage: Stage,
   is_in_break: Bool,
   next_id: Text?,  // The next walk of its match, once that's dealt.
@@ -96,6 +97,7 @@ export query show(user: User, db: State, now: Now, id: Text) -> ShownWalk {
     code: walk.code,
     is_hosting: walk.host_id == user.id,
     may_call_off: access.may_call_off(user, db.latest_of(id, walk).1, now),
+    may_walk_again: walk.is_the_end(),
     stage: walk.stage(),
     is_in_break: walk.is_in_break(),
     next_id: walk.next_id(),

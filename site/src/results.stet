@@ -22,16 +22,20 @@ pub view Results(walk: ShownWalk) {
         <StandingRow standing={standing} name={walk.seats[standing.seat].name} braid={@tangle}/>
       }
     </ol>
-    <button
-      class="primary"
-      on.click={
-        id = await Server.rematch.walk_again(walk.id)
-        router.push("/walks/{id}")
-      }
-    >
-      if walk.rematch_host is some(host) { "Join {host}'s next walk" } else { "Walk again" }
-    </button>
+    if walk.may_walk_again { <WalkAgainButton walk={walk}/> }
   </section>
+}
+
+view WalkAgainButton(walk: ShownWalk) {
+  <button
+    class="primary"
+    on.click={
+      id = await Server.rematch.walk_again(walk.id)
+      router.push("/walks/{id}")
+    }
+  >
+    if walk.rematch_host is some(host) { "Join {host}'s next walk" } else { "Walk again" }
+  </button>
 }
 
 fn verdict(winners: [Seat]) -> Text {
