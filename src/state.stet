@@ -32,6 +32,21 @@ pub fn State.walk_after(self, last: Walk) -> Walk? {
   next
 }
 
+// All the walks so far of the match that `walk` is part of, oldest first, each with its id.
+pub fn State.walks_of_match(self, walk: Walk) -> List<(Text, Walk)> {
+  claim every id: Text, found: Walk {
+    result.has((id, found))
+      == (@walks.get(id) == found and found.length > 1 and found.code == walk.code)
+  }
+
+  // None is listed twice.
+  claim every i in 0..result.size {
+    every j in 0..i { result[i].0 != result[j].0 }
+  }
+
+  @walks.all_with_key(it => it.in_match, walk.code).to_list()
+}
+
 // The latest walk of the match that the walk `id` is part of, with its id. A single walk is its
 // own.
 pub fn State.latest_of(self, id: Text, walk: Walk) -> (Text, Walk) {
@@ -244,10 +259,27 @@ pub State is saved_state.Stored {
 
     checks.guard_rule("every player of a dealt walk has their own pairs", all_dealt)
 
+    whole_matches = walks.all_changes(before.walks, (_, _, saved) => {
+      walk = saved else return true
+      walk.length == 1 or is_one_match(after.walks_of_match(walk).map(((_, one)) => one))
+    })
+
+    checks.guard_rule(
+      "a match keeps to its length, its players and one walk in play",
+      whole_matches,
+    )
+
     one_deck = hands.all_changes(before.hands, (key, _, _) => after.shares_no_pair(key.0, key.1))
     kept_deck = checks.keeps_rule("no pair is dealt twice in a walk", one_deck)
     proved require kept_deck
   }
+}
+
+// The rules on changes go one walk at a time. This says what they should add up to.
+fn is_one_match(walks: [Walk]) -> Bool {
+  walks.count(walk => walk.stage() != :finished) <= 1 and walks.all(walk => {
+    walks.size <= walk.length and walk.players.sorted() == walks[0].players.sorted()
+  })
 }
 
 // This opens each hand as its own player, so main.stet lets only `invariants` call it.

@@ -396,3 +396,19 @@ test "a match that's called off says so, and isn't taken in a break" {
   expect broken_by_walk(in_break(), each("ann", "bo"), walk => { walk.sequel = :called_off })
     == rule
 }
+
+test "a match keeps to its length, its players and one walk in play" {
+  ended = in_break().walks.get("w") else never
+  in_play = Walk { ..ended, players: ["bo", "ann"], crossings: [] }
+  expect is_one_match([ended, ended, in_play])
+  expect not is_one_match([ended, ended, ended, in_play])
+  expect not is_one_match([ended, in_play, in_play])
+  expect not is_one_match([ended, Walk { ..in_play, players: ["bo", "cy"] }])
+
+  // A new walk that takes a match's code is no part of its chain, so only this rule notices.
+  var db = in_break()
+  _ = db.walks.update("w", walk => { walk.sequel = :dealt("x") })
+  stray = Walk { ..in_play, players: ["ann"], is_dealt: false }
+  expect broken_rule(db, "ann", it => it.walks.put("y", stray))
+    == "a match keeps to its length, its players and one walk in play"
+}

@@ -165,6 +165,7 @@ pub data WalkIndexes {
   open: store.Index<Text>,                // by each player
   finished: store.Index<(Text, Moment)>,  // by each player, and when it ended
   follows: store.Index<Text>,             // This too has only a match's latest walk.
+  in_match: store.Index<Text>,            // by the code that a match's walks share
   bot_turn: store.Due,
 }
 
@@ -183,6 +184,11 @@ pub WalkIndexes is store.Indexes<Text, Walk> {
       @follows.has(id) == (old @follows.has(id) or (walk.follows == id and walk.next_id() is none))
     }
 
+    claim every code: Text {
+      @in_match.has(code) == (old @in_match.has(code) or (walk.length > 1 and walk.code == code))
+    }
+
+    if walk.length > 1 { @in_match.add(walk.code) }
     if walk.next_id() is none {
       @code.add_unique(codes.key(walk.code))
       if walk.follows is some(last_id) { @follows.add(last_id) }

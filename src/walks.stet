@@ -6,6 +6,7 @@ import ../share/setup { Length, Pace }
 import ./access
 import ./bots
 import ./names
+import ./scoreboard { Scoreboard }
 import ./state { State }
 import ./walk { Stage, Walk }
 
@@ -39,6 +40,7 @@ pub data ShownWalk {
   squirrel_turns: List<Int>,
   seconds_left: Int,
   rematch_host: Text?,  // Who has started the next walk, if anyone has.
+  scoreboard: Scoreboard?,
 }
 
 export query show(user: User, db: State, now: Now, id: Text) -> ShownWalk {
@@ -107,6 +109,7 @@ export query show(user: User, db: State, now: Now, id: Text) -> ShownWalk {
     seconds_left: seconds_left(walk, now),
     rematch_host: access.rematch(db, user, id, walk)
       .map(next => names.of_player(db, walk, next.host_id)),
+    scoreboard: scoreboard.of_match(db, user, id, walk),
   }
 }
 
