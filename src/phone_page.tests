@@ -65,3 +65,21 @@ test "no screen spills out or cuts off its text, with the widest names" {
     for address in ["/", "/walks/{id}"] { expect_fits(tabs[0], address) }
   })
 }
+
+test "the scoreboard of six walks and six wide names fits a phone" {
+  set_time_limit(2m)
+  play(() => {
+    players = ["ann", "bo", "cy", "di", "ed", "flo"].map(it => joined(it, shown_as: "W".repeat(30)))
+    var game = dealt(players, gathered(players[0], players[1..], 6))
+    tab = players[0].open_tab("/")
+    tab.resize(360, 740)
+    for number in 1..=6 {
+      if number > 1 { game = game.go_on() }
+      if number is 1 | 6 { expect_fits(tab, "/walks/{game.id}") }
+      game.make(sample_walk())
+      if number < 5 { continue }
+      for address in ["/", "/walks/{game.id}"] { expect_fits(tab, address) }
+      expect not tab.overflows_horizontally(css(".scoreboard div, .scoreboard td"))
+    }
+  })
+}

@@ -8,6 +8,7 @@ import ./hand_card { HandCard }
 import ./park { Park }
 import ./replay { Replay }
 import ./results { Results }
+import ./scoreboard_view { MatchScores }
 import ./turn_clock { TurnClock }
 import ./turn_controls { TurnControls }
 import ./twist_chart { TwistChart }
@@ -52,6 +53,7 @@ pub view Game(walk: ShownWalk) {
         hand={if @is_covered { none } else { @hand }}
         traced={edit @traced}
       />
+      if walk.scoreboard is some(board) { <MatchScores walk={walk} board={board}/> }
       <CrossingLog walk={walk} braid={@tangle}/>
     </div>
   </div>
@@ -64,7 +66,10 @@ pub view FinishedGame(walk: ShownWalk) {
   live hand = walk.seats.first_where(seat => seat.is_mine)?.hand
 
   <div class="board">
-    <div class="board-top"><Results walk={walk}/></div>
+    <div class="board-top stack">
+      if walk.scoreboard is some(board) { <MatchScores walk={walk} board={board}/> }
+      <Results walk={walk}/>
+    </div>
     <div class="board-park">
       <Replay shown={edit @shown}/>
       <Park braid={@tangle} focus={@traced}/>

@@ -1,5 +1,6 @@
 .verdict { display: flex; align-items: center; gap: .6rem; font-size: 1.6rem }
 .verdict :global(svg) { flex: none; width: 2rem; height: 2rem; color: #d39512 }
+.lesser-verdict { font-size: 1rem }
 .standings { display: grid; gap: .8rem; margin: 0; padding: 0; list-style: none }
 
 li {

@@ -16,7 +16,12 @@ pub view Results(walk: ShownWalk) {
   live winners = @standings.filter(it => it.place == 1).map(it => walk.seats[it.seat])
 
   <section class="card stack">
-    <h2 class="verdict" role="status"><Icon name={icons.trophy}/>{verdict(@winners)}</h2>
+    // The winner of the match has the trophy.
+    if walk.scoreboard?.progress == :played_out {
+      <h2 class="lesser-verdict">"This walk: {verdict(@winners)}"</h2>
+    } else {
+      <h2 class="verdict" role="status"><Icon name={icons.trophy}/>{verdict(@winners)}</h2>
+    }
     <ol class="standings">
       for standing in @standings key standing.seat {
         <StandingRow standing={standing} name={walk.seats[standing.seat].name} braid={@tangle}/>

@@ -6,7 +6,7 @@ import ../../src/walks { ShownWalk }
 import ./game_view { FinishedGame, Game }
 import ./layout { Shell }
 import ./lobby_view { Lobby }
-import ./wording { length_title }
+import ./wording { length_title, walk_number }
 import ../../src/lobby
 
 view WalkScreen(id: Text) at "/walks/{id}" in Shell {
@@ -35,6 +35,8 @@ view WalkScreen(id: Text) at "/walks/{id}" in Shell {
         if @walk.stage == :gathering {
           <p>{length_title(@walk.length)}</p>
           <p>{@walk.pace.title}</p>
+        } else if @walk.length > 1 {
+          <p class="walk-number">{walk_number(@walk.number, @walk.length)}</p>
         }
       </hgroup>
       if @walk.may_call_off { <CallOffButton walk={@walk}/> }
