@@ -88,3 +88,76 @@ test "a single walk has no number and no scoreboard" {
     expect open_as(game, 0).count(css(".scoreboard, .walk-number")) == 0
   })
 }
+
+fn first_break(names: [Str]) -> Game {
+  game = match_of(3, names)
+  game.make(sample_walk())
+  game
+}
+
+test "everyone sees who isn't ready, and the last press takes them all to the next walk" {
+  play(() => {
+    game = first_break(["ann", "bo", "cy"])
+    (tabs, names) = (List.filled_by(3, seat => open_as(game, seat)), game.names)
+    expect tabs[0].is_visible("Not ready yet: {names[0]} (you), {names[1]} and {names[2]}")
+    expect tabs[0].count(css(".verdict")) == 1 and tabs[0].count(css(".revealed")) == 6
+    tabs[1].click("Ready")
+    wait(3s)
+    expect tabs[0].is_visible("Not ready yet: {names[0]} (you) and {names[2]}")
+    expect tabs[1].is_visible("You're ready") and not tabs[1].is_visible("Ready")
+    tabs[0].click("Ready")
+    wait(3s)
+    tabs[2].click("Ready")
+    wait(3s)
+    for tab in tabs {
+      expect tab.address() == "/walks/{game.next().id}" and tab.is_visible("Crossing 1 of 18")
+    }
+
+    expect tabs[1].count(css(".choices button:not(:disabled)")) == 10
+    expect tabs[1].is_visible("Not a tangle in sight, so far.")
+  })
+}
+
+test "a break offers to deal once its time is up, which takes along someone who isn't ready" {
+  play(() => {
+    game = first_break(["ann", "bo"])
+    (ann, bo) = (open_for(game, "ann"), open_for(game, "bo"))
+    wait(50s)
+    expect not bo.is_visible("Deal now")
+    wait(15s)
+    expect ann.is_visible("Deal now") and ann.address() == "/walks/{game.id}"
+    bo.click("Deal now")
+    wait(3s)
+    expect ann.address() == "/walks/{game.next().id}" and bo.address() == ann.address()
+  })
+}
+
+test "someone who opens an earlier walk later stays on it, however they get there" {
+  play(() => {
+    first = first_break(["ann", "bo"])
+    (tab, way) = (open_for(first, "ann"), each("link", "back", "back to the break", "reload"))
+    if way == "back to the break" { tab.click("Six Tangled Leashes") }
+    second = first.go_on()
+    wait(3s)
+    if way == "link" { tab.click(css(".walk-links a", text: "Walk 1")) } else { tab.back() }
+
+    if way == "reload" { tab.reload() }
+    second.make(sample_walk())
+    wait(3s)
+    _ = second.go_on()
+    wait(3s)
+    expect tab.address() == "/walks/{first.id}" and not tab.is_visible("Ready")
+    expect tab.texts(css(".walk-links a")) == ["Walk 1", "Walk 2", "Walk 3"]
+  })
+}
+
+test "a hidden tab follows the match too, and says when it's its player's turn" {
+  play(() => {
+    game = first_break(["ann", "bo"])
+    tab = open_as(game, 1)
+    tab.hide()
+    _ = game.go_on()
+    wait(15s)
+    expect tab.title() == "Your turn · Round the pond"
+  })
+}

@@ -3,6 +3,7 @@ import avatar { Avatar }
 import ../../share/braid { Braid, Crossing, crossings_in_a_walk }
 import ../../share/dogs { Pair }
 import ../../src/walks { Seat, ShownWalk }
+import ./break_card { BreakCard }
 import ./crossing_log { CrossingLog }
 import ./hand_card { HandCard }
 import ./park { Park }
@@ -67,6 +68,7 @@ pub view FinishedGame(walk: ShownWalk) {
 
   <div class="board">
     <div class="board-top stack">
+      if walk.is_in_break { <BreakCard walk={walk}/> }
       if walk.scoreboard is some(board) { <MatchScores walk={walk} board={board}/> }
       <Results walk={walk}/>
     </div>

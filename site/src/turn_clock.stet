@@ -23,7 +23,7 @@ pub view TurnClock(walk: ShownWalk) {
   </div>
 }
 
-fn rounded_up(seconds: Int) -> Text {
+pub fn rounded_up(seconds: Int) -> Text {
   if seconds < 60 { return "{seconds} seconds" }
   if seconds <= 3600 { return seconds.ceil_div(60).with_noun("minute", "minutes") }
   "{seconds.ceil_div(3600)} hours"

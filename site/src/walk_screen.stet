@@ -15,12 +15,21 @@ view WalkScreen(id: Text) at "/walks/{id}" in Shell {
   // A hidden tab doesn't follow changes, but its title should still say when it's this player's
   // turn.
   task watch_while_hidden {
-    run while not tab.visible and @walk.stage != :finished
+    run while not tab.visible and (@walk.stage != :finished or @walk.is_in_break)
 
     loop {
       await sleep(10s)
       Server.refresh()
     }
+  }
+
+  // Whoever was here before the match went on goes with it. Someone who looks back later stays.
+  var came_before_next = @walk.next_id is none
+
+  task follow_the_match {
+    run while @came_before_next and @walk.next_id is not none
+
+    if @walk.scoreboard?.walk_ids.last() is some(latest) { router.push("/walks/{latest}") }
   }
 
   is_my_turn = @walk.seats.any(seat => seat.is_mine and seat.is_next)

@@ -1,0 +1,28 @@
+// The break between two walks of a match: who isn't ready, and the ways to go on.
+import ../../src/breaks
+import ../../src/walks { ShownWalk }
+import ./turn_clock { rounded_up }
+import ./wording { listed, walk_number }
+
+pub view BreakCard(walk: ShownWalk) {
+  live awaited = walk.seats.filter(seat => seat.is_awaited)
+  live names = @awaited.map(seat => if seat.is_mine { "{seat.name} (you)" } else { seat.name })
+
+  <section class="card stack">
+    <h2>"Next up: {walk_number(walk.number + 1, walk.length)}"</h2>
+    <p class="awaited" role="status">"Not ready yet: {listed(@names)}"</p>
+    <div class="row" tabindex="-1">
+      if @awaited.any(seat => seat.is_mine) {
+        <button class="primary" on.click={await Server.breaks.ready(walk.id)}>"Ready"</button>
+      } else {
+        <span class="status success">"You're ready"</span>
+      }
+      if walk.seconds_left == 0 {
+        <button class="end" on.click={await Server.breaks.deal_now(walk.id)}>"Deal now"</button>
+      }
+    </div>
+    if walk.seconds_left > 0 and walk.seats.count(seat => not seat.is_bot) > 1 {
+      <small>"In under {rounded_up(walk.seconds_left)}, anyone may deal without waiting."</small>
+    }
+  </section>
+}
