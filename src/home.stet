@@ -7,6 +7,7 @@ import ../share/scoring { Hand }
 import ../share/setup { Length }
 import ./access
 import ./names
+import ./scoreboard
 import ./state { State }
 import ./walk { Walk }
 
@@ -48,7 +49,17 @@ fn waiting_for(db: State, user: User, walk: Walk) -> WaitingFor {
   if next == user.id { :me } else { :player(names.of_player(db, walk, next)) }
 }
 
-pub data PastWalk { id: Text, title: Text, rivals: Text, place: Int, score: Int, ended: Moment }
+pub data PastWalk {
+  id: Text,
+  title: Text,
+  number: Length,
+  length: Length,
+  rivals: Text,
+  place: Int,
+  score: Int,
+  ended: Moment,
+  won_match: Bool,  // It's the last walk of a match that this player won.
+}
 
 pub PastWalk is fields.Fields
 
@@ -81,9 +92,13 @@ fn past_walk(db: State, user: User, id: Text, walk: Walk) -> PastWalk {
   PastWalk {
     id,
     title: walk.title,
+    number: walk.number,
+    length: walk.length,
     rivals: rivals.join(", "),
     place: standing.place,
     score: standing.score,
     ended: walk.moved_at,
+    won_match: walk.number == walk.length
+      and scoreboard.of_match(db, user, id, walk)?.tallies[seat].place == 1,
   }
 }

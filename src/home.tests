@@ -7,6 +7,7 @@ import ./game_page { with_minus }
 import ./lobby { gathered, shown }
 import ./main { play }
 import ./results_page { sample_scores }
+import ./scoreboard { play_for }
 import ./turns { dealt, set_off }
 import ./rematch
 
@@ -216,5 +217,62 @@ test "each walk of a match is one of the 500, which never stops its next walk" w
     scenarios.move_clock(1m)
     bo.send(Server.breaks.deal_now(third.id))
     expect shown(ann, third.next().id).number == 4
+  })
+}
+
+test "a record marks a match's walks, and counts the match for each who won it"
+    with scenarios, test_tabs {
+  play(() => {
+    is_shared = each(false, true)
+    walks: List<List<Int>> = if is_shared {
+      [[2, 0, 1], [0, 2, 0]]
+    } else {
+      [[5, 1, -1], [-2, 1, 0], [1, 2, 2]]
+    }
+
+    stats = if is_shared {
+      ["2 1 1 2", "2 1 1 2", "2 0 0 1"]
+    } else {
+      ["3 1 0 5", "3 2 1 2", "3 1 0 2"]
+    }
+
+    games = play_for(match_of(walks.size, ["ann", "bo", "cy"]), walks)
+    for i, name in ["ann", "bo", "cy"] {
+      tab = games[0].player(name).open_tab("/")
+      expect tab.texts(css(".stats dt")) == ["Finished", "Won", "Matches won", "Best score"]
+      expect tab.texts(css(".stats dd")).join(" ") == stats[i]
+      expect tab.texts(css("td .walk-number"))
+        == List.filled_by(walks.size, row => "Walk {walks.size - row} of {walks.size}")
+    }
+  })
+}
+
+test "nobody has won a match that's unfinished or was called off, or a single walk" with scenarios {
+  play(() => {
+    first = play_for(match_of(2, ["ann", "bo"]), [[0, 2]])[0]
+    (ann, bo) = (first.player("ann"), first.player("bo"))
+    _ = play_for(dealt([ann, bo], gathered(ann, [bo])), [[0, 2]])
+    expect bo.send(Server.home.past_walks()).map(walk => walk.won_match) == [false, false]
+    second = first.go_on()
+    if second.names[0] != "bo" { second.make([over(0)]) }
+    scenarios.move_clock(48h)
+    ann.send(Server.lobby.call_off(second.id))
+    for player in [ann, bo] {
+      expect player.send(Server.home.past_walks()).map(walk => walk.won_match) == [false, false]
+    }
+  })
+}
+
+test "a match counts by all its walks, for as long as the record has its last" with scenarios {
+  set_time_limit(5m)
+  play(() => {
+    last = play_for(match_of(2, ["ann", "bo"]), [[3, 0], [0, 1]])[1]
+    (ann, bo) = (last.player("ann"), last.player("bo"))
+    for later in 1..=100 {
+      dealt([ann, bo], gathered(ann, [bo])).make(sample_walk())
+      if later < 99 { continue }
+      won = [ann, bo].map(player => player.send(Server.home.past_walks()).count(it => it.won_match))
+      expect won == if later == 99 { [1, 0] } else { [0, 0] }
+    }
   })
 }

@@ -3,7 +3,7 @@ import extra/data_table { column }
 import widgets/relative_time { RelativeTime }
 import ../../share/setup { past_walks_listed }
 import ../../src/home { PastWalk }
-import ./wording { ordinal, plain }
+import ./wording { ordinal, plain, walk_number }
 
 pub view PastWalks(walks: List<PastWalk>) {
   live columns = [
@@ -24,12 +24,20 @@ pub view PastWalks(walks: List<PastWalk>) {
     <dl class="stats">
       <div><dt>"Finished"</dt><dd>"{walks.size}"</dd></div>
       <div><dt>"Won"</dt><dd>"{walks.count(walk => walk.place == 1)}"</dd></div>
+      if walks.any(walk => walk.length > 1) {
+        <div><dt>"Matches won"</dt><dd>"{walks.count(walk => walk.won_match)}"</dd></div>
+      }
       <div><dt>"Best score"</dt><dd>{plain(best)}</dd></div>
     </dl>
     <data_table.Table table={@table} label="Past walks">
       view cell(walk, field) {
         match field {
-          "title" => <a class="row-link" href="/walks/{walk.id}">{walk.title}</a>
+          "title" => <a class="row-link" href="/walks/{walk.id}">
+            {walk.title}
+            if walk.length > 1 {
+              <small class="walk-number">" {walk_number(walk.number, walk.length)}"</small>
+            }
+          </a>
           "place" => <span class="badge" class.success={walk.place == 1}>
             {ordinal(walk.place)}
           </span>

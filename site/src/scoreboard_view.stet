@@ -1,7 +1,7 @@
 // How a match stands, and at its end who won it.
-import extra/data_table { column }
 import fields
 import icons { Icon }
+import extra/data_table { column }
 import ../../share/totals { Tally }
 import ../../src/scoreboard { Scoreboard }
 import ../../src/walks { Seat, ShownWalk }
@@ -25,13 +25,16 @@ pub view MatchScores(walk: ShownWalk, board: Scoreboard) {
   live columns = [
     column("place", "Place", sortable: false),
     column("name", "Player", sortable: false, cell_class: "wrap"),
-  ] + @walk_columns + [column("total", "Total", sortable: false)]
+  ]
+    + @walk_columns
+    + [column("total", "Total", sortable: false)]
   live table = data_table.table(@rows.sorted_by(row => row.place), row => row.player, @columns)
   live is_won = board.progress == :played_out
 
   <section class="card stack scoreboard">
     if @is_won {
-      winners = walk.seats.filter(seat => @rows.any(row => row.player == seat.player and row.place == 1))
+      winners =
+        walk.seats.filter(seat => @rows.any(row => row.player == seat.player and row.place == 1))
       <h2 class="match-verdict" role="status"><Icon name={icons.trophy}/>{verdict(winners)}</h2>
     } else {
       <h2>"Scoreboard"</h2>
@@ -63,7 +66,9 @@ pub view MatchScores(walk: ShownWalk, board: Scoreboard) {
     </data_table.Table>
     <div class="row walk-links" role="navigation" aria-label="This match's walks">
       for i, id in board.walk_ids key id {
-        <a href="/walks/{id}" aria-current={if id == walk.id { "page" }}>"Walk {i + 1}"</a>
+        <a href="/walks/{id}" aria-current={if id == walk.id { "page" }}>
+          "Walk {i + 1}"
+        </a>
       }
     </div>
   </section>

@@ -1,0 +1,1 @@
+.walk-number { display: block }
