@@ -147,3 +147,15 @@ test "computer players and empty names are numbered too" with scenarios {
     expect shown(players[0], id).seats.all(seat => before.has((seat.player, seat.name)))
   })
 }
+
+test "three Sams keep their numbers for a whole match" with scenarios {
+  play(() => {
+    players = people(["Sam", "Sam", "Sam"])
+    var game = dealt(players, gathered(players[0], players[1..], 4))
+    for number in 1..=4 {
+      if number > 1 { game = game.go_on() }
+      expect players.map(player => name_on(player, game.id)) == ["Sam", "Sam (2)", "Sam (3)"]
+      game.make(sample_walk())
+    }
+  })
+}
