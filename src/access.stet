@@ -59,7 +59,7 @@ pub fn walk_to_call_off(db: State, user: User, id: Text, now: Moment) -> (Text, 
 }
 
 pub fn may_call_off(user: User, found: Walk, now: Moment) -> Bool {
-  found.host_id == user.id and found.can_be_called_off(now)
+  found.host_id == user.id and found.players.has(user.id) and found.can_be_called_off(now)
 }
 
 // `seen` is how many crossings the user had on their screen.

@@ -19,6 +19,26 @@ pub type Ready { pub readonly id: Text, hands: List<Hand> }
 
 pub Ready is backend.Change {
   fn save(self, user: User, edit db: State, edit tx: Tx) {
+    // In a break, a player's press is always taken, and the last person's deals the next walk.
+    claim if old db.walks.get(@id) is some(was) and was.is_in_break() and was.players.has(user.id) {
+      is_last = every player in was.players {
+        player == user.id or is_bot(player) or was.ready.has(player)
+      }
+
+      succeeds
+        and db.walks.get(@id) is some(saved)
+        and saved.ready.has(user.id)
+        and (saved.next_id() is not none) == (is_last and not was.ready.has(user.id))
+    }
+
+    // A press that's repeated, or isn't for the present break, changes nothing.
+    claim if old db.walks.get(@id) is some(was)
+        and (was.ready.has(user.id) or not was.is_in_break()) {
+      identical(db, old db)
+    }
+
+    claim if succeeds { deals_from_one_deck(old db, db) }
+
     var walk = access.walk_in_break(db, user, @id) else return
     if walk.ready.has(user.id) { return }
     walk.ready = walk.ready + [user.id]
@@ -39,6 +59,15 @@ pub type DealNow { pub readonly id: Text, hands: List<Hand> }
 
 pub DealNow is backend.Change {
   fn save(self, user: User, edit db: State, edit tx: Tx) {
+    // In a break, a player's press deals the next walk just when a turn's time has gone by.
+    claim if old db.walks.get(@id) is some(was) and was.is_in_break() and was.players.has(user.id) {
+      succeeds == (old tx.now >= was.moved_at + was.pace.turn_time)
+        and succeeds == (db.walks.get(@id)?.next_id() is not none)
+    }
+
+    claim if old db.walks.get(@id)?.is_in_break() != true { identical(db, old db) }
+    claim if succeeds { deals_from_one_deck(old db, db) }
+
     walk = access.walk_in_overdue_break(db, user, @id, tx.now) else return
     deal_next(edit db, edit tx, @id, walk, @hands)
   }
@@ -46,6 +75,8 @@ pub DealNow is backend.Change {
 
 // The new walk takes the place of `last` among its players' unfinished ones, so no limit applies.
 fn deal_next(edit db: State, edit tx: Tx, last_id: Text, last: Walk, hands: [Hand]) {
+  proved require hands.size == max_players and are_from_one_deck(hands)
+
   id = tx.new_id()
   db.walks.put(last_id, Walk { ..last, sequel: :dealt(id) })
   next = Walk {
@@ -66,4 +97,16 @@ fn deal_next(edit db: State, edit tx: Tx, last_id: Text, last: Walk, hands: [Han
 
   db.walks.insert(id, next)
   dealing.hand_out(edit db, id, next.players, hands)
+  prove every i in 0..next.players.size {
+    access.hand(db, next.players[i], id, next.players[i]) == hands[i]
+  }
+
+  prove every i in 0..next.players.size { db.shares_no_pair(id, next.players[i]) }
+}
+
+// `State.invariants` needs this of each hand that's saved.
+spec fn deals_from_one_deck(before: State, after: State) -> Bool {
+  every key: (Text, Text) {
+    identical(after.hands.row(key), before.hands.row(key)) or after.shares_no_pair(key.0, key.1)
+  }
 }

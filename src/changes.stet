@@ -46,7 +46,7 @@ fn is_alone(walk: Walk, user_id: Text) -> Bool {
 pub fn keeps_the_hosts_seat(was: Walk?, saved: Walk?) -> Bool {
   walk = saved else return true
   if was is some(earlier) and not earlier.players.has(earlier.host_id) { return true }
-  walk.players.has(walk.host_id)
+  is_carried_on(was, walk) or walk.players.has(walk.host_id)
 }
 
 pub fn lets_a_stranger_only_join(was: Walk?, saved: Walk?, user_id: Text) -> Bool {

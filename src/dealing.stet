@@ -45,6 +45,15 @@ pub spec fn are_from_one_deck(hands: [Hand]) -> Bool {
 }
 
 pub fn hand_out(edit db: State, id: Text, players: Players, hands: [Hand]) {
+  claim every i in 0..players.size { db.holds(id, players[i], hands[i]) }
+  claim every key: (Text, Text) {
+    if key.0 == id and players.has(key.1) {
+      (old db).hands.row(key) is none and db.hands.row(key)?.owner == key.1
+    } else {
+      identical(db.hands.row(key), (old db).hands.row(key))
+    }
+  }
+
   for seat, player in players {
     invariant every i in 0..seat { db.holds(id, players[i], hands[i]) }
     invariant every key: (Text, Text) {

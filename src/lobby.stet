@@ -123,15 +123,17 @@ export mutation call_off(user: User, edit db: State, edit tx: Tx, id: Text) {
     return
   }
 
-  for player in latest.players { db.hands.remove((latest_id, player)) }
   db.walks.remove(latest_id)
-  last_id = latest.previous else return
-  last = db.walks.get(last_id) else panic("a finished walk stays")
-  if last.next_id() != latest_id or not last.players.has(user.id) {
-    panic("a match's walks lead to each other, and have the same players")
+  if latest.previous is some(last_id) {
+    last = db.walks.get(last_id) else panic("a finished walk stays")
+    if last.next_id() != latest_id or not last.players.has(user.id) {
+      panic("a match's walks lead to each other, and have the same players")
+    }
+
+    db.walks.put(last_id, Walk { ..last, sequel: :called_off })
   }
 
-  db.walks.put(last_id, Walk { ..last, sequel: :called_off })
+  for player in latest.players { db.hands.remove((latest_id, player)) }
 }
 
 pub fn check_may_host(db: State, user: User, now: Moment) {

@@ -11,9 +11,11 @@ import ./dealing { Deal }
 import ./home
 import ./lobby { Removal, Start }
 import ./rematch { Rematch }
+import ./scoreboard
 import ./squirrel { Squirrel }
 import ./state { State }
 import ./turns
+import ./walk { Walk }
 import ./walks
 
 // Other pairs that a player of the walk `id` might have been dealt.
@@ -47,9 +49,21 @@ fn query_hides_pairs<T, E>(
   proof_only(identical(here, there))
 }
 
+// A scoreboard only opens the hands of finished walks, and those are the same in both worlds.
+proof fn scoreboards_agree(db: State, user: User, swap: Swap) {
+  claim if other_world(db, user.id, swap) is some(other) {
+    every walk: Walk {
+      if scoreboard.scores_so_far(db, user, walk) returns here {
+        if scoreboard.scores_so_far(other, user, walk) returns there { identical(here, there) }
+      }
+    }
+  }
+}
+
 pub fn show_hides_pairs(db: State, user: User, swap: Swap, now: Now, id: Text) -> ProofOnly<Bool> {
   claim result
 
+  proof scoreboards_agree(db, user, swap)
   query_hides_pairs(db, user, swap, world => walks.show(user, world, now, id))
 }
 
@@ -62,6 +76,7 @@ pub fn open_walks_hides_pairs(db: State, user: User, swap: Swap) -> ProofOnly<Bo
 pub fn past_walks_hides_pairs(db: State, user: User, swap: Swap) -> ProofOnly<Bool> {
   claim result
 
+  proof scoreboards_agree(db, user, swap)
   query_hides_pairs(db, user, swap, world => home.past_walks(user, world))
 }
 
@@ -175,6 +190,39 @@ pub fn deal_now_hides_pairs(trial: Trial, change: DealNow) -> ProofOnly<Bool> {
   claim result
 
   trial.hides_pairs((db, tx) => change.save(trial.user, edit db, edit tx))
+}
+
+// As with the first deal, it's the draw that differs in these two.
+pub fn ready_hides_its_draw(
+  db: State,
+  user: User,
+  tx: Tx,
+  one: Ready,
+  other: Ready,
+) -> ProofOnly<Bool> fails nothing {
+  claim result
+
+  (here, saved_here) =
+    try_out(copy db, copy tx, (world, own) => one.save(user, edit world, edit own))
+  (there, saved_there) =
+    try_out(copy db, copy tx, (world, own) => other.save(user, edit world, edit own))
+  proof_only(one.id != other.id or (identical(here, there) and look_alike(saved_here, saved_there)))
+}
+
+pub fn deal_now_hides_its_draw(
+  db: State,
+  user: User,
+  tx: Tx,
+  one: DealNow,
+  other: DealNow,
+) -> ProofOnly<Bool> fails nothing {
+  claim result
+
+  (here, saved_here) =
+    try_out(copy db, copy tx, (world, own) => one.save(user, edit world, edit own))
+  (there, saved_there) =
+    try_out(copy db, copy tx, (world, own) => other.save(user, edit world, edit own))
+  proof_only(one.id != other.id or (identical(here, there) and look_alike(saved_here, saved_there)))
 }
 
 pub fn cross_hides_pairs(trial: Trial, id: Text, seen: Int, gap: Gap, way: Way) -> ProofOnly<Bool> {

@@ -63,6 +63,11 @@ export query show(user: User, db: State, now: Now, id: Text) -> ShownWalk {
     result.may_call_off == db.latest_of(id, saved).1.allows_calling_off(user.id, now)
   }
 
+  // Each dealt walk of a match has its current totals.
+  claim if succeeds and db.walks.get(id) is some(saved) and saved.is_dealt and saved.length > 1 {
+    result.scoreboard is some(board) and scoreboard.adds_up(db, saved, board)
+  }
+
   // They're shown their own pairs, and everyone's at the end. Until then, they're shown no others.
   claim if succeeds {
     every seat in result.seats {
