@@ -4,6 +4,8 @@ A braiding game for two to six friends. Six dogs trot ahead of one walker, and e
 
 A host starts a walk, sends round its link or code, and deals. Computer players can fill seats, so you can try it alone.
 
+For a longer game, the host chooses a match of two to six walks. The same players go from one to the next, with a break between, and a scoreboard keeps their totals.
+
 Players of a walk who have the same name are numbered, as in "Sam" and "Sam (2)". That ignores spacing and the case of A to Z, and goes no further. Names that differ only by look-alike letters, by the case of other letters or by invisible characters aren't numbered, and may look the same. Nor is someone who calls themselves "Sam (you)", which is how Sam's own seat is marked for Sam.
 
     stet run --watch    # serves it at http://127.0.0.1:8081, and prints the code for joining that it would mail
@@ -12,8 +14,8 @@ Players of a walk who have the same name are numbered, as in "Sam" and "Sam (2)"
 
 It needs Node 22.15 or later for the first two. [NOTES.md](NOTES.md) has the rules, and how the [brief](SPEC.md) was read.
 
-- share/ has the game itself: the dogs, the braid and the scoring.
-- src/ is the server. Start at walk.stet and state.stet for what's saved, changes.stet for how that may change, and access.stet for who may see it.
+- share/ has the game itself: the dogs, the braid, the scoring and a match's totals.
+- src/ is the server. Start at walk.stet and state.stet for what's saved, changes.stet for how that may change, and access.stet for who may see it. A match is a chain of walks that have the same code. breaks.stet deals each later one, and scoreboard.stet adds them up.
 - site/ is the page. game_view.stet puts a walk's screen together, and park.stet draws the braid.
 
 ## What's proved
@@ -21,19 +23,23 @@ It needs Node 22.15 or later for the first two. [NOTES.md](NOTES.md) has the rul
 - **The choices.** The crossings that the page's buttons, the squirrel and the computer players choose from are just those that the server takes. There are ten at first, and then always nine.
 - **A turn.** A player's crossing is taken exactly when the walk is dealt and has fewer than eighteen, it's their turn, they've seen every crossing so far, and it doesn't undo the last. What's saved is the crossing that they chose. Once their time is up, any other player who has seen every crossing can call a squirrel.
 - **The score** is the first pair's twists less the second's, whatever their signs. Each row of the standings has its own seat's pairs and score, and its place is one more than the number who scored more. A past walk in a player's record has their own score and place.
+- **A match's totals.** Each dealt walk of a match is sent with each player's total, which is the sum of their scores in that match's finished walks, each counted once. Given those scores, the walks won count shared wins, and a place is one more than the number who are ahead on total, or level on that and ahead on walks won. That those places reach the page and the record, and whether the match is said to be over, is only tested.
+- **A break.** A player's "Ready" is always taken, and deals the next walk exactly when they're the last person to press it. "Deal now" is taken, and deals, exactly when the break has lasted a turn's time. So no limit stops either. A repeated "Ready" changes nothing, and nor does either press on a walk that isn't in its break.
 - **What's sent for a walk's screen.** Only its players get it. It has the saved crossings, the seats and whose turn it is. From the deal it has the player's own pairs and no others, and at the end it has everyone's.
-- **The secrets.** Until a walk ends, another player's pairs make no difference to what any query, or any mutation of a walk, replies, to how it refuses, or to the walks and names that it saves. That includes the deal, with the pairs that it has just drawn. A computer player chooses by its own pairs, and makes the same crossing whatever the others have. Nothing can open a saved hand but a walk's screen, a player's record, a computer's turn and the store's own check, and only the deal can make a hand to compare it with.
+- **The secrets.** Until a walk ends, another player's pairs make no difference to what any query, or any mutation of a walk, replies, to how it refuses, or to the walks and names that it saves. That includes the deal, "Ready" and "Deal now", with the pairs that they have just drawn. A computer player chooses by its own pairs, and makes the same crossing whatever the others have. Nothing can open a saved hand but a walk's screen, a player's record, a computer's turn and the store's own check, and only those three ways of dealing can make a hand to compare it with.
 - **The deal** keeps the order in which people joined, starting from whoever is drawn.
-- **Calling off** is taken exactly when the host asks, the walk is unfinished, and no crossing has been made, the host is its only person, or another person's time has been up for 24 hours. A walk's screen is told to offer it at just those times.
+- **Calling off** is taken exactly when the host asks, the walk is unfinished, and no crossing has been made, the host is its only person, or another person's time has been up for 24 hours. In a match that goes by the latest walk. A break counts as unfinished but is nobody's turn, and a crossing in an earlier walk counts. A walk's screen is told to offer it at just those times.
 - **Names.** No two names on a walk's screen or in its invitation count as the same. Which names count as the same, and who gets which number, is only tested.
-- **"Walk again"** takes a finished walk's player who is on a walk that's saved as following it to such a walk, and changes no walk. Each walk that it starts is saved that way, with them on it. That the walk on offer is saved that way too, and that this lasts, is only tested.
+- **"Walk again"** is only taken on a finished single walk, or the last finished walk of a match that has ended or been called off. It takes a player who is on a walk that's saved as following that one to such a walk, and changes no walk. Of a match's walks, only the latest counts. Each walk that it starts is saved that way, with them on it. That the walk on offer is saved that way too, and that this lasts, is only tested.
 - **Whatever anyone calls:**
-  - Nobody is put in a walk by someone else, or gets onto more than 30 unfinished ones.
-  - Nobody hosts a walk when 500 of theirs are counted as finished in the last day. The counting is only tested.
+  - Nobody is put in a walk by someone else, except the next walk of their own match. Nobody's own call gets them onto more than 30 unfinished ones, and a match's next walk takes the place of its last.
+  - Nobody starts a walk or a match when 500 of theirs are counted as finished in the last day. The counting is only tested.
   - A walk's code only changes when its host removes a person. That it does change then is only tested.
   - Someone who isn't on a walk can change it only by joining it.
-  - Only the host deals, adds a computer player, removes others or calls a walk off, and the host never leaves.
-  - Once a crossing has been made, a walk with another person on it is only removed if it's such a person's turn, and their time has been up for 24 hours.
+  - Only the host deals a single walk or a match's first, adds a computer player, removes others or calls a walk off, and the host never leaves.
+  - Once a crossing has been made in a walk or earlier in its match, a walk with another person on it is only removed if it's such a person's turn, and their time has been up for 24 hours. A match is only called off in a break by a host who is its only person.
+  - A match's later walk only comes out of the break after the one before it, and each break gives one at most. It has the same players, one seat on, no crossings and the next number, which is never over the match's length.
+  - A break only gives way to the next walk once every person is ready or a turn's time has passed. Nobody is marked as ready by anyone else.
   - The deal gives every player pairs, with no pair dealt twice. It fixes the players, their order and their pairs.
   - Nobody takes another's turn, except a fellow player after its full time. Just those crossings are marked as a squirrel's, and no mark is ever dropped.
   - No crossing is changed, and no finished walk is removed. One that's called off takes its players' pairs with it.
@@ -48,19 +54,21 @@ It needs Node 22.15 or later for the first two. [NOTES.md](NOTES.md) has the rul
 ## What's checked or tested
 These are checked as it runs:
 - Every save checks that a walk has at most six players, none of them twice, that a dealt walk has at least two, each with two different pairs, and that nobody sets someone else's name.
+- Every save checks a match as a whole: that it has one walk in play at most, no more walks than its length, and the same players in each.
 - Every save also checks the rules under "Whatever anyone calls".
-- A release won't start on saved rows in which a dealt player has no pairs, or a pair was dealt twice in a walk.
+- A release won't start on saved rows in which a dealt player has no pairs, a pair was dealt twice in a walk, or a match fails that check.
 
 The rest is only tested:
 - All that the page shows, including the drawing and which name goes with each seat, and that it fits a phone.
-- That a player has the same number on every screen, before and after the deal.
+- That a player has the same number on every screen, before and after the deal, and in every walk of a match.
 - That the shuffle, the first player, a squirrel's crossing and a code vary as they should. The tests look for every outcome, and not for even odds. They also check that there are too many codes to guess.
+- That whoever is watching a break is taken to the next walk, and who is shown as not ready.
 - That a computer player takes its turn, after two seconds, and plays well.
 - That a fair request to start, join, leave, deal or go round again is accepted, what an invitation and a next walk have in them, and who is offered a next walk. That a code lets a stranger in only before the deal is proved.
-- The order and the wording of a player's lists, which walks are in their record, its limit of 100, and that older ones still open. That their open walks are found, and nobody else's, is proved.
+- The order and the wording of a player's lists, which walks are in their record, the matches that it counts as won, its limit of 100, and that older ones still open. That their open walks are found, and nobody else's, is proved.
 - That a stranger can't tell that a walk exists or what has happened on it, and that a visitor can only reach the accounts.
 
-The tests include stale screens, races, lost replies, crashes and restarts.
+The tests include stale screens, races, lost replies, crashes and restarts, and drawn steps through a match that are compared with a plain model.
 
 ## Stet's page parts
 It uses the starter's look, data_table, dialog, menus, toasts, avatar, icons and relative_time. It leaves these:
