@@ -28,7 +28,7 @@ It needs Node 22.15 or later for the first two. [NOTES.md](NOTES.md) has the rul
 - **What's sent for a walk's screen.** Only its players get it. It has the saved crossings, the seats and whose turn it is. From the deal it has the player's own pairs and no others, and at the end it has everyone's.
 - **The secrets.** Until a walk ends, another player's pairs make no difference to what any query, or any mutation of a walk, replies, to how it refuses, or to the walks and names that it saves. That includes the deal, "Ready" and "Deal now", with the pairs that they have just drawn. A computer player chooses by its own pairs, and makes the same crossing whatever the others have. Nothing can open a saved hand but a walk's screen, a player's record, a computer's turn and the store's own check, and only those three ways of dealing can make a hand to compare it with.
 - **The deal** keeps the order in which people joined, starting from whoever is drawn.
-- **Calling off** is taken exactly when the host asks, the walk is unfinished, and no crossing has been made, the host is its only person, or another person's time has been up for 24 hours. In a match that goes by the latest walk. A break counts as unfinished but is nobody's turn, and a crossing in an earlier walk counts. A walk's screen is told to offer it at just those times.
+- **Calling off** is taken exactly when the host asks, the walk is unfinished, and no crossing has been made, the host is its only person, or another person's time has been up for 24 hours. In a match that goes by the latest walk, and finding that walk is only tested. A break counts as unfinished but is nobody's turn, and a crossing in an earlier walk counts. A walk's screen is told to offer it at just those times.
 - **Names.** No two names on a walk's screen or in its invitation count as the same. Which names count as the same, and who gets which number, is only tested.
 - **"Walk again"** is only taken on a finished single walk, or the last finished walk of a match that has ended or been called off. It takes a player who is on a walk that's saved as following that one to such a walk, and changes no walk. Of a match's walks, only the latest counts. Each walk that it starts is saved that way, with them on it. That the walk on offer is saved that way too, and that this lasts, is only tested.
 - **Whatever anyone calls:**

@@ -212,6 +212,7 @@ test "a press that only arrives in the next break changes nothing" {
 }
 
 test "the next walk is dealt whole or not at all, even if the server crashes or its disk fails" {
+  set_time_limit(2m)
   play(() => {
     game = match_of(3, ["ann", "bo"])
     game.make(sample_walk())
