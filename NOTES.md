@@ -3,9 +3,8 @@
 ## Open questions
 Each has the answer that the app goes by for now.
 
-- **Does "Call off" work from an earlier walk of a match?** Yes. It applies to the whole match, so each of its walks offers it, going by the latest one.
-- **Is a press for an earlier break refused?** Only once the match is over. Until then it's taken and changes nothing, so that someone who loses a race sees no error.
-- **Where does a match's invitation lead its players after the deal?** To its latest walk.
+- **Which place is a player told during a walk?** Their place against the others' finished walks, and the line says so. Where they'd really come if the walk ended now depends on the others' secret pairs, so telling them would give those away. They may therefore end up higher or lower, and two players may each be told "1st" at once.
+- **Does the walk in play count as won, when that line breaks a tie?** No, not for anyone, since who is winning it is secret too.
 
 ## Rules that must always hold
 
@@ -38,6 +37,8 @@ Each has the answer that the app goes by for now.
 - A match has one walk in play at most, never has more walks than its length, and has the same players in each.
 - Nobody is hurried into the next walk before they're ready or the break's time is up.
 - Only a match's players see its scoreboard.
+- The total that a player is told during a walk is always their scoreboard total plus the score that's shown above it.
+- That line never tells them anything untrue. So it says what their place is measured against.
 
 ## Other rules
 - Everyone who has the top score wins.
@@ -64,15 +65,18 @@ Each has the answer that the app goes by for now.
   - The others are offered the new walk while it has room, unless they've been removed from it. Someone who can't join it starts another. That only becomes the one on offer if the first is full, dealt or called off.
 
 ### Matches
-- The host chooses a single walk, which is the default, or a match of two to six. The invitation and the lobby give the length, and the lobby says so if the players won't all go first equally often.
+- "How to play" says how a match goes and who wins it.
+- The host chooses a single walk, which is the default, or a match of two to six. The invitation and the lobby give the length, and the lobby says so if the players won't all go first equally often. After the deal, the invitation leads its players to the latest walk.
 - Each walk starts afresh, from the starting lineup and a newly shuffled deck. The first player is drawn for the first walk, and moves on one seat for each later one.
 - A break follows each walk but the last, and nothing in it happens by itself.
   - Each person may press "Ready", and everyone sees who hasn't. Computer players are always ready. The last person's press deals the next walk.
   - Once it has lasted a turn's time, any person in the match may press "Deal now".
-  - Repeated presses, and those meant for earlier breaks, change nothing.
+  - Repeated presses, and those meant for earlier breaks, change nothing. They're only refused once the match is over.
   - Whoever is watching it is taken to the new walk. Someone who opens an earlier walk later stays on it.
-- Each dealt walk shows its number and the current scoreboard, with links to the dealt walks. A walk in play adds nothing to that.
+- Each dealt walk shows its number and the current scoreboard, with links to the dealt walks. A walk in play adds nothing to that. A player's own row is marked "(you)".
+- From the deal of each walk until it ends, a line under "If the walk ended now" gives a player's total and place in the match, and says if they'd share that place. It follows the crossings that are made, and not one that's only picked. "Cover" hides it. A single walk has none.
+- Each finished walk announces its winner as "This walk: Bo wins!", and only the match's winner gets a trophy.
 - The higher total is ahead, and then more walks won, counting shared wins. Players who are still level share a place. After the last walk, everyone in first place wins the match.
 - An unfinished match is one entry on the first screen. It's waiting for a player if it's their turn or they aren't ready.
-- Calling off removes any unfinished walk and ends the match. In a break, it's only allowed if the host is the only person. Finished walks stay, and their scoreboard says that it was called off, with no winner.
+- Calling off removes any unfinished walk and ends the match. Each of its walks offers that, going by the latest one. In a break, it's only allowed if the host is the only person. Finished walks stay, and their scoreboard says that it was called off, with no winner.
 - "Walk again" is only offered and allowed once the match has ended or been called off, on its last finished walk. The new match starts from zero.
