@@ -43,3 +43,46 @@ pub fn tallies(seats: Size, walks: [List<Int>]) -> List<Tally> {
     place: 1 + ranks.count(other => other > ranks[seat]),
   })
 }
+
+// Where a player would stand, with what they'd score in the walk in play.
+pub data Outlook { total: Int, place: Int, is_shared: Bool }
+
+// The others' scores in that walk are secret, and so is who would win it. So the place goes by the
+// others' totals, and everyone's walks won, as `board` has them.
+pub fn outlook(board: [Tally], seat: Size, score: Int) -> Outlook {
+  require seat < board.size
+  claim result.total == board[seat].total + score
+
+  // The place follows the scoreboard's rules, and a player's own row is never their rival.
+  spec wins = board[seat].wins
+  spec rivals = board[..seat] + board[seat + 1..]
+  claim result.place
+    == 1
+      + rivals.count(it => it.total > result.total or (it.total == result.total and it.wins > wins))
+  claim result.is_shared == any it in rivals { it.total == result.total and it.wins == wins }
+
+  // Nobody is told that they lead when another's total is higher, or trail when none is as high.
+  claim every other in 0..board.size {
+    if other != seat and board[other].total > result.total { result.place > 1 }
+  }
+
+  claim if every other in 0..board.size { other == seat or board[other].total < result.total } {
+    result.place == 1 and not result.is_shared
+  }
+
+  rank = (board[seat].total + score, board[seat].wins)
+  others = (board[..seat] + board[seat + 1..]).map(other => (other.total, other.wins))
+  Outlook {
+    total: rank.0,
+    place: 1 + others.count(other => other > rank),
+    is_shared: others.has(rank),
+  }
+}
+
+// With a score of 0, as at the deal, a player is told just what the scoreboard says.
+pub proof fn outlook_starts_from_the_scoreboard(seats: Size, walks: [List<Int>], seat: Size) {
+  require seat < seats
+  claim if tallies(seats, walks) returns board and outlook(board, seat, 0) returns told {
+    told.total == board[seat].total and told.place == board[seat].place
+  }
+}
