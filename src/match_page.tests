@@ -10,7 +10,7 @@ import ./turns { Game }
 
 with scenarios, test_tabs
 
-fn open_for(game: Game, name: Str) -> BrowserTab { game.player(name).open_tab("/walks/{game.id}") }
+pub fn open_for(game: Game, name: Str) -> BrowserTab { game.player(name).open_tab("/walks/{game.id}") }
 
 // The scoreboard's rows, from the top.
 fn rows(tab: BrowserTab) -> List<Text> {

@@ -41,7 +41,7 @@ pub view Game(walk: ShownWalk) {
       <TurnOrder seats={walk.seats}/>
       <TurnClock walk={walk}/>
       if @hand is some(hand) {
-        <HandCard hand={hand} braid={@tangle} is_covered={edit @is_covered}/>
+        <HandCard walk={walk} hand={hand} braid={@tangle} is_covered={edit @is_covered}/>
       }
     </div>
     <div class="board-park">

@@ -3,11 +3,15 @@ import icons { Icon }
 import ../../share/braid { Braid }
 import ../../share/dogs { Pair }
 import ../../share/scoring { Hand, twists }
+import ../../share/totals { Outlook }
+import ../../src/walks { ShownWalk }
 import ./dog_faces { PairPortrait }
-import ./wording { plain, signed }
+import ./wording { ordinal, plain, signed }
 
 // The pairs can be covered up, for when a friend is sitting close enough to peek.
-pub view HandCard(hand: Hand, braid: Braid, edit is_covered: Bool) {
+pub view HandCard(walk: ShownWalk, hand: Hand, braid: Braid, edit is_covered: Bool) {
+  live score = hand.score(braid)
+
   <section class="card stack">
     <div class="row">
       <h2>"Your secret pairs"</h2>
@@ -34,10 +38,25 @@ pub view HandCard(hand: Hand, braid: Braid, edit is_covered: Bool) {
         />
       </div>
       <p class="score">
-        "If the walk ended now, you'd score " <b>{plain(hand.score(braid))}</b> "."
+        "If the walk ended now, you'd score " <b>{plain(@score)}</b> "."
       </p>
+      if walk.scoreboard is some(board) and walk.seats.find_where(it => it.is_mine) is some(seat) {
+        <OutlookLine outlook={totals.outlook(board.tallies, seat, @score)}/>
+      }
     }
   </section>
+}
+
+// This may not be the place that they'd end up in, so it has to say what it's measured against.
+view OutlookLine(outlook: Outlook) {
+  <p class="outlook">
+    "Your match total would be " <b>{plain(outlook.total)}</b> ". That's "
+    <b>
+      if outlook.is_shared { "a shared " }
+      "{ordinal(outlook.place)} place"
+    </b>
+    " against the others' finished walks, as their scores in this one are secret."
+  </p>
 }
 
 // The same way that made a pair's count winds it tighter, and the other way unwinds it.
