@@ -10,7 +10,9 @@ import ./turns { Game }
 
 with scenarios, test_tabs
 
-pub fn open_for(game: Game, name: Str) -> BrowserTab { game.player(name).open_tab("/walks/{game.id}") }
+pub fn open_for(game: Game, name: Str) -> BrowserTab {
+  game.player(name).open_tab("/walks/{game.id}")
+}
 
 // The scoreboard's rows, from the top.
 fn rows(tab: BrowserTab) -> List<Text> {
@@ -30,7 +32,7 @@ test "each walk shows its number and the current scoreboard, and the last says w
     expect rows(tab) == [
       "1st | ann 1 won | 5 | −2 | 3",
       "2nd | bo 1 won | 1 | 1 | 2",
-      "3rd | cy 0 won | −1 | 0 | −1",
+      "3rd | cy (you) 0 won | −1 | 0 | −1",
     ]
 
     _ = play_for(third, [[1, 2, 2]])
@@ -42,12 +44,22 @@ test "each walk shows its number and the current scoreboard, and the last says w
       expect rows(tab) == [
         "1st | bo 2 won | 1 | 1 | 2 | 4",
         "2nd | ann 1 won | 5 | −2 | 1 | 4",
-        "3rd | cy 1 won | −1 | 0 | 2 | 1",
+        "3rd | cy (you) 1 won | −1 | 0 | 2 | 1",
       ]
     }
 
     expect tab.texts(css("main h2"))[..2] == ["bo wins the match!", "This walk: bo wins!"]
     expect open_for(third, "bo").is_visible("You win the match!")
+  })
+}
+
+test "in a break, each player's scoreboard marks their own row and no other" {
+  play(() => {
+    second = play_for(match_of(3, ["ann", "bo", "cy"]), [[5, 1, -1], [-2, 1, 0]])[1]
+    names = css(".scoreboard td:nth-child(2)")
+    expect open_for(second, "cy").texts(names) == ["ann 1 won", "bo 1 won", "cy (you) 0 won"]
+    expect open_for(second, "bo").texts(names) == ["ann 1 won", "bo (you) 1 won", "cy 0 won"]
+    expect open_for(second, "ann").texts(names) == ["ann (you) 1 won", "bo 1 won", "cy 0 won"]
   })
 }
 
@@ -58,7 +70,7 @@ test "players who are level on totals and on walks won both win the match" {
     winners = last.names.filter(name => name != "cy")
     expect tab.texts(css(".match-verdict")) == ["{winners.join(" and ")} win the match!"]
     expect tab.texts(css(".scoreboard .badge")) == ["1st", "1st", "3rd"]
-    expect rows(tab)[2] == "3rd | cy 0 won | 1 | 0 | 1"
+    expect rows(tab)[2] == "3rd | cy (you) 0 won | 1 | 0 | 1"
   })
 }
 
@@ -76,7 +88,7 @@ test "a match that's called off says so, and has no winner" {
     tab = open_for(first, "bo")
     expect tab.is_visible("This match was called off, with no winner.")
     expect tab.count(css(".match-verdict, .scoreboard .success")) == 0
-    expect rows(tab) == ["1st | bo 1 won | 2 | 2", "2nd | ann 0 won | 0 | 0"]
+    expect rows(tab) == ["1st | bo (you) 1 won | 2 | 2", "2nd | ann 0 won | 0 | 0"]
     expect tab.texts(css(".walk-links a")) == ["Walk 1"] and tab.is_visible("Walk again")
   })
 }

@@ -75,7 +75,11 @@ test "the scoreboard of six walks and six wide names fits a phone" {
     tab.resize(360, 740)
     for number in 1..=6 {
       if number > 1 { game = game.go_on() }
-      if number is 1 | 6 { expect_fits(tab, "/walks/{game.id}") }
+      if number is 1 | 6 {
+        expect_fits(tab, "/walks/{game.id}")
+        expect tab.count(css(".card p.outlook, .scoreboard .you")) == 2
+      }
+
       game.make(sample_walk())
       if number < 5 { continue }
       for address in ["/", "/walks/{game.id}"] { expect_fits(tab, address) }

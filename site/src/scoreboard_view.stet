@@ -7,14 +7,15 @@ import ../../src/scoreboard { Scoreboard }
 import ../../src/walks { Seat, ShownWalk }
 import ./wording { listed, ordinal, plain }
 
-data Row { player: Text, name: Text, place: Int, scores: List<Int>, total: Int, wins: Int }
+data Row { player: Text, name: Text, is_mine: Bool, place: Int, scores: List<Int>, total: Int, wins: Int }
 
 Row is fields.Fields
 
 pub view MatchScores(walk: ShownWalk, board: Scoreboard) {
   live rows = List.filled_by(walk.seats.size, seat => {
     Tally { scores, total, wins, place } = board.tallies[seat]
-    Row { player: walk.seats[seat].player, name: walk.seats[seat].name, place, scores, total, wins }
+    Seat { player, name, is_mine, .. } = walk.seats[seat]
+    Row { player, name, is_mine, place, scores, total, wins }
   })
 
   // The column of each finished walk is named by that walk's position in `scores`.
@@ -58,7 +59,12 @@ pub view MatchScores(walk: ShownWalk, board: Scoreboard) {
           "place" => <span class="badge" class.success={@is_won and row.place == 1}>
             {ordinal(row.place)}
           </span>
-          "name" => <span>{row.name} <small>" {row.wins} won"</small></span>
+          "name" => <span>
+            {row.name}
+            // The mark is set apart from the name, since someone else's may end in "(you)".
+            if row.is_mine { " " <b class="you">"(you)"</b> }
+            <small>" {row.wins} won"</small>
+          </span>
           "total" => <b>{plain(row.total)}</b>
           else => "{plain(row.scores[field.to_int() else never])}"
         }
