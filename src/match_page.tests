@@ -22,6 +22,10 @@ fn rows(tab: BrowserTab) -> List<Text> {
   )
 }
 
+fn verdicts(tab: BrowserTab) -> List<Text> {
+  tab.texts(css(".verdict, .lesser-verdict, .match-verdict"))
+}
+
 test "each walk shows its number and the current scoreboard, and the last says who won the match" {
   play(() => {
     games = play_for(match_of(3, ["ann", "bo", "cy"]), [[5, 1, -1], [-2, 1, 0]])
@@ -63,6 +67,25 @@ test "in a break, each player's scoreboard marks their own row and no other" {
   })
 }
 
+test "a walk's winner is announced as that of the walk, in its break and while the next is in play" {
+  play(() => {
+    games = play_for(match_of(3, ["ann", "bo", "cy"]), [[5, 1, -1], [-2, 1, 0]])
+    tab = open_for(games[1], "cy")
+    expect tab.is_visible("Ready") and verdicts(tab) == ["This walk: bo wins!"]
+    expect tab.attribute(css(".lesser-verdict"), "role") == "status"
+    expect tab.count(css("main h2 svg")) == 0
+    _ = games[1].go_on()
+    expect verdicts(open_for(games[0], "cy")) == ["This walk: ann wins!"]
+  })
+}
+
+test "a single walk's winner has the trophy" {
+  play(() => {
+    tab = open_for(play_for(match_of(1, ["ann", "bo"]), [[0, 1]])[0], "ann")
+    expect verdicts(tab) == ["bo wins!"] and tab.count(css("main h2 svg")) == 1
+  })
+}
+
 test "players who are level on totals and on walks won both win the match" {
   play(() => {
     last = play_for(match_of(2, ["ann", "bo", "cy"]), [[2, 0, 1], [0, 2, 0]])[1]
@@ -89,6 +112,7 @@ test "a match that's called off says so, and has no winner" {
     expect tab.is_visible("This match was called off, with no winner.")
     expect tab.count(css(".match-verdict, .scoreboard .success")) == 0
     expect rows(tab) == ["1st | bo (you) 1 won | 2 | 2", "2nd | ann 0 won | 0 | 0"]
+    expect verdicts(tab) == ["This walk: You win!"]
     expect tab.texts(css(".walk-links a")) == ["Walk 1"] and tab.is_visible("Walk again")
   })
 }
@@ -112,7 +136,7 @@ test "everyone sees who isn't ready, and the last press takes them all to the ne
     game = first_break(["ann", "bo", "cy"])
     (tabs, names) = (List.filled_by(3, seat => open_as(game, seat)), game.names)
     expect tabs[0].is_visible("Not ready yet: {names[0]} (you), {names[1]} and {names[2]}")
-    expect tabs[0].count(css(".verdict")) == 1 and tabs[0].count(css(".revealed")) == 6
+    expect tabs[0].count(css(".lesser-verdict")) == 1 and tabs[0].count(css(".revealed")) == 6
     tabs[1].click("Ready")
     wait(3s)
     expect tabs[0].is_visible("Not ready yet: {names[0]} (you) and {names[2]}")

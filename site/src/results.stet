@@ -16,9 +16,11 @@ pub view Results(walk: ShownWalk) {
   live winners = @standings.filter(it => it.place == 1).map(it => walk.seats[it.seat])
 
   <section class="card stack">
-    // The winner of the match has the trophy.
-    if walk.scoreboard?.progress == :played_out {
-      <h2 class="lesser-verdict">"This walk: {verdict(@winners)}"</h2>
+    // In a match, the trophy is kept for whoever wins that, and then theirs is the news to read out.
+    if walk.scoreboard is some(board) {
+      <h2 class="lesser-verdict" role={if board.progress != :played_out { "status" }}>
+        "This walk: {verdict(@winners)}"
+      </h2>
     } else {
       <h2 class="verdict" role="status"><Icon name={icons.trophy}/>{verdict(@winners)}</h2>
     }
