@@ -133,6 +133,16 @@ test "visitors and players can both read the rules" with scenarios, test_tabs {
   })
 }
 
+test "the rules say how a match goes and who wins it" with scenarios, test_tabs {
+  play(() => {
+    (visitor, player) = (open_tab("/"), joined("ann").open_tab("/"))
+    player.click("How to play")
+    for words in ["Play a match", "two to six walks", "The highest total wins.", "won more walks"] {
+      expect visitor.has_text(css("main"), words) and player.has_text(css("dialog"), words)
+    }
+  })
+}
+
 test "no screen is sent a name that changes the direction of the text after it" with scenarios {
   play(() => {
     // These are all of Unicode's embeddings, overrides and isolates. The marks in the last name

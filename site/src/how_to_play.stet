@@ -20,6 +20,10 @@ pub view HowToPlay() {
       <b>"Score after eighteen crossings. "</b>
       "You gain your first pair's twists and lose your second pair's. A count of −3 is three twists, just as +3 is."
     </li>
+    <li>
+      <b>"Play a match, for a longer game. "</b>
+      "That's two to six walks, with new pairs for each and a break between them. The highest total wins. A tie goes to whoever won more walks, and is otherwise shared."
+    </li>
   </ol>
 }
 
