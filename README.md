@@ -4,7 +4,7 @@ A braiding game for two to six friends. Six dogs trot ahead of one walker, and e
 
 A host starts a walk, sends round its link or code, and deals. Computer players can fill seats, so you can try it alone.
 
-For a longer game, the host chooses a match of two to six walks. The same players go from one to the next, with a break between, and a scoreboard keeps their totals.
+For a longer game, the host chooses a match of two to six walks. The same players go from one to the next, with a break between, and a scoreboard keeps their totals. During a walk, each player is told what their total would be if it ended now, and what place that is against the others' finished walks. The others' scores in that walk are secret, so the place that they end up in may differ.
 
 Players of a walk who have the same name are numbered, as in "Sam" and "Sam (2)". That ignores spacing and the case of A to Z, and goes no further. Names that differ only by look-alike letters, by the case of other letters or by invisible characters aren't numbered, and may look the same. Nor is someone who calls themselves "Sam (you)", which is how Sam's own seat is marked for Sam.
 
@@ -14,7 +14,7 @@ Players of a walk who have the same name are numbered, as in "Sam" and "Sam (2)"
 
 It needs Node 22.15 or later for the first two. [NOTES.md](NOTES.md) has the rules, and how the [brief](SPEC.md) was read.
 
-- share/ has the game itself: the dogs, the braid, the scoring and a match's totals.
+- share/ has the game itself: the dogs, the braid, the scoring, a match's totals and where a player would stand.
 - src/ is the server. Start at walk.stet and state.stet for what's saved, changes.stet for how that may change, and access.stet for who may see it. A match is a chain of walks that have the same code. breaks.stet deals each later one, and scoreboard.stet adds them up.
 - site/ is the page. game_view.stet puts a walk's screen together, and park.stet draws the braid.
 
@@ -24,6 +24,7 @@ It needs Node 22.15 or later for the first two. [NOTES.md](NOTES.md) has the rul
 - **A turn.** A player's crossing is taken exactly when the walk is dealt and has fewer than eighteen, it's their turn, they've seen every crossing so far, and it doesn't undo the last. What's saved is the crossing that they chose. Once their time is up, any other player who has seen every crossing can call a squirrel.
 - **The score** is the first pair's twists less the second's, whatever their signs. Each row of the standings has its own seat's pairs and score, and its place is one more than the number who scored more. A past walk in a player's record has their own score and place.
 - **A match's totals.** Each dealt walk of a match is sent with each player's total, which is the sum of their scores in that match's finished walks, each counted once. Given those scores, the walks won count shared wins, and a place is one more than the number who are ahead on total, or level on that and ahead on walks won. That those places reach the page and the record, and whether the match is said to be over, is only tested.
+- **Where a player would stand.** Given the scoreboard, their seat and a score, the total is their scoreboard total plus that score. The place is one more than the number of others whose scoreboard total is higher than that, or level with more finished walks won. It's shared exactly when another is level on both. With a score of 0, the total and the place are the scoreboard's own. That the page passes their own seat and the score that it shows, and how it words the answer, is only tested.
 - **A break.** A player's "Ready" is always taken, and deals the next walk exactly when they're the last person to press it. "Deal now" is taken, and deals, exactly when the break has lasted a turn's time. So no limit stops either. A repeated "Ready" changes nothing, and nor does either press on a walk that isn't in its break.
 - **What's sent for a walk's screen.** Only its players get it. It has the saved crossings, the seats and whose turn it is. From the deal it has the player's own pairs and no others, and at the end it has everyone's.
 - **The secrets.** Until a walk ends, another player's pairs make no difference to what any query, or any mutation of a walk, replies, to how it refuses, or to the walks and names that it saves. That includes the deal, "Ready" and "Deal now", with the pairs that they have just drawn. A computer player chooses by its own pairs, and makes the same crossing whatever the others have. Nothing can open a saved hand but a walk's screen, a player's record, a computer's turn and the store's own check, and only those three ways of dealing can make a hand to compare it with.
