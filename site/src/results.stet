@@ -16,7 +16,7 @@ pub view Results(walk: ShownWalk) {
   live winners = @standings.filter(it => it.place == 1).map(it => walk.seats[it.seat])
 
   <section class="card stack">
-    // In a match, the trophy is kept for whoever wins that, and then theirs is the news to read out.
+    // A match keeps the trophy for its own winner, who is then the only one to be read out.
     if walk.scoreboard is some(board) {
       <h2 class="lesser-verdict" role={if board.progress != :played_out { "status" }}>
         "This walk: {verdict(@winners)}"

@@ -7,7 +7,15 @@ import ../../src/scoreboard { Scoreboard }
 import ../../src/walks { Seat, ShownWalk }
 import ./wording { listed, ordinal, plain }
 
-data Row { player: Text, name: Text, is_mine: Bool, place: Int, scores: List<Int>, total: Int, wins: Int }
+data Row {
+  player: Text,
+  name: Text,
+  is_mine: Bool,
+  place: Int,
+  scores: List<Int>,
+  total: Int,
+  wins: Int,
+}
 
 Row is fields.Fields
 
