@@ -19,44 +19,58 @@ It needs Node 22.15 or later for the first two. [NOTES.md](NOTES.md) has the rul
 - site/ is the page. game_view.stet puts a walk's screen together, and park.stet draws the braid.
 
 ## What's proved
-- **The braid.** A crossing swaps two neighbors, adds one to their count for over or subtracts one for under, and changes nothing else. The lineup and the counts after any list of crossings are the ones that this rule leads to. What counts as undoing is just what would put the dogs and their count back.
-- **The choices.** The crossings that the page's buttons, the squirrel and the computer players choose from are just those that the server takes. There are ten at first, and then always nine.
-- **A turn.** A player's crossing is taken exactly when the walk is dealt and has fewer than eighteen, it's their turn, they've seen every crossing so far, and it doesn't undo the last. What's saved is the crossing that they chose. Once their time is up, any other player who has seen every crossing can call a squirrel.
-- **The score** is the first pair's twists less the second's, whatever their signs. Each row of the standings has its own seat's pairs and score, and its place is one more than the number who scored more. A past walk in a player's record has their own score and place.
-- **A match's totals.** Each dealt walk of a match is sent with each player's total, which is the sum of their scores in that match's finished walks, each counted once. Given those scores, the walks won count shared wins, and a place is one more than the number who are ahead on total, or level on that and ahead on walks won. That those places reach the page and the record, and whether the match is said to be over, is only tested.
-- **Where a player would stand.** Given the scoreboard, their seat and a score, the total is their scoreboard total plus that score. The place is one more than the number of others whose scoreboard total is higher than that, or level with more finished walks won. It's shared exactly when another is level on both. With a score of 0, the total and the place are the scoreboard's own. That the page passes their own seat and the score that it shows, and how it words the answer, is only tested.
-- **A break.** A player's "Ready" is always taken, and deals the next walk exactly when they're the last person to press it. "Deal now" is taken, and deals, exactly when the break has lasted a turn's time. So no limit stops either. A repeated "Ready" changes nothing, and nor does either press on a walk that isn't in its break.
-- **What's sent for a walk's screen.** Only its players get it. It has the saved crossings, the seats and whose turn it is. From the deal it has the player's own pairs and no others, and at the end it has everyone's.
-- **The secrets.** Until a walk ends, another player's pairs make no difference to what any query, or any mutation of a walk, replies, to how it refuses, or to the walks and names that it saves. That includes the deal, "Ready" and "Deal now", with the pairs that they have just drawn. A computer player chooses by its own pairs, and makes the same crossing whatever the others have. Nothing can open a saved hand but a walk's screen, a player's record, a computer's turn and the store's own check, and only those three ways of dealing can make a hand to compare it with.
-- **The deal** keeps the order in which people joined, starting from whoever is drawn.
-- **Calling off** is taken exactly when the host asks, the walk is unfinished, and no crossing has been made, the host is its only person, or another person's time has been up for 24 hours. In a match that goes by the latest walk, and finding that walk is only tested. A break counts as unfinished but is nobody's turn, and a crossing in an earlier walk counts. A walk's screen is told to offer it at just those times.
-- **Names.** No two names on a walk's screen or in its invitation count as the same. Which names count as the same, and who gets which number, is only tested.
-- **"Walk again"** is only taken on a finished single walk, or the last finished walk of a match that has ended or been called off. It takes a player who is on a walk that's saved as following that one to such a walk, and changes no walk. Of a match's walks, only the latest counts. Each walk that it starts is saved that way, with them on it. That the walk on offer is saved that way too, and that this lasts, is only tested.
-- **Whatever anyone calls:**
-  - Nobody is put in a walk by someone else, except the next walk of their own match. Nobody's own call gets them onto more than 30 unfinished ones, and a match's next walk takes the place of its last.
-  - Nobody starts a walk or a match when 500 of theirs are counted as finished in the last day. The counting is only tested.
-  - A walk's code only changes when its host removes a person. That it does change then is only tested.
-  - Someone who isn't on a walk can change it only by joining it.
-  - Only the host deals a single walk or a match's first, adds a computer player, removes others or calls a walk off, and the host never leaves.
-  - Once a crossing has been made in a walk or earlier in its match, a walk with another person on it is only removed if it's such a person's turn, and their time has been up for 24 hours. A match is only called off in a break by a host who is its only person.
-  - A match's later walk only comes out of the break after the one before it, and each break gives one at most. It has the same players, one seat on, no crossings and the next number, which is never over the match's length.
-  - A break only gives way to the next walk once every person is ready or a turn's time has passed. Nobody is marked as ready by anyone else.
-  - The deal gives every player pairs, with no pair dealt twice. It fixes the players, their order and their pairs.
-  - Nobody takes another's turn, except a fellow player after its full time. Just those crossings are marked as a squirrel's, and no mark is ever dropped.
-  - No crossing is changed, and no finished walk is removed. One that's called off takes its players' pairs with it.
+These are about the server and the game's arithmetic. What the page shows of them is only tested.
+
+### A walk
+- **The braid.** A crossing swaps two neighbors, adds one to their count for over or subtracts one for under, and changes nothing else. The lineup and the counts are always what the crossings so far lead to. A crossing counts as undoing the last exactly when it would put the dogs and their count back.
+- **The choices.** People, squirrels and computer players all choose from the same crossings: ten at first, and then always nine.
+- **The deal** keeps the lobby's order of players, starting from whoever is drawn. That the lobby stays in the order of joining when someone leaves is neither proved nor tested.
+- **A turn.** A player's crossing is accepted exactly when the walk is in play, it's their turn, they've seen every crossing so far, and it doesn't undo the last. What's saved is the crossing that they chose. Once their time is up, any other player who has seen every crossing can call a squirrel.
+- **The score** is the first pair's twists less the second's, whatever their signs. A player's place is one more than the number who scored more. The standings and a player's record give each their own score and place.
+- **A walk's screen** is only sent to its players. It has the saved crossings, the seats and whose turn it is. From the deal it has the player's own pairs and no others, and at the end it has everyone's.
+- **The secrets.** Until a walk ends, nothing that the server tells a player depends on anyone else's pairs, apart from the crossings that those others choose. That goes for its refusals too, and for the request that deals the pairs. A computer player makes the same crossing whatever pairs the others have.
+- **Names.** No two players on a walk's screen or in its invitation have the same name, by the app's way of comparing names. That way is only tested, and so is who gets which number. Two names may still look the same.
+
+### A match
+- **Totals.** The total that's sent for each player is the sum of their scores in that match's finished walks, each counted once.
+- **Places.** The higher total is ahead, and then more walks won, counting shared wins. Players who are still level share a place. It's the working out that's proved. That the scoreboard and the record get those places and walks won is only tested, and so is whether the match is said to be over.
+- **Where a player would stand.** Their total is their scoreboard total plus the score that they'd get now. Their place follows the rule above, against the others' finished walks, and is shared exactly when another is level with them. With a score of 0, the total and the place are the scoreboard's own. That the page asks about the right player and score is only tested.
+- **A break.** In a break, "Ready" is always accepted, and the last person's press deals the next walk. "Deal now" deals it exactly when the break has lasted a turn's time. The limits on walks stop neither. Pressing "Ready" again changes nothing, and nor does either button once that break is over.
+
+### Calling off and going round again
+- **Calling off** is offered and accepted exactly when the host asks, the walk or match is unfinished, and one of these is true:
+  - No crossing has been made. In a match, that means in any of its walks.
+  - The host is its only person.
+  - It's another person's turn, and their time has been up for 24 hours. A break is nobody's turn.
+- **"Walk again"** is only accepted once the walk or match is over, and in a match only from its last finished walk. Each walk that it starts is marked as following the old one. A player who is on a walk with that mark is taken there, and no other is started. That the mark lasts, and that the walk on offer to the others has it, is only tested.
+
+### Whatever anyone sends to the server
+- Nobody is put in a walk by someone else, except the next walk of their own match.
+- Nobody gets onto more than 30 unfinished walks. A match counts as one.
+- Nobody starts a walk or a match after finishing 500 walks in the last day. Counting those is only tested.
+- Someone who isn't on a walk can change it only by joining it, and only before the deal. That they need its code or the offer of a next walk, and that someone who was removed stays out, is only tested.
+- A walk's code only changes when its host removes a person. That it does change then is only tested.
+- Only the host deals a single walk or a match's first, adds a computer player, removes others or calls off. The host never leaves.
+- Once a crossing has been made in a walk or match, the host can only take it from other people when one of them is 24 hours overdue on their turn.
+- The deal gives every player pairs, with no pair dealt twice. It fixes the players, their order and their pairs.
+- Nobody takes another's turn, except a fellow player after its full time. Just those crossings are marked as a squirrel's, and they stay marked.
+- No crossing is changed, and no finished walk is removed. One that's called off takes its players' pairs with it.
+- A break only gives way to the next walk once every person is ready or a turn's time has passed. Nobody is marked as ready by anyone else.
+- Each break leads to one walk at most, and a match never goes past its length. That walk has the same players, moved on one seat, and no crossings.
 
 ### Where the proofs stop
 - They take Stet's libraries, such as its store and its sign-in, on trust.
-- They end at what the server sends and what share/ works out. What the page makes of that is only tested.
-- They're about calls that don't panic. A player's crossing, a squirrel and a computer's choice are also proved not to, apart from one check inside the store.
-- The proofs of secrecy say nothing of timing, or of the mutations for accounts and passwords. src/secrecy.stet has one for each other call, and test/secrecy.sh fails if a call has none by its name. They start once a mutation has drawn its random numbers, so they don't cover the draw itself.
-- "Whatever anyone calls" is about changes. Rows that another release saved only get the checks below.
+- They say nothing of the random draws, except that no pair is dealt twice. That the pairs, the first player, a squirrel's crossing and a code vary as they should is only tested.
+- A match goes by its latest walk, as when it's called off. Finding that walk is only tested.
+- They're about requests that don't stop with an internal error, which saves nothing. A player's crossing, a squirrel and a computer's choice are also proved never to stop that way, apart from one check inside the store.
+- The proofs of secrecy say nothing of how long a reply takes, or of the requests for accounts and passwords. src/secrecy.stet has one for each other request, and test/secrecy.sh fails if one is missing.
+- "Whatever anyone sends to the server" is about changes. Data that another release saved only gets the checks below.
 
 ## What's checked or tested
 These are checked as it runs:
 - Every save checks that a walk has at most six players, none of them twice, that a dealt walk has at least two, each with two different pairs, and that nobody sets someone else's name.
 - Every save checks a match as a whole: that it has one walk in play at most, no more walks than its length, and the same players in each.
-- Every save also checks the rules under "Whatever anyone calls".
+- Every save also checks the rules under "Whatever anyone sends to the server".
 - A release won't start on saved rows in which a dealt player has no pairs, a pair was dealt twice in a walk, or a match fails that check.
 
 The rest is only tested:
@@ -65,8 +79,8 @@ The rest is only tested:
 - That the shuffle, the first player, a squirrel's crossing and a code vary as they should. The tests look for every outcome, and not for even odds. They also check that there are too many codes to guess.
 - That whoever is watching a break is taken to the next walk, and who is shown as not ready.
 - That a computer player takes its turn, after two seconds, and plays well.
-- That a fair request to start, join, leave, deal or go round again is accepted, what an invitation and a next walk have in them, and who is offered a next walk. That a code lets a stranger in only before the deal is proved.
-- The order and the wording of a player's lists, which walks are in their record, the matches that it counts as won, its limit of 100, and that older ones still open. That their open walks are found, and nobody else's, is proved.
+- That a fair request to start, join, leave, deal or go round again is accepted, what an invitation and a next walk have in them, and who is offered a next walk.
+- The order and the wording of a player's lists, which walks are in them, the matches that their record counts as won, its limit of 100, and that older walks still open. The search behind the list of unfinished walks is proved to find all of theirs and no others.
 - That a stranger can't tell that a walk exists or what has happened on it, and that a visitor can only reach the accounts.
 
 The tests include stale screens, races, lost replies, crashes and restarts, and drawn steps through a match that are compared with a plain model.
