@@ -30,3 +30,26 @@ I saw each of these, and none breaks a written rule.
 - **A host can look at their pairs and then call off,** until the first crossing, and so try for better ones.
 - **A player can be told "1st" when they'd lose.** Level at 1, Ann was told "2" and "1st place" while Bo was told "4" and "1st place". The line does say what it's measured against. This is the first open question in NOTES.md.
 - **A player can take another's name on purpose,** as README.md admits. "Ann" + U+200B looks just like "Ann", and gets no number. It can also happen by chance, with "José" written with é and with e + U+0301.
+
+## 2027-01-08, a second review, of 876cee7
+The code is the same as in the review above, so this one looked elsewhere. I found one small bug, in the offer of a next walk, and no wrong score, leaked pair or panic.
+
+### What I tried
+- Accounts, in Chromium against the built server: a taken address, wrong and reused codes and links, a reset and a change of password with other sessions open, signing out with a second tab and Back, and a call from another site.
+- Mail through a relay that was slow, down or refused some addresses, with a restart while mail was waiting, and with each of SMTP, MAIL_FROM and SITE_URL missing.
+- Failing writes during the computer players' turns, two servers on one folder, and each of the store's files removed or cut in half after a kill. Only the cut log lost play without stopping the server, which said so as it started.
+- The page, in Chromium: a turn's real minute, Back through a match, "Call off" left open while the walk changed, double clicks, the keyboard, nine tabs, a frozen tab, odd addresses and names, and sorting and paging a full record. I also played six walks with six players over plain HTTP, and looked at them at 320 and 360 pixels wide.
+- In scenes: lost, late and repeated starts, removals and deals, the clock going back in a match, and a session ending during a turn.
+- The gap that README.md names in the lobby's order. It was kept when someone left and came back.
+- `stet release` passed. I couldn't try its `--verify`, `stet deploy docker` or out/backup, which need tools that aren't installed.
+
+### Bugs
+1. **A next walk that was full for a while can stop being offered for good.**
+   - Input: Ann, Bo and Cy finish a walk. Ann presses "Walk again", and adds five computer players. Bo presses "Walk again", finds himself alone in a new lobby, and calls that off. Ann removes two computer players to make room for Bo and Cy, who are looking at the finished walk.
+   - Right: both see "Join Ann's next walk". NOTES.md says that the others are offered the new walk while it has room, unless they've been removed from it. Nobody was, and Ann's is the only next walk left. They do see it if Bo hasn't pressed.
+   - Seen: both see "Walk again". Cy presses it and becomes the host of another empty lobby, while Ann waits in hers.
+
+### For the owner to decide
+I saw each of these, and neither clearly breaks a written rule.
+- **A guest can't get out of a match once it's dealt,** even if its host has gone for good. Ed joined 30 leisurely matches of six walks, each with one other person. He was refused leaving, calling off and starting another walk. By the rules, his only way out of one is 54 squirrels and five presses of "Deal now", each after a day's wait.
+- **A second next walk isn't offered when the first goes.** Ann removed Bo from her next walk, Bo started his own, and Ann then called hers off. Cy wasn't offered Bo's, and started a third. NOTES.md says that the second becomes the one on offer "if the first is full, dealt or called off", but the app only asks that at the moment that the second is started.
