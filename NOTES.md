@@ -24,6 +24,7 @@ Each has the answer that the app goes by for now.
 - A walk is played by two to six, and its players and their order are fixed once the pairs are dealt.
 - Each player is dealt one pair to entwine and a different pair to keep apart, and those never change. The server shuffles one deck of fifteen at the deal, so no pair is dealt twice in a walk.
 - Nobody sees another player's pairs until the walk ends, not even the host. Then all of its players see all of them.
+- Once a player has pressed "Cover", that browser shows their pairs in no unfinished walk until they press "Show".
 - A computer player goes by its own pairs and the braid, and nothing else.
 - A turn swaps two neighboring dogs. Left over right adds one to that pair's count, left under right subtracts one, and no other count changes.
 - Nobody takes another person's turn, except by calling "Squirrel!" after their time is up. Just those crossings are marked as a squirrel's, and they stay marked.
@@ -54,6 +55,7 @@ Each has the answer that the app goes by for now.
   - No crossing has been made, whether or not the pairs are dealt. In a match, that means in any of its walks.
   - The host is its only person.
   - It's another person's turn, and their time has been up for 24 hours or more. The host's own turn never counts, nor does a computer's.
+- "Cover" hides a player's pairs, their score and their marks in the chart of twists, even while a screen loads. It's kept for each account in each browser, goes for all of its tabs, and outlasts signing out. A finished walk shows everyone's pairs anyway.
 - A computer player takes its turn after two seconds.
 - The host chooses a pace of a minute, ten minutes or a day for each turn. That time keeps running while the server is down.
 - Nothing happens by itself when a turn's time is up, but another player may call "Squirrel!", and the dogs then make a random crossing in its place. A late crossing counts unless a squirrel was called first. Computer players never call one.

@@ -21,7 +21,6 @@ data Choice { turn: Int, crossing: Crossing }
 pub view Game(walk: ShownWalk) {
   live tangle = Braid.after(walk.crossings)
   live hand = walk.seats.first_where(seat => seat.is_mine)?.hand
-  var is_covered = false
   var choice: Choice? = none
   live chosen = if @choice?.turn == walk.crossings.size { @choice?.crossing } else { none }
   var traced: Pair? = none
@@ -41,7 +40,7 @@ pub view Game(walk: ShownWalk) {
       <TurnOrder seats={walk.seats}/>
       <TurnClock walk={walk}/>
       if @hand is some(hand) {
-        <HandCard walk={walk} hand={hand} braid={@tangle} is_covered={edit @is_covered}/>
+        <HandCard walk={walk} hand={hand} braid={@tangle}/>
       }
     </div>
     <div class="board-park">
@@ -51,7 +50,7 @@ pub view Game(walk: ShownWalk) {
     <div class="board-rest stack">
       <TwistChart
         braid={@tangle}
-        hand={if @is_covered { none } else { @hand }}
+        hand={if hand_card.is_covered { none } else { @hand }}
         traced={edit @traced}
       />
       if walk.scoreboard is some(board) { <MatchScores walk={walk} board={board}/> }

@@ -1,5 +1,6 @@
 // A player's own secret pairs, and what they're worth so far.
 import icons { Icon }
+import storage
 import ../../share/braid { Braid }
 import ../../share/dogs { Pair }
 import ../../share/scoring { Hand, twists }
@@ -8,14 +9,18 @@ import ../../src/walks { ShownWalk }
 import ./dog_faces { PairPortrait }
 import ./wording { ordinal, plain, signed }
 
-// The pairs can be covered up, for when a friend is sitting close enough to peek.
-pub view HandCard(walk: ShownWalk, hand: Hand, braid: Braid, edit is_covered: Bool) {
+// The pairs can be covered up, for when a friend is sitting close enough to peek. Of the browser's
+// areas, only `:unsent` is each account's own and also outlasts a sign-out.
+live cover = storage.slot("covered", false, area: :unsent)
+pub live is_covered = @cover.value
+
+pub view HandCard(walk: ShownWalk, hand: Hand, braid: Braid) {
   live score = hand.score(braid)
 
   <section class="card stack">
     <div class="row">
       <h2>"Your secret pairs"</h2>
-      <button class="ghost small end" on.click={@is_covered = not @is_covered}>
+      <button class="ghost small end" on.click={@cover.set(not @is_covered)}>
         <Icon name={if @is_covered { icons.eye } else { icons.eye_off }}/>
         if @is_covered { "Show" } else { "Cover" }
       </button>
