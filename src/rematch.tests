@@ -203,6 +203,73 @@ test "going round again takes each player to the next walk that they're already 
   })
 }
 
+fn again_as(game: Game, name: Str) -> Text {
+  game.player(name).send(Server.rematch.walk_again(game.id))
+}
+
+// Whose next walk Ann, Bo and Cy are each offered, or "" if it's none.
+fn offers(game: Game) -> List<Text> {
+  ["ann", "bo", "cy"].map(name => shown(game.player(name), game.id).rematch_host else "")
+}
+
+fn fill(host: TestClient, id: Text) {
+  for _ in 0..5 { host.send(Server.lobby.add_bot(id)) }
+}
+
+fn remove_last(host: TestClient, id: Text, count: Int) {
+  for seat in shown(host, id).seats.reversed()[..count] {
+    host.send(Server.lobby.remove(id, seat.player))
+  }
+}
+
+test "a next walk that was full is offered again once it has room" with test_tabs {
+  play(() => {
+    game = finished()
+    (ann, anns) = (game.player("ann"), again_as(game, "ann"))
+    fill(ann, anns)
+    game.player("bo").send(Server.lobby.call_off(again_as(game, "bo")))
+    tabs = ["bo", "cy"].map(name => game.player(name).open_tab("/walks/{game.id}"))
+    expect tabs.all(tab => tab.is_visible("Walk again"))
+    remove_last(ann, anns, 2)
+    wait(3s)
+    for tab in tabs {
+      tab.click("Join ann's next walk")
+      expect tab.address() == "/walks/{anns}"
+    }
+  })
+}
+
+test "the earliest next walk with room is offered to whoever isn't on one" {
+  play(() => {
+    game = finished()
+    (ann, anns) = (game.player("ann"), again_as(game, "ann"))
+    fill(ann, anns)
+    bos = again_as(game, "bo")
+    expect offers(game) == ["ann", "bo", "bo"]
+    remove_last(ann, anns, 2)
+    expect offers(game) == ["ann", "bo", "ann"] and again_as(game, "bo") == bos
+    ann.send(Server.lobby.call_off(anns))
+    expect offers(game) == ["bo", "bo", "bo"]
+  })
+}
+
+test "a removal from a next walk outlasts its being full, and a restart" {
+  play(() => {
+    game = finished()
+    (ann, anns, _) = (game.player("ann"), again_as(game, "ann"), again_as(game, "cy"))
+    remove_last(ann, anns, 1)
+    fill(ann, anns)
+    game.player("bo").send(Server.lobby.call_off(again_as(game, "bo")))
+    remove_last(ann, anns, 2)
+    kill()
+    start([])
+    expect offers(game) == ["ann", "ann", ""]
+    cys = shown(game.player("cy"), again_as(game, "cy"))
+    expect cys.is_hosting and cys.seats.size == 1
+    expect offers(game) == ["ann", "ann", "cy"]
+  })
+}
+
 test "every way that a walk gets a code gives one that can't be guessed" {
   play(() => {
     (game, way) = (finished(), each("start", "walk again", "removal"))
