@@ -291,93 +291,120 @@ test "every way that a walk gets a code gives one that can't be guessed" {
   })
 }
 
-type SeatNumber = Int where 0 <= it <= 2
+// With five players, there are often several next walks and someone who is on none.
+type SeatOfFive = Int where 0 <= it <= 4
 
-// Apart from going round again, each step is done to the walk that's on offer.
+// What happens to the walk that a player has just been taken to, if it can.
 type Step =
-  | go_again(SeatNumber)
-  | join_and_leave(SeatNumber)
-  | join_and_be_removed(SeatNumber)
+  | stay
+  | leave
+  | be_removed
+  | invite(SeatOfFive)
   | add_bots
   | remove_last_bot
   | deal_it
   | call_it_off
 
-// The next walk that the players ought to be offered. `host` and `removed` are seats of the last.
-// `hosts` has the seat that started each next walk, whether or not that's on offer.
-data Offer { id: Text, host: Int, removed: List<Int> = [], hosts: Map<Text, Int> }
-
-// These steps never put a player on two next walks.
-fn Offer.walk_of(self, player: TestClient) -> Text? {
-  own = walks_of(player, @hosts.keys())
-  expect own.size <= 1
-  own.first()
+// A plain model of a next walk. Its people are seats of the last walk.
+data Next {
+  id: Text,
+  host: Int,
+  people: List<Int>,
+  bots: Int = 0,
+  removed: List<Int> = [],
+  is_dealt: Bool = false,
 }
 
-fn Offer.is_open(self, game: Game) -> Bool {
-  next = game.players[@host].send(Server.walks.show(@id)) catch _ { return false }
-  next.stage == :gathering and next.seats.size < 6
+fn Next.is_open(self) -> Bool { not @is_dealt and @people.size + @bots < 6 }
+
+// Where "Walk again" may take that seat, of the next walks in the order that they were started.
+fn destinations(nexts: [Next], seat: Int) -> List<Next> {
+  own = nexts.filter(next => next.people.has(seat))
+  if not own.is_empty() { return own }
+  [earliest, ..] =
+    nexts.filter(next => next.is_open() and not next.removed.has(seat)) else return []
+  [earliest]
 }
 
-fn Offer.go_again(edit self, game: Game, seat: Int) {
-  (was_open, own) = (@is_open(game), @walk_of(game.players[seat]))
-  id = again(game, seat)
-  if own is not none {
-    expect id == own
-  } else if was_open and not @removed.has(seat) {
-    expect id == @id
+fn expect_offers(game: Game, nexts: [Next]) {
+  for seat, player in game.players {
+    hosts = destinations(nexts, seat).map(next => game.names[next.host])
+    offered = shown(player, game.id).rematch_host
+    expect if offered is some(host) { hosts.has(host) } else { hosts.is_empty() }
+  }
+}
+
+// Returns the position in `nexts` of the walk that they're taken to.
+fn go_again(edit nexts: List<Next>, game: Game, seat: Int) -> Int {
+  (allowed, id) = (destinations(nexts, seat), again(game, seat))
+  if allowed.is_empty() {
+    expect nexts.all(next => next.id != id)
+    nexts.push(Next { id, host: seat, people: [seat] })
   } else {
-    expect not @hosts.has(id)
-    @hosts[id] = seat
-    if not was_open { self = Offer { id, host: seat, hosts: @hosts } }
+    expect allowed.any(next => next.id == id)
   }
+
+  at = nexts.find_where(next => next.id == id) else never
+  if not nexts[at].people.has(seat) { nexts[at].people.push(seat) }
+  at
 }
 
-// A step may be refused, as when a host tries to leave.
-fn Offer.take_step(edit self, game: Game, step: Step) {
-  if step is :go_again(seat) | :join_and_leave(seat) | :join_and_be_removed(seat) {
-    @go_again(game, seat)
+fn take_step(edit nexts: List<Next>, game: Game, seat: Int, step: Step) {
+  at = go_again(edit nexts, game, seat)
+  expect_offers(game, nexts)
+  (id, host) = (copy nexts[at].id, game.players[nexts[at].host])
+  if step == :call_it_off {
+    host.send(Server.lobby.call_off(id))
+    _ = nexts.remove(at)
+    return
   }
 
-  host = game.players[@host]
-  next = host.send(Server.walks.show(@id)) catch _ { return }
+  edit next = nexts[at]
+  if next.is_dealt { return }
+  lobby = shown(host, id)
   match step {
-    :go_again(_) => {}
-    :join_and_leave(seat) => _ = game.players[seat].post_call(Server.lobby.leave(@id))
-    :join_and_be_removed(seat) => {
-      guest = next.seats.first_where(it => it.name == game.names[seat]) else return
-      if host.post_call(Server.lobby.remove(@id, guest.player)).status() < 300 {
-        @removed.push(seat)
-      }
+    :leave if seat != next.host => {
+      game.players[seat].send(Server.lobby.leave(id))
+      next.people.retain(other => other != seat)
     }
-    :add_bots => for _ in 0..3 { _ = host.post_call(Server.lobby.add_bot(@id)) }
+    :be_removed if seat != next.host => {
+      guest = lobby.seats.first_where(it => it.name == game.names[seat]) else never
+      host.send(Server.lobby.remove(id, guest.player))
+      next.people.retain(other => other != seat)
+      next.removed.push(seat)
+    }
+    :invite(guest) if next.is_open() and not next.people.has(guest) => {
+      _ = game.players[guest].send(Server.lobby.join(lobby.code))
+      next.people.push(guest)
+    }
+    :add_bots => while next.is_open() {
+      host.send(Server.lobby.add_bot(id))
+      next.bots += 1
+    }
     :remove_last_bot => {
-      bot = next.seats.last_where(it => it.is_bot) else return
-      _ = host.post_call(Server.lobby.remove(@id, bot.player))
+      bot = lobby.seats.last_where(it => it.is_bot) else return
+      host.send(Server.lobby.remove(id, bot.player))
+      next.bots -= 1
     }
-    :deal_it => if next.stage == :gathering and next.seats.size > 1 { deal_as(host, @id) }
-    :call_it_off => host.send(Server.lobby.call_off(@id))
+    :deal_it if lobby.seats.size > 1 => {
+      deal_as(host, id)
+      next.is_dealt = true
+    }
+    else => {}
   }
 }
 
-test "while a next walk has room, it's offered to all who have none and weren't removed from it" (
-  steps: [Step; 20],
+test "whoever has no next walk is offered the earliest with room that they weren't removed from" (
+  steps: [(SeatOfFive, Step); 40],
 ) {
+  set_time_limit(2m)
   play(() => {
-    game = finished()
-    first = again(game, 0)
-    var offer = Offer { id: first, host: 0, hosts: Map.of([first], id => (id, 0)) }
-    for step in steps {
-      offer.take_step(game, step)
-      if not offer.is_open(game) { continue }
-      for seat, player in game.players {
-        offered = shown(player, game.id).rematch_host
-        if offer.walk_of(player) is some(own) {
-          expect offered == game.names[offer.hosts.get(own) else never]
-        } else {
-          expect offered == if offer.removed.has(seat) { none } else { game.names[offer.host] }
-        }
-      }
+    game = set_off(["ann", "bo", "cy", "di", "ed"])
+    game.make(sample_walk())
+    var nexts = List<Next>()
+    for (seat, step) in steps {
+      take_step(edit nexts, game, seat, step)
+      expect_offers(game, nexts)
     }
   })
 }
@@ -386,6 +413,8 @@ test "while a next walk has room, it's offered to all who have none and weren't 
 fn walks_of(player: TestClient, started: [Text]) -> List<Text> {
   started.filter(id => player.post_call(Server.walks.show(id)).status() == 200)
 }
+
+type SeatNumber = Int where 0 <= it <= 2
 
 // What a player does to a next walk that they're on. It may be refused.
 type Deed = nothing | invite(SeatNumber) | remove_guest | leave | fill | deal | call_off
