@@ -18,6 +18,7 @@ Each has the answer that the app goes by for now.
 - Once a crossing has been made, a host can't take a walk or a match away from other people unless one of them is a full day overdue.
 - No two players of a walk are shown with the same name.
 - Pressing "Walk again" a second time, while still on the walk or match that it gave, never puts someone in another.
+- "Walk again" never starts another walk while there's a next walk that its player could join, and never puts them back in one that they were removed from.
 - An invitation's code can't be guessed, and only changes when the host removes a person.
 
 ### The game
@@ -64,7 +65,8 @@ Each has the answer that the app goes by for now.
 - A player's record covers their last 100 finished walks, and older ones still open by their links. A match's are marked, as in "Walk 2 of 4". If it has any of those, it also says how many matches they won, of those whose last walk it covers.
 - "Walk again" starts a new walk with the same name, pace, length and computer players, and whoever pressed it is its host.
   - Anyone who is already on a walk that it started from this one is taken there, even if that has been dealt or has ended, and the button names that walk's host. If it's a match, they're taken to its latest walk. If they're on several, any will do. A next walk that was started before saved/0002 doesn't say which it follows, so it only counts while it's the one on offer.
-  - The others are offered the new walk while it has room, unless they've been removed from it. Someone who can't join it starts another. That only becomes the one on offer if the first is full, dealt or called off.
+  - At every moment, anyone else is offered the earliest-started next walk that's undealt, has room, and that they haven't been removed from. Only if there's none do they start another. Leaving isn't being removed, and someone who was removed can still come back by the new code.
+  - Of the next walks that were started before saved/0005, only the one that was then on offer is offered, since nothing says who was removed from the others.
 
 ### Matches
 - "How to play" says how a match goes and who wins it.

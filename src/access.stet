@@ -116,18 +116,25 @@ pub fn invited_walk(db: State, user: User, code: Str) -> (Text, Walk) {
 }
 
 // Where "Walk again" takes the user from the walk `last`, whose id is `id`. That's a next walk that
-// they're on, or else the one on offer if they could still join it.
+// they're on, or else the earliest that they could join.
 pub fn rematch(db: State, user: User, id: Text, last: Walk) -> Walk? {
   // Someone who was removed from it can't come straight back this way.
-  claim if result is some(found) and last.uninvited.has(user.id) { found.players.has(user.id) }
+  claim if result is some(found) and (found.removed else last.uninvited).has(user.id) {
+    found.players.has(user.id)
+  }
 
+  // These are in the order of their ids, which is the order that they were started in.
   started = db.walks.all_with_key(it => it.follows, id).values()
   if started.first_where(it => it.players.has(user.id)) is some(own) { return own }
 
-  // They may be on this one too, if it was saved before walks said which they follow.
-  next = try db.walk_after(last)
-  may_join = next.has_room() and not last.uninvited.has(user.id)
-  if may_join or next.players.has(user.id) { next } else { none }
+  // Of the next walks from before saved/0005, only this one's removals are known, so no other is
+  // offered. They may be on it too, if it was saved before walks said which they follow.
+  if db.walk_after(last) is some(older) and older.removed is none {
+    may_join = older.has_room() and not last.uninvited.has(user.id)
+    if may_join or older.players.has(user.id) { return older }
+  }
+
+  started.first_where(it => it.has_room() and it.removed?.has(user.id) == false)
 }
 
 // Returns `player`'s pairs, if the viewer may see them. Nothing else can look inside a saved hand.

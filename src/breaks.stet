@@ -93,6 +93,7 @@ fn deal_next(edit db: State, edit tx: Tx, last_id: Text, last: Walk, hands: [Han
     previous: last_id,
     ready: [],
     sequel: :nothing_yet,
+    removed: none,
   }
 
   db.walks.insert(id, next)

@@ -70,6 +70,21 @@ pub fn keeps_its_code(was: Walk?, saved: Walk?, user_id: Text) -> Bool {
   })
 }
 
+// The offer of a next walk goes by which walk it follows, and by who has been removed from it.
+pub fn remembers_removals(was: Walk?, saved: Walk?, user_id: Text) -> Bool {
+  (some(earlier), some(walk)) = (was, saved) else return true
+  if walk.follows != earlier.follows { return false }
+  (some(known), some(removed)) =
+    (earlier.removed, walk.removed) else return walk.removed == earlier.removed
+  ousted = earlier.players.filter(player => {
+    player != user_id and not is_bot(player) and not walk.players.has(player)
+  })
+
+  known.all(player => removed.has(player))
+    and ousted.all(player => removed.has(player))
+    and removed.all(player => known.has(player) or ousted.has(player))
+}
+
 pub fn is_dealt_once_by_host(was: Walk?, saved: Walk?, user_id: Text) -> Bool {
   walk = saved else return true
   earlier = was else return not walk.is_dealt or is_carried_on(was, walk)

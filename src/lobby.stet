@@ -100,9 +100,10 @@ pub Removal is backend.Change {
     }
 
     old_code = replace(edit walk.code, @new_code)
+    if edit walk.removed is some(removed) and not removed.has(@player) { removed.push(@player) }
     db.walks.put(@id, without_player(walk, @player))
 
-    // If it follows another walk, the rest of that one's players are still offered it.
+    // A next walk from before saved/0005 is offered by its code, which the last walk keeps.
     last_id = walk.follows else return
     last = access.walk(db, user, last_id)
     if last.rematch_code != old_code { return }

@@ -29,8 +29,23 @@ pub Rematch is backend.Change {
         and every id: Text { db.walks.get(id) == old db.walks.get(id) }
     }
 
-    // A walk that it starts is such a walk, the next time that they ask.
-    claim if succeeds and not old db.walks.has(result) { is_next_walk_of(db, result, @id, user.id) }
+    // A walk that it starts is such a walk, the next time that they ask. Nobody has been removed
+    // from it.
+    claim if succeeds and not old db.walks.has(result) {
+      is_next_walk_of(db, result, @id, user.id) and db.walks.get(result)?.removed?.size == 0
+    }
+
+    // It starts no walk while there's one that they could join.
+    claim if succeeds and any id: Text { is_open_to(old db, id, @id, user.id) } {
+      every id: Text { db.walks.has(id) == old db.walks.has(id) }
+    }
+
+    // It never puts them back in a walk that they were removed from.
+    claim every id: Text {
+      if succeeds and old db.walks.get(id) is some(was) and was.removed?.has(user.id) == true {
+        db.walks.get(id) == was
+      }
+    }
 
     last = access.walk(db, user, @id)
     if last.stage() != :finished { fail calls.invalid("Finish this walk first.") }
@@ -57,11 +72,7 @@ pub Rematch is backend.Change {
       previous: none,
       ready: [],
       sequel: :nothing_yet,
-    }
-
-    // Someone who was removed from the walk that's on offer mustn't take the others away from it.
-    if db.walk_after(last)?.has_room() != true {
-      db.walks.put(@id, Walk { ..last, rematch_code: @code, uninvited: [] })
+      removed: some([]),
     }
 
     next_id = tx.new_id()
@@ -77,4 +88,15 @@ spec fn is_next_walk_of(db: State, id: Text, last_id: Text, player: Text) -> Boo
     and next.follows == last_id
     and next.players.has(player)
     and next.next_id() is none
+}
+
+// Whether the walk `id` was started from the walk `last_id`, is undealt, has room, and is known not
+// to have had that player removed from it.
+spec fn is_open_to(db: State, id: Text, last_id: Text, player: Text) -> Bool {
+  db.walks.get(id) is some(next)
+    and next.follows == last_id
+    and not next.is_dealt
+    and next.players.size < 6
+    and next.removed is some(removed)
+    and not removed.has(player)
 }

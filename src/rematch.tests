@@ -1,6 +1,8 @@
 import calls { Seen }
 import tasks
 import test_tabs { css }
+import server/backend { fake_user }
+import server/saved_state { fake_tx }
 import server/scenarios { TestClient, kill, move_clock, start, wait }
 import ../share/braid { sample_walk }
 import ./account { joined }
@@ -268,6 +270,56 @@ test "a removal from a next walk outlasts its being full, and a restart" {
     expect cys.is_hosting and cys.seats.size == 1
     expect offers(game) == ["ann", "ann", "cy"]
   })
+}
+
+// As it was saved before saved/0005. Ann's next walk is on offer, and she has removed Cy from it.
+// Di's isn't, so nothing says who has been removed from that.
+fn older_state() -> State {
+  last = Walk {
+    title: "Pond",
+    host_id: "ann",
+    code: "LAST",
+    players: ["ann", "bo", "cy", "di", "ed"],
+    is_dealt: true,
+    crossings: sample_walk(),
+    moved_at: Moment.epoch(),
+    rematch_code: "ANN",
+    uninvited: ["cy"],
+  }
+
+  var db = State {}
+  db.walks.insert("0", last)
+  for (id, host) in [("00", "di"), ("000", "ann")] {
+    db.walks.insert(id, Walk {
+      title: "Pond",
+      host_id: host,
+      code: host.upper_ascii(),
+      players: [host],
+      moved_at: Moment.epoch(),
+      follows: "0",
+    })
+  }
+
+  db
+}
+
+// The host of the walk that "Walk again" takes them to.
+fn host_joined(edit db: State, player: Str) -> Text {
+  var tx = fake_tx(player, Moment.epoch())
+  id = Rematch { id: "0", code: codes.draw() }.save(fake_user(player), edit db, edit tx)
+  db.walks.get(id)?.host_id else never
+}
+
+test "next walks that were already saved are offered as they were, and keep the removed out" {
+  var db = older_state(), tx = fake_tx("ann", Moment.epoch())
+  expect host_joined(edit db, "di") == "di" and host_joined(edit db, "cy") == "cy"
+  expect host_joined(edit db, "bo") == "ann"
+  lobby.Removal { id: "000", player: "bo", new_code: "NEW" }.save(
+    fake_user("ann"),
+    edit db,
+    edit tx,
+  )
+  expect host_joined(edit db, "bo") == "cy" and host_joined(edit db, "ed") == "ann"
 }
 
 test "every way that a walk gets a code gives one that can't be guessed" {

@@ -26,7 +26,8 @@ pub type State {
 
 pub State is store.Tables
 
-// The next walk that's on offer to the players of `last`, unless it has been called off.
+// The next walk that was on offer to the players of `last` before saved/0005, unless it has been
+// called off.
 pub fn State.walk_after(self, last: Walk) -> Walk? {
   (_, next) = try @walks.find(it => it.code, codes.key(try last.rematch_code))
   next
@@ -175,6 +176,13 @@ pub State is saved_state.Stored {
     )
     kept_invitations = tx.keeps_rule("a code only changes when a person is removed", invitations)
     proved require kept_invitations
+
+    memories = walks.all_changes(
+      before.walks,
+      (_, was, saved) => changes.remembers_removals(was, saved, user_id),
+    )
+    kept_memories = tx.keeps_rule("a next walk remembers just who was removed from it", memories)
+    proved require kept_memories
 
     chained = walks.all_changes(
       before.walks,

@@ -330,6 +330,29 @@ fn broken_by_next_walk(make_edit: fn(edit Walk)) -> Text {
   })
 }
 
+test "a next walk remembers just who was removed from it" {
+  rule = "a next walk remembers just who was removed from it"
+  var db = gathering()
+  _ = db.walks.update("w", walk => { walk = Walk { ..walk, follows: "v", removed: some(["cy"]) } })
+  outcomes: List<(Text, List<Text>?, Text)> = [
+    ("ann", some(["cy", "bo"]), ""),
+    ("ann", some(["cy"]), rule),
+    ("ann", some(["bo"]), rule),
+    ("ann", none, rule),
+    ("bo", some(["cy"]), ""),
+    ("bo", some(["cy", "bo"]), rule),
+  ]
+
+  for (user_id, removed, broken) in outcomes {
+    expect broken_by_walk(db, user_id, walk => {
+      walk = Walk { ..walk, players: ["ann"], removed }
+    }) == broken
+  }
+
+  expect broken_by_walk(db, "ann", walk => { walk.follows = none }) == rule
+  expect broken_by_walk(gathering(), "ann", walk => { walk.removed = some([]) }) == rule
+}
+
 test "a match's next walk carries on from its last" {
   rule = "a match's next walk carries on from its last"
   expect broken_by_next_walk(_ => {}) == ""

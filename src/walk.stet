@@ -29,7 +29,7 @@ pub data Walk {
   crossings: Crossings = [],
   squirrel_turns: List<Int> = [],  // Which of the crossings were random, counting from 0.
   moved_at: Moment,                // When it was started, dealt or last given a crossing.
-  rematch_code: Text? = none,      // The invitation to the walk that follows this one.
+  rematch_code: Text? = none,      // The invitation to a next walk from before saved/0005.
   uninvited: List<Text> = [],      // Which of the players have been removed from that walk.
   follows: Text? = none,           // The id of the walk whose "Walk again" led to it.
   length: Length = 1,              // How many walks its match has, or 1 if it's a single walk.
@@ -37,6 +37,10 @@ pub data Walk {
   previous: Text? = none,          // The id of the one before it in its match.
   ready: List<Text> = [],          // Who has pressed "Ready" in the break after it.
   sequel: Sequel = :nothing_yet,
+
+  // The people that its host has removed. Only a walk that "Walk again" started keeps this, and
+  // only since saved/0005.
+  removed: List<Text>? = none,
 }
   where (if is_dealt { players.size >= min_players } else { crossings.size == 0 and number == 1 })
     and number <= length
