@@ -47,6 +47,36 @@ test "a wrong code is explained, the right one lets someone in, and they can lea
   })
 }
 
+test "a pasted code lets a friend in, whatever is between or after its groups" {
+  play(() => {
+    ann = joined("ann")
+    id = gathered(ann, [])
+    (code, tab) = (shown(ann, id).code, joined("bo").open_tab("/"))
+    for wrong in [
+      code[..13] + if code.ends_with("2") { "3" } else { "2" },
+      code[..13],
+      code + "A",
+      code + "é",
+      "---",
+      "\u{2013}\u{2013}",
+    ] {
+      tab.type("Invitation code", wrong)
+      tab.click("Join")
+      expect tab.has_text(css("main"), "No walk has that code.")
+    }
+
+    followed = ["\u{a0}", "\t", "\u{200b}", "."].map(extra => code + extra)
+    split = ["\u{2011}", "\u{2013}", "\u{3000}"].map(dash => code.replace("-", dash))
+    for pasted in followed + split {
+      tab.type("Invitation code", "")
+      tab.paste("Invitation code", pasted)
+      tab.click("Join")
+      expect tab.address() == "/walks/{id}"
+      tab.click("Leave")
+    }
+  })
+}
+
 test "guests find out when they're removed, or the walk is called off" {
   play(() => {
     (ann, bo, cy) = (joined("ann"), joined("bo"), joined("cy"))
