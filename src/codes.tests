@@ -1,3 +1,5 @@
+import unicode
+
 // Nothing limits wrong codes but the server's speed, which was measured at 180,000 a second. This
 // is how long a stranger would take to find any of a thousand lobbies, going by how `drawn` vary.
 pub fn years_to_guess(drawn: [Text]) -> F64 {
@@ -9,4 +11,15 @@ pub fn years_to_guess(drawn: [Text]) -> F64 {
 
 test "a stranger can't find a lobby by trying codes" {
   expect years_to_guess(List.filled_by(1000, _ => draw())) > 10.0
+}
+
+test "any character can be added to a code, anywhere, unless it's a letter or a digit" {
+  code = draw()
+  for point in 0..=0x10ffff {
+    added = Char.of(u32(point)) else continue
+    category = unicode.category(added).label
+    at = point % (code.size + 1)
+    is_accepted = key("{code[..at]}{added}{code[at..]}") == key(code)
+    expect (point, is_accepted) == (point, not category.starts_with("L") and category != "Nd")
+  }
 }
