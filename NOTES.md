@@ -51,7 +51,7 @@ Each has the answer that the app goes by for now.
   - Whoever joined first keeps the name, and a computer player joins when it's added. Each later one gets " (2)", " (3)" and so on: the lowest number that leaves it unlike every other name in that walk.
   - Everyone sees the same numbers, on every screen. They follow whoever is in the lobby at the time, and the deal fixes them, for the whole of a match.
   - The offer of a next walk uses the finished walk's numbers. So "Join Sam (2)'s next walk" leads to a lobby in which that host is plain "Sam".
-- An invitation's code has twelve characters, and works whatever its case, hyphens or spaces. Removing a person changes it, so that they can't come straight back, and earlier invitations then stop working.
+- An invitation's code has twelve characters, and works whatever its case. Everything in it that isn't a letter or a digit is ignored, and a letter or a digit of any script counts. Removing a person changes it, so that they can't come straight back, and earlier invitations then stop working.
 - The host can't leave a walk. Calling it off removes it for everyone, and shows nobody's pairs. That's only offered and allowed on an unfinished walk, when one of these is true:
   - No crossing has been made, whether or not the pairs are dealt. In a match, that means in any of its walks.
   - The host is its only person.

@@ -1,5 +1,6 @@
 // Invitation codes, such as K7QM-2X9D-4HTB. They're short enough to read across a room, and too
 // many for a stranger to try.
+import unicode
 
 // It leaves out the characters that look alike, such as O and 0.
 const alphabet = "23456789ABCDEFGHJKMNPQRSTUVWXYZ"
@@ -14,8 +15,13 @@ pub fn draw() -> Text {
   code
 }
 
-// What a code is looked up by, so that its case, its hyphens and any spaces don't matter.
-pub fn key(typed: Str) -> Text { typed.upper_ascii().replace("-", "").replace(" ", "") }
+// What a code is looked up by. Only its letters and digits matter, and not their case.
+pub fn key(typed: Str) -> Text {
+  unicode
+    .split_where(typed, c => not unicode.is_letter(c) and not unicode.is_digit(c))
+    .join("")
+    .upper_ascii()
+}
 
 expect key(" k7qm 2x9d") == key("K7QM-2X9D")
 
