@@ -119,6 +119,15 @@ test "the page tells four Sams apart, from the lobby to the offer of a next walk
   })
 }
 
+test "names that differ only in the kind of space are numbered" with scenarios {
+  play(() => {
+    players = people(["Sam Lee", "Sam\u{a0}Lee", "Sam\u{202f}Lee", "Sam\u{3000}Lee", "SamLee"])
+    id = gathered(players[0], players[1..])
+    expect players.map(player => name_on(player, id))
+      == ["Sam Lee", "Sam\u{a0}Lee (2)", "Sam\u{202f}Lee (3)", "Sam\u{3000}Lee (4)", "SamLee"]
+  })
+}
+
 test "the numbers follow whoever is in the lobby" with scenarios {
   play(() => {
     [ann, first, second] = people(["Ann", "Sam", "Sam"]) else never
