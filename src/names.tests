@@ -23,6 +23,17 @@ test numbered {
   ["Éva", "éva", "Sam", "S\u{200b}am"]  => ["Éva", "éva", "Sam", "S\u{200b}am"]
 }
 
+test "between two words, every kind of space is a space, and no other character is" {
+  for point in 0..=0xffff {
+    between = Char.of(u32(point)) else continue
+    is_space = unicode.category(between).label.starts_with("Z") or point is 9..=13 | 0x85
+    for name in ["Sam{between}Lee", "Sam {between}{between}Lee"] {
+      is_numbered = numbered(["Sam Lee", "SamLee", name])[2] != name
+      expect (point, is_numbered) == (point, is_space)
+    }
+  }
+}
+
 // With so few spellings, names often clash. `plain` is what two have in common if they're the same.
 table Spelling | typed: Str    | tidy: Str     | plain: Str {
   sam          | "Sam"         | "Sam"         | "sam"
