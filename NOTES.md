@@ -47,7 +47,7 @@ Each has the answer that the app goes by for now.
 - Turns go in the order that people joined, starting from whoever is drawn at random to go first. With four or five players, the earlier seats get one turn more, and the lobby says so.
 - A player's name has up to 30 characters, and a walk's up to 60. A player's is shown without any invisible characters that would change the direction of the text after it.
 - Players may have the same name, or a computer player's, and are then numbered within a walk. An account's own name is unchanged.
-  - Two names are the same if they match as shown, ignoring the case of A to Z, any spaces at either end and how many are between words. One that comes out empty is shown as "Player".
+  - Two names are the same if they match as shown, ignoring the case of A to Z, any spaces at either end and how many are between words. Every kind of space counts as a space, but one of no width is an invisible character. One that comes out empty is shown as "Player".
   - Whoever joined first keeps the name, and a computer player joins when it's added. Each later one gets " (2)", " (3)" and so on: the lowest number that leaves it unlike every other name in that walk.
   - Everyone sees the same numbers, on every screen. They follow whoever is in the lobby at the time, and the deal fixes them, for the whole of a match.
   - The offer of a next walk uses the finished walk's numbers. So "Join Sam (2)'s next walk" leads to a lobby in which that host is plain "Sam".

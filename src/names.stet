@@ -42,7 +42,11 @@ fn numbered(own_names: [Text]) -> List<Text> {
 fn has_name(names: [Text], name: Str) -> Bool { names.any(other => key(other) == key(name)) }
 
 // Two names are the same if they have the same key. A browser shows a run of spaces as one.
-fn key(name: Str) -> Text { unicode.trim(name).words().list().join(" ").lower_ascii() }
+// `unicode.words` won't do, since it also splits at U+FEFF, which shows as nothing.
+fn key(name: Str) -> Text {
+  words = unicode.split_where(unicode.trim(name), c => c.is_space())
+  words.filter(word => not word.is_empty()).join(" ").lower_ascii()
+}
 
 pub spec fn are_distinct(names: [Text]) -> Bool {
   every i in 0..names.size {
