@@ -63,7 +63,7 @@ test "the first keeps a name, and each later one gets the lowest number that's f
   }
 }
 
-fn people(own_names: [Str]) -> List<TestClient> {
+pub fn people(own_names: [Str]) -> List<TestClient> {
   List.filled_by(own_names.size, i => joined("person{i}", shown_as: own_names[i]))
 }
 
