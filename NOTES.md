@@ -17,6 +17,7 @@ Each has the answer that the app goes by for now.
 - Only the host deals, adds a computer player, removes someone else, or calls the walk off. The exception is a match's later walks, which are dealt from its breaks.
 - Once a crossing has been made, a host can't take a walk or a match away from other people unless one of them is a full day overdue.
 - No two players of a walk are shown with the same name.
+- No player's name changes how anyone else's name, or the words around it, read.
 - Pressing "Walk again" a second time, while still on the walk or match that it gave, never puts someone in another.
 - "Walk again" never starts another walk while there's a next walk that its player could join, and never puts them back in one that they were removed from.
 - An invitation's code can't be guessed, and only changes when the host removes a person.
@@ -45,10 +46,11 @@ Each has the answer that the app goes by for now.
 ## Other rules
 - Everyone who has the top score wins.
 - Turns go in the order that people joined, starting from whoever is drawn at random to go first. With four or five players, the earlier seats get one turn more, and the lobby says so.
-- A player's name has up to 30 characters, and a walk's up to 60. A player's is shown without any invisible characters that would change the direction of the text after it.
+- A player's name has up to 30 characters, and a walk's up to 60. A player's reads in its own direction, and lists of them go from left to right. It's shown without the invisible characters that override or isolate a direction, and with a space for any that ends a paragraph.
 - Players may have the same name, or a computer player's, and are then numbered within a walk. An account's own name is unchanged.
   - Two names are the same if they match as shown, ignoring the case of A to Z, any spaces at either end and how many are between words. Every kind of space counts as a space, but one of no width is an invisible character. One that comes out empty is shown as "Player".
   - Whoever joined first keeps the name, and a computer player joins when it's added. Each later one gets " (2)", " (3)" and so on: the lowest number that leaves it unlike every other name in that walk.
+  - A number is shown to the right of its name, whichever way that reads.
   - Everyone sees the same numbers, on every screen. They follow whoever is in the lobby at the time, and the deal fixes them, for the whole of a match.
   - The offer of a next walk uses the finished walk's numbers. So "Join Sam (2)'s next walk" leads to a lobby in which that host is plain "Sam".
 - An invitation's code has twelve characters, and works whatever its case. Everything in it that isn't a letter or a digit is ignored, and a letter or a digit of any script counts. Removing a person changes it, so that they can't come straight back, and earlier invitations then stop working.

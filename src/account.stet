@@ -9,7 +9,13 @@ pub type UserName = state.UserName
 
 pub fn name_of(db: State, player: Str) -> Text {
   if Bot.from_name(player) is some(bot) { return bot.title }
-  without_direction_controls(db.names.get(player) else panic("joining saves a name"))
+  saved = db.names.get(player) else panic("joining saves a name")
+  in_one_paragraph(without_direction_controls(saved))
+}
+
+// To a browser, each of these ends a paragraph, and with it the page's hold on a name's direction.
+fn in_one_paragraph(name: Str) -> Text {
+  unicode.split_where(name, c => c is '\u{1c}'..='\u{1e}' | '\u{85}' | '\u{2029}').join(" ")
 }
 
 // These are invisible, and would turn the rest of a line backwards, with other people's names in

@@ -54,7 +54,8 @@ pub data PastWalk {
   title: Text,
   number: Length,
   length: Length,
-  rivals: Text,
+  rivals: Text,  // The record is sorted by this, and shows `rival_names`.
+  rival_names: List<Text>,
   place: Int,
   score: Int,
   ended: Moment,
@@ -95,6 +96,7 @@ fn past_walk(db: State, user: User, id: Text, walk: Walk) -> PastWalk {
     number: walk.number,
     length: walk.length,
     rivals: rivals.join(", "),
+    rival_names: rivals,
     place: standing.place,
     score: standing.score,
     ended: walk.moved_at,

@@ -3,9 +3,12 @@ import test_tabs { css }
 import server/scenarios { wait }
 import ../share/braid { sample_count, sample_walk }
 import ../share/dogs { Pair }
+import ./breaks { match_of }
 import ./game_page { open_as, with_minus }
 import ./lobby { shown }
 import ./main { play }
+import ./match_page { open_for }
+import ./scoreboard { play_for }
 import ./turns { Game, set_off }
 
 with scenarios, test_tabs
@@ -48,6 +51,22 @@ test "the last crossing shows everyone's pairs and scores, best first" {
     }
 
     expect tab.count(css(".choices")) == 0
+  })
+}
+
+test "the verdict names every winner" {
+  play(() => {
+    scores: List<Int> = each([0, 0, 1], [1, 0, 0], [1, 1, 0], [1, 1, 1])
+    game = play_for(match_of(1, ["ann", "bo", "cy"]), [scores])[0]
+    winners = game.names.filter(name => scores[["ann", "bo", "cy"].find(name) else never] == 1)
+    expected = match winners {
+      ["cy"] => "You win!"
+      [one] => "{one} wins!"
+      [one, two] => "{one} and {two} share the win!"
+      else => "{winners[0]}, {winners[1]} and {winners[2]} share the win!"
+    }
+
+    expect open_for(game, "cy").texts(css(".verdict")) == [expected]
   })
 }
 

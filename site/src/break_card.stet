@@ -1,16 +1,19 @@
 // The break between two walks of a match: who isn't ready, and the ways to go on.
 import ../../src/breaks
 import ../../src/walks { ShownWalk }
+import ./name_view { Names }
 import ./turn_clock { rounded_up }
-import ./wording { listed, walk_number }
+import ./wording { walk_number }
 
 pub view BreakCard(walk: ShownWalk) {
   live awaited = walk.seats.filter(seat => seat.is_awaited)
-  live names = @awaited.map(seat => if seat.is_mine { "{seat.name} (you)" } else { seat.name })
 
   <section class="card stack">
     <h2>"Next up: {walk_number(walk.number + 1, walk.length)}"</h2>
-    <p class="awaited" role="status">"Not ready yet: {listed(@names)}"</p>
+    <p class="awaited" role="status">
+      "Not ready yet: "
+      <Names names={@awaited.map(seat => seat.name)} own={@awaited.find_where(it => it.is_mine)}/>
+    </p>
     <div class="row" tabindex="-1">
       if @awaited.any(seat => seat.is_mine) {
         <button class="primary" on.click={await Server.breaks.ready(walk.id)}>"Ready"</button>

@@ -2,6 +2,7 @@
 import ../../share/braid { Braid }
 import ../../src/walks { ShownWalk }
 import ./dog_faces { Portrait }
+import ./name_view { Name }
 
 pub view CrossingLog(walk: ShownWalk, braid: Braid) {
   <section class="card stack">
@@ -16,15 +17,14 @@ pub view CrossingLog(walk: ShownWalk, braid: Braid) {
             <Portrait dog={knot.left}/>
             <Portrait dog={knot.right}/>
             <span class="knot">{knot.title()}</span>
-            <span class="muted maker">" by {maker(walk, turn)}"</span>
+            <span class="muted maker">
+              " by "
+              if walk.squirrel_turns.has(turn) { "a squirrel, for " }
+              <Name name={walk.seats[turn % walk.seats.size].name}/>
+            </span>
           </li>
         }
       </ol>
     }
   </section>
-}
-
-fn maker(walk: ShownWalk, turn: Int) -> Text {
-  name = walk.seats[turn % walk.seats.size].name
-  if walk.squirrel_turns.has(turn) { "a squirrel, for {name}" } else { name }
 }

@@ -6,6 +6,7 @@ import ../../src/walks { Seat, ShownWalk }
 import ./break_card { BreakCard }
 import ./crossing_log { CrossingLog }
 import ./hand_card { HandCard }
+import ./name_view { Name }
 import ./park { Park }
 import ./replay { Replay }
 import ./results { Results }
@@ -88,7 +89,7 @@ view TurnOrder(seats: [Seat]) {
       <li aria-current={if seat.is_next { "step" }}>
         <Avatar class="wide-only" name={for_avatar(seat.name)}/>
         <span class="player">
-          {seat.name} if seat.is_mine { " (you)" }
+          <Name name={seat.name}/> if seat.is_mine { " (you)" }
         </span>
       </li>
     }

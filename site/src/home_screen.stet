@@ -6,8 +6,9 @@ import ../../src/home { OpenWalk }
 import ../../src/lobby
 import ./dog_faces { Pack }
 import ./layout { Field, Shell }
+import ./name_view { Name, Names }
 import ./past_walks { PastWalks }
-import ./wording { length_title, listed, walk_number }
+import ./wording { length_title, walk_number }
 
 view HomeScreen() at "/" in Shell {
   live walks = await Server.home.open_walks()
@@ -37,12 +38,12 @@ view OpenWalkCard(walk: OpenWalk) {
     if walk.length > 1 {
       <p class="walk-number">{walk_number(walk.number, walk.length)}</p>
     }
-    <p class="muted">{listed(walk.names)}</p>
+    <p class="muted"><Names names={walk.names}/></p>
     <div class="row">
       match walk.waiting_for {
         :the_deal => <span class="badge warning">"Gathering"</span>
         :me => <span class="badge success">"Your turn"</span>
-        :player(name) => <span class="badge">"{name}'s turn"</span>
+        :player(name) => <span class="badge"><span><Name name={name}/>"'s turn"</span></span>
         :my_ready => <span class="badge success">"Are you ready?"</span>
         :others_ready => <span class="badge">"Waiting for the others"</span>
       }

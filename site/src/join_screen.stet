@@ -3,6 +3,7 @@ import router
 import ../../src/lobby
 import ./dog_faces { Pack }
 import ./layout { Shell }
+import ./name_view { Name, Names }
 import ./wording { length_title }
 
 view JoinScreen(code: Text) at "/join/{code}" in Shell {
@@ -12,11 +13,11 @@ view JoinScreen(code: Text) at "/join/{code}" in Shell {
   <main class="flow narrow">
     <div class="card stack centered">
       <Pack/>
-      <p class="muted">"{@invitation.host} invites you to"</p>
+      <p class="muted"><Name name={@invitation.host}/>" invites you to"</p>
       <h1>{@invitation.title}</h1>
       <span class="badge">{length_title(@invitation.length)}</span>
       <span class="badge">{@invitation.pace.title}</span>
-      <p>"Coming so far: {@invitation.names.join(", ")}"</p>
+      <p>"Coming so far: " <Names names={@invitation.names} before_last=", "/></p>
       if @invitation.walk_id is some(id) {
         <a class="button primary" href="/walks/{id}">"Go to the walk"</a>
       } else {

@@ -6,6 +6,7 @@ import widgets/menus
 import widgets/toasts
 import ../../src/account
 import ./how_to_play { HowToPlayButton }
+import ./name_view { Name }
 import ./sign_in { SignInAgain }
 
 // Goes around every screen.
@@ -34,7 +35,7 @@ pub view Shell(children: view()) in Layout {
         <menus.Menu class="ghost" aria-label="Your account">
           view label() {
             <Avatar name={@name}/>
-            <span class="wide-only">{@name}</span>
+            <span class="wide-only"><Name name={@name}/></span>
           }
           <menus.MenuLink href="/account">"Change password"</menus.MenuLink>
           <menus.MenuItem on.click={Server.sign_out("/")}>"Sign out"</menus.MenuItem>

@@ -10,6 +10,7 @@ import ../../share/setup { max_players, min_players }
 import ../../src/dealing
 import ../../src/walks { Seat, ShownWalk }
 import ./dog_faces { Pack }
+import ./name_view { Name }
 import ./wording { for_avatar }
 import ../../src/lobby
 
@@ -46,7 +47,7 @@ view Guest(walk: ShownWalk, seat: Seat) {
   <li>
     <Avatar name={for_avatar(seat.name)}/>
     <div class="guest">
-      {seat.name} if seat.is_mine { " (you)" }
+      <Name name={seat.name}/> if seat.is_mine { " (you)" }
     </div>
     if seat.is_bot { <span class="badge">"Computer"</span> }
     if seat.is_host {

@@ -3,6 +3,7 @@ import extra/data_table { column }
 import widgets/relative_time { RelativeTime }
 import ../../share/setup { past_walks_listed }
 import ../../src/home { PastWalk }
+import ./name_view { Names }
 import ./wording { ordinal, plain, walk_number }
 
 pub view PastWalks(walks: List<PastWalk>) {
@@ -38,6 +39,7 @@ pub view PastWalks(walks: List<PastWalk>) {
               <small class="walk-number">" {walk_number(walk.number, walk.length)}"</small>
             }
           </a>
+          "rivals" => <span><Names names={walk.rival_names} before_last=", "/></span>
           "place" => <span class="badge" class.success={walk.place == 1}>
             {ordinal(walk.place)}
           </span>

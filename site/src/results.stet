@@ -7,7 +7,8 @@ import ../../share/scoring { Standing, twists }
 import ../../src/rematch
 import ../../src/walks { Seat, ShownWalk }
 import ./dog_faces { PairPortrait }
-import ./wording { listed, plain, signed }
+import ./name_view { Name, Names }
+import ./wording { plain, signed }
 
 pub view Results(walk: ShownWalk) {
   live tangle = Braid.after(walk.crossings)
@@ -19,10 +20,12 @@ pub view Results(walk: ShownWalk) {
     // A match keeps the trophy for its own winner, who is then the only one to be read out.
     if walk.scoreboard is some(board) {
       <h2 class="lesser-verdict" role={if board.progress != :played_out { "status" }}>
-        "This walk: {verdict(@winners)}"
+        "This walk: " <Verdict winners={@winners}/>
       </h2>
     } else {
-      <h2 class="verdict" role="status"><Icon name={icons.trophy}/>{verdict(@winners)}</h2>
+      <h2 class="verdict" role="status">
+        <Icon name={icons.trophy}/><Verdict winners={@winners}/>
+      </h2>
     }
     <ol class="standings">
       for standing in @standings key standing.seat {
@@ -41,13 +44,24 @@ view WalkAgainButton(walk: ShownWalk) {
       router.push("/walks/{id}")
     }
   >
-    if walk.rematch_host is some(host) { "Join {host}'s next walk" } else { "Walk again" }
+    if walk.rematch_host is some(host) {
+      <span>"Join " <Name name={host}/>"'s next walk"</span>
+    } else {
+      "Walk again"
+    }
   </button>
 }
 
-fn verdict(winners: [Seat]) -> Text {
-  [winner] = winners else return "{listed(winners.map(seat => seat.name))} share the win!"
-  if winner.is_mine { "You win!" } else { "{winner.name} wins!" }
+view Verdict(winners: [Seat]) {
+  <span>
+    match winners {
+      [winner] if winner.is_mine => "You win!"
+      [winner] => { <Name name={winner.name}/>" wins!" }
+      else => {
+        <Names names={winners.map(seat => seat.name)}/>" share the win!"
+      }
+    }
+  </span>
 }
 
 view StandingRow(standing: Standing, name: Str, braid: Braid) {
@@ -55,7 +69,7 @@ view StandingRow(standing: Standing, name: Str, braid: Braid) {
 
   <li class.winner={standing.place == 1}>
     <span class="place">"{standing.place}"</span>
-    <h3>{name}</h3>
+    <h3><Name name={name}/></h3>
     <b class="total">{plain(standing.score)}</b>
     <div class="pairs">
       <Revealed

@@ -5,7 +5,8 @@ import extra/data_table { column }
 import ../../share/totals { Tally }
 import ../../src/scoreboard { Scoreboard }
 import ../../src/walks { Seat, ShownWalk }
-import ./wording { listed, ordinal, plain }
+import ./name_view { Name, Names }
+import ./wording { ordinal, plain }
 
 data Row {
   player: Text,
@@ -44,7 +45,9 @@ pub view MatchScores(walk: ShownWalk, board: Scoreboard) {
     if @is_won {
       winners =
         walk.seats.filter(seat => @rows.any(row => row.player == seat.player and row.place == 1))
-      <h2 class="match-verdict" role="status"><Icon name={icons.trophy}/>{verdict(winners)}</h2>
+      <h2 class="match-verdict" role="status">
+        <Icon name={icons.trophy}/><Verdict winners={winners}/>
+      </h2>
     } else {
       <h2>"Scoreboard"</h2>
     }
@@ -68,7 +71,7 @@ pub view MatchScores(walk: ShownWalk, board: Scoreboard) {
             {ordinal(row.place)}
           </span>
           "name" => <span>
-            {row.name}
+            <Name name={row.name}/>
             // The mark is set apart from the name, since someone else's may end in "(you)".
             if row.is_mine { " " <b class="you">"(you)"</b> }
             <small>" {row.wins} won"</small>
@@ -88,7 +91,14 @@ pub view MatchScores(walk: ShownWalk, board: Scoreboard) {
   </section>
 }
 
-fn verdict(winners: [Seat]) -> Text {
-  [winner] = winners else return "{listed(winners.map(seat => seat.name))} win the match!"
-  if winner.is_mine { "You win the match!" } else { "{winner.name} wins the match!" }
+view Verdict(winners: [Seat]) {
+  <span>
+    match winners {
+      [winner] if winner.is_mine => "You win the match!"
+      [winner] => { <Name name={winner.name}/>" wins the match!" }
+      else => {
+        <Names names={winners.map(seat => seat.name)}/>" win the match!"
+      }
+    }
+  </span>
 }

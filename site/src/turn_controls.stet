@@ -2,6 +2,7 @@
 import ../../share/braid { Braid, Crossing, Knot, Way, crossings_in_a_walk }
 import ../../src/turns
 import ../../src/walks { ShownWalk }
+import ./name_view { Name }
 import ./wording { signed }
 
 pub view TurnControls(walk: ShownWalk, braid: Braid, chosen: Crossing?, on.choose: Crossing) {
@@ -20,7 +21,7 @@ pub view TurnControls(walk: ShownWalk, braid: Braid, chosen: Crossing?, on.choos
         <h2>"Your turn"</h2>
         <p>"Pick two neighbors. Does the left leash go over or under?"</p>
       } else {
-        <h2>"{@next?.name else ""} is choosing"</h2>
+        <h2><Name name={@next?.name else ""}/>" is choosing"</h2>
         if braid.knots.last() is some(last) { <p>"The last crossing was {last.title()}."</p> }
       }
     </div>

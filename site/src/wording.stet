@@ -1,4 +1,4 @@
-// How numbers and lists are written.
+// How numbers and titles are written.
 
 // For a count, whose sign says which way the leashes are twisted.
 pub fn signed(number: Int) -> Text {
@@ -23,11 +23,5 @@ pub fn walk_number(number: Int, length: Int) -> Text { "Walk {number} of {length
 
 // An avatar shows the start of each word, which for "Sam (2)" should be "S2" and not "S(".
 pub fn for_avatar(name: Str) -> Text { name.replace(" (", " ") }
-
-// As in "Ann, Bo and Cy".
-pub fn listed(names: [Text]) -> Text {
-  if names.size < 2 { return names.join("") }
-  "{names[..names.size - 1].join(", ")} and {names[names.size - 1]}"
-}
 
 expect [2, 0, -3].map(signed) == ["+2", "0", "−3"]
