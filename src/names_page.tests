@@ -87,3 +87,12 @@ test "every screen sets each name apart from the words around it, and from its n
     expect_names_apart(tabs, ["/", "/walks/{last.id}"])
   })
 }
+
+test "an account's avatar in the header is the same as in a walk" {
+  play(() => {
+    (name, initials) = each(("Sam (2)", "S2"), ("Sam Lee", "SL"), ("Sam\u{a0}(2)", "S2"))
+    sam = joined("sam", shown_as: name)
+    tab = sam.open_tab("/walks/{gathered(sam, [])}")
+    expect tab.texts(css("header .avatar, .guests .avatar")) == [initials, initials]
+  })
+}
