@@ -1,12 +1,11 @@
 // A walk that has set off, while it lasts and once it has ended.
-import avatar { Avatar }
 import ../../share/braid { Braid, Crossing, crossings_in_a_walk }
 import ../../share/dogs { Pair }
 import ../../src/walks { Seat, ShownWalk }
 import ./break_card { BreakCard }
 import ./crossing_log { CrossingLog }
 import ./hand_card { HandCard }
-import ./name_view { Name }
+import ./name_view { Name, NameAvatar }
 import ./park { Park }
 import ./replay { Replay }
 import ./results { Results }
@@ -14,7 +13,6 @@ import ./scoreboard_view { MatchScores }
 import ./turn_clock { TurnClock }
 import ./turn_controls { TurnControls }
 import ./twist_chart { TwistChart }
-import ./wording { for_avatar }
 
 // A crossing that has been picked but not yet made. It's only good for the turn it was picked on.
 data Choice { turn: Int, crossing: Crossing }
@@ -87,7 +85,7 @@ view TurnOrder(seats: [Seat]) {
   <ol class="turn-order" aria-label="Order of turns">
     for seat in seats {
       <li aria-current={if seat.is_next { "step" }}>
-        <Avatar class="wide-only" name={for_avatar(seat.name)}/>
+        <NameAvatar class="wide-only" name={seat.name}/>
         <span class="player">
           <Name name={seat.name}/> if seat.is_mine { " (you)" }
         </span>

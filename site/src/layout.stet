@@ -1,12 +1,11 @@
 // What the screens share.
-import avatar { Avatar }
 import icons { Icon }
 import widgets/dialog
 import widgets/menus
 import widgets/toasts
 import ../../src/account
 import ./how_to_play { HowToPlayButton }
-import ./name_view { Name }
+import ./name_view { Name, NameAvatar }
 import ./sign_in { SignInAgain }
 
 // Goes around every screen.
@@ -34,7 +33,7 @@ pub view Shell(children: view()) in Layout {
         <HowToPlayButton/>
         <menus.Menu class="ghost" aria-label="Your account">
           view label() {
-            <Avatar name={@name}/>
+            <NameAvatar name={@name}/>
             <span class="wide-only"><Name name={@name}/></span>
           }
           <menus.MenuLink href="/account">"Change password"</menus.MenuLink>

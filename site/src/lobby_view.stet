@@ -1,5 +1,4 @@
 // A walk before the deal: who has come, and how to invite the others.
-import avatar { Avatar }
 import browser
 import calls
 import icons { Icon }
@@ -10,8 +9,7 @@ import ../../share/setup { max_players, min_players }
 import ../../src/dealing
 import ../../src/walks { Seat, ShownWalk }
 import ./dog_faces { Pack }
-import ./name_view { Name }
-import ./wording { for_avatar }
+import ./name_view { Name, NameAvatar }
 import ../../src/lobby
 
 pub view Lobby(walk: ShownWalk) {
@@ -45,7 +43,7 @@ fn first_turns(players: Int, length: Int) -> Text {
 
 view Guest(walk: ShownWalk, seat: Seat) {
   <li>
-    <Avatar name={for_avatar(seat.name)}/>
+    <NameAvatar name={seat.name}/>
     <div class="guest">
       <Name name={seat.name}/> if seat.is_mine { " (you)" }
     </div>

@@ -1,5 +1,7 @@
 // How players' names are drawn. A name that's simply put in a line of text can turn the words and
 // names after it round, as a Hebrew one does.
+import avatar { Avatar }
+import unicode
 
 // The number that tells two Sams apart is the app's own text, so it stays outside.
 pub view Name(name: Str) {
@@ -24,4 +26,10 @@ pub view Names(names: [Text], before_last: Str = " and ", own: Int? = none) {
     <Name name={name}/>
     if own == i { " (you)" }
   }
+}
+
+// An avatar shows the start of each word, which for "Sam (2)" should be "S2" and not "S(". It only
+// knows the plain space.
+pub view NameAvatar(name: Str, ...span) {
+  <Avatar name={unicode.split_where(name, c => c.is_space()).join(" ").replace(" (", " ")} .../>
 }

@@ -21,7 +21,4 @@ pub fn length_title(length: Int) -> Text {
 
 pub fn walk_number(number: Int, length: Int) -> Text { "Walk {number} of {length}" }
 
-// An avatar shows the start of each word, which for "Sam (2)" should be "S2" and not "S(".
-pub fn for_avatar(name: Str) -> Text { name.replace(" (", " ") }
-
 expect [2, 0, -3].map(signed) == ["+2", "0", "−3"]
