@@ -3,8 +3,7 @@
 ## Open questions
 Each has the answer that the app goes by for now.
 
-- **Which place is a player told during a walk?** Their place against the others' finished walks, and the line says so. Where they'd really come if the walk ended now depends on the others' secret pairs, so telling them would give those away. They may therefore end up higher or lower, and two players may each be told "1st" at once.
-- **Does the walk in play count as won, when that line breaks a tie?** No, not for anyone, since who is winning it is secret too.
+- **Does "Cover" go for everyone who signs in on that browser?** No, each account has its own. Otherwise a friend who borrowed the browser and pressed "Show" would uncover the first player's pairs.
 
 ## Rules that must always hold
 
@@ -81,6 +80,8 @@ Each has the answer that the app goes by for now.
   - Whoever is watching it is taken to the new walk. Someone who opens an earlier walk later stays on it.
 - Each dealt walk shows its number and the current scoreboard, with links to the dealt walks. A walk in play adds nothing to that. A player's own row is marked "(you)".
 - From the deal of each walk until it ends, a line under "If the walk ended now" gives a player's total and place in the match, and says if they'd share that place. It follows the crossings that are made, and not one that's only picked. "Cover" hides it. A single walk has none.
+  - The place is against the others' finished walks, since their scores in this one are secret. So two players may each be told "1st" at once.
+  - When it breaks a tie, the walk in play doesn't count as won for anyone.
 - Each finished walk announces its winner as "This walk: Bo wins!", and only the match's winner gets a trophy.
 - The higher total is ahead, and then more walks won, counting shared wins. Players who are still level share a place. After the last walk, everyone in first place wins the match.
 - An unfinished match is one entry on the first screen. It's waiting for a player if it's their turn or they aren't ready.

@@ -6,7 +6,7 @@ A host starts a walk, sends round its link or code, and deals. Computer players 
 
 For a longer game, the host chooses a match of two to six walks. The same players go from one to the next, with a break between, and a scoreboard keeps their totals. During a walk, each player is told what their total would be if it ended now, and what place that is against the others' finished walks. The others' scores in that walk are secret, so the place that they end up in may differ.
 
-Players of a walk who have the same name are numbered, as in "Sam" and "Sam (2)". That ignores spacing and the case of A to Z, and goes no further. Names that differ only by look-alike letters, by the case of other letters or by invisible characters aren't numbered, and may look the same. Nor is someone who calls themselves "Sam (you)", which is how Sam's own seat is marked for Sam.
+Players of a walk who have the same name are numbered, as in "Sam" and "Sam (2)". That ignores spacing, with every kind of space counting as one, and the case of A to Z. It goes no further. Names that differ only by look-alike letters, by the case of other letters or by invisible characters aren't numbered, and may look the same. Nor is someone who calls themselves "Sam (you)", which is how Sam's own seat is marked for Sam.
 
     stet run --watch    # serves it at http://127.0.0.1:8081, and prints the code for joining that it would mail
     stet test           # checks the code and runs its tests
@@ -17,6 +17,12 @@ It needs Node 22.15 or later for the first two. [NOTES.md](NOTES.md) has the rul
 - share/ has the game itself: the dogs, the braid, the scoring, a match's totals and where a player would stand.
 - src/ is the server. Start at walk.stet and state.stet for what's saved, changes.stet for how that may change, and access.stet for who may see it. A match is a chain of walks that have the same code. breaks.stet deals each later one, and scoreboard.stet adds them up.
 - site/ is the page. game_view.stet puts a walk's screen together, and park.stet draws the braid.
+
+## Limits
+- Time runs while the server is down, so a long outage can let a host call off.
+- A host may see their pairs and then call off, before the first crossing.
+- A guest can't leave a walk or match once it's dealt.
+- "Cover" is kept in the browser's storage, so clearing that uncovers the pairs. If nothing can be stored, it lasts until a reload. If the browser is killed within a minute of the press, they may show when it's next opened.
 
 ## What's proved
 These are about the server and the game's arithmetic. What the page shows of them is only tested.
@@ -42,13 +48,14 @@ These are about the server and the game's arithmetic. What the page shows of the
   - No crossing has been made. In a match, that means in any of its walks.
   - The host is its only person.
   - It's another person's turn, and their time has been up for 24 hours. A break is nobody's turn.
-- **"Walk again"** is only accepted once the walk or match is over, and in a match only from its last finished walk. Each walk that it starts is marked as following the old one. A player who is on a walk with that mark is taken there, and no other is started. That the mark lasts, and that the walk on offer to the others has it, is only tested.
+- **"Walk again"** is only accepted once the walk or match is over, and in a match only from its last finished walk. Each walk that it starts is marked as following the old one. A player who is on a walk with that mark is taken there, and no other is started. Nor is one started while a walk with that mark is undealt, has room and hasn't had them removed. It never puts them back in one that they were removed from. That they get the earliest, and that a match's later walks have the mark too, is only tested. So is the offer of a next walk that was started before saved/0005.
 
 ### Whatever anyone sends to the server
 - Nobody is put in a walk by someone else, except the next walk of their own match.
 - Nobody gets onto more than 30 unfinished walks. A match counts as one.
 - Nobody starts a walk or a match after finishing 500 walks in the last day. Counting those is only tested.
-- Someone who isn't on a walk can change it only by joining it, and only before the deal. That they need its code or the offer of a next walk, and that someone who was removed stays out, is only tested.
+- Someone who isn't on a walk can change it only by joining it, and only before the deal. That they need its code or the offer of a next walk, and that an old code doesn't let someone who was removed back in, is only tested.
+- A next walk keeps its mark. One that was started since saved/0005 remembers exactly which people its host has removed.
 - A walk's code only changes when its host removes a person. That it does change then is only tested.
 - Only the host deals a single walk or a match's first, adds a computer player, removes others or calls off. The host never leaves.
 - Once a crossing has been made in a walk or match, the host can only take it from other people when one of them is 24 hours overdue on their turn.
@@ -75,6 +82,9 @@ These are checked as it runs:
 
 The rest is only tested:
 - All that the page shows, including the drawing and which name goes with each seat, and that it fits a phone.
+- That "Cover" lasts, and that covered pairs don't show while a screen loads. The tests don't draw a screen on the server as a release does, so that part was checked by hand, in Chromium.
+- That each name reads in its own direction, and leaves the text around it in order. That's only measured in Chromium.
+- That only a code's letters and digits count, and that every kind of space counts as one in a name.
 - That a player has the same number on every screen, before and after the deal, and in every walk of a match.
 - That the shuffle, the first player, a squirrel's crossing and a code vary as they should. The tests look for every outcome, and not for even odds. They also check that there are too many codes to guess.
 - That whoever is watching a break is taken to the next walk, and who is shown as not ready.
@@ -83,7 +93,7 @@ The rest is only tested:
 - The order and the wording of a player's lists, which walks are in them, the matches that their record counts as won, its limit of 100, and that older walks still open. The search behind the list of unfinished walks is proved to find all of theirs and no others.
 - That a stranger can't tell that a walk exists or what has happened on it, and that a visitor can only reach the accounts.
 
-The tests include stale screens, races, lost replies, crashes and restarts, and drawn steps through a match that are compared with a plain model.
+The tests include stale screens, races, lost replies, crashes and restarts, and drawn steps through a match and through the offers of a next walk, which are compared with plain models.
 
 ## Stet's page parts
 It uses the starter's look, data_table, dialog, menus, toasts, avatar, icons and relative_time. It leaves these:
