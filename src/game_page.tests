@@ -154,3 +154,19 @@ test "the chart has every pair's count, and traces the pair that's pressed" {
     expect tab.count(css(".faded")) == 0
   })
 }
+
+test "the other dogs fade for a crossing that's picked, or for a pair that's pressed after it" {
+  play(() => {
+    (tab, faded) = (open_as(set_off(["ann", "bo"]), 0), css(".trotter .faded text"))
+    tab.click("Clover over Dot")
+    expect tab.texts(faded) == ["Alfie", "Biscuit", "Echo", "Fig"]
+    tab.click("Echo & Fig: 0")
+    expect tab.texts(faded) == ["Alfie", "Biscuit", "Clover", "Dot"]
+    expect tab.is_visible("Cross them")
+    tab.click("Alfie under Biscuit")
+    expect tab.texts(faded) == ["Clover", "Dot", "Echo", "Fig"]
+    tab.click("Cross them")
+    expect tab.count(css(".faded")) == 0
+    expect tab.is_visible("The last crossing was Alfie under Biscuit.")
+  })
+}

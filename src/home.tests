@@ -83,6 +83,23 @@ test "a record adds up several walks, and lists the latest to end first" with sc
   })
 }
 
+test "a record can be sorted by whom each walk was against" with scenarios, test_tabs {
+  play(() => {
+    ann = joined("Ann")
+    for rival in ["Cy", "Di", "Bo"].map(name => joined(name)) {
+      dealt([ann, rival], gathered(ann, [rival])).make(sample_walk())
+      wait(1m)
+    }
+
+    (tab, against) = (ann.open_tab("/"), css("td:nth-child(2)"))
+    expect tab.texts(against) == ["Bo", "Di", "Cy"]
+    tab.click(css("th button", text: "Against"))
+    expect tab.texts(against) == ["Bo", "Cy", "Di"]
+    tab.click(css("th button", text: "Against"))
+    expect tab.texts(against) == ["Di", "Cy", "Bo"]
+  })
+}
+
 test "a record has the last hundred walks to end, and an older one still opens"
     with scenarios, test_tabs {
   set_time_limit(5m)

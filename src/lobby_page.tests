@@ -4,6 +4,7 @@ import server/scenarios { becomes_true, wait }
 import ./account { join_by_form, joined }
 import ./lobby { gathered, shown }
 import ./main { play }
+import ./names { people }
 
 with scenarios, test_tabs
 
@@ -44,6 +45,28 @@ test "a wrong code is explained, the right one lets someone in, and they can lea
     expect tab.has_text(css(".turn-share"), "Everyone gets 4 turns, and the first 2 get one more.")
     tab.click("Leave")
     expect tab.address() == "/" and shown(ann, id).seats.size == 3
+  })
+}
+
+test "a lobby stays in the order of joining as people leave, come back and are removed" {
+  play(() => {
+    [ann, bo, cy, di, ed] = people(["Ann", "Bo", "Cy", "Di", "Ed"]) else never
+    id = gathered(ann, [])
+    (tab, joining) = (ann.open_tab("/walks/{id}"), Server.lobby.join(shown(ann, id).code))
+    expect tab.is_visible("It takes at least two to tangle.")
+    for guest in [bo, cy, di, ed] { _ = guest.send(joining) }
+    wait(3s)
+    expect tab.has_text(css(".turn-share"), "Everyone gets 3 turns, and the first 3 get one more.")
+
+    bo.send(Server.lobby.leave(id))
+    wait(3s)
+    expect tab.texts(css(".guest")) == ["Ann (you)", "Cy", "Di", "Ed"]
+    _ = bo.send(joining)
+    wait(3s)
+    tab.click("Remove Cy")
+    expect tab.texts(css(".guest")) == ["Ann (you)", "Di", "Ed", "Bo"]
+    tab.visit("/")
+    expect tab.texts(css(".open-walk p")) == ["Ann, Di, Ed and Bo"]
   })
 }
 

@@ -2,11 +2,15 @@
 import test_tabs { BrowserTab, css }
 import server/scenarios { move_clock, wait }
 import ../share/braid { over, sample_walk }
-import ./breaks { match_of }
+import ./account { joined }
+import ./breaks { match_of, play_out }
+import ./dealing { deal_as }
 import ./game_page { open_as }
+import ./lobby { gathered }
 import ./main { play }
+import ./names { people }
 import ./scoreboard { play_for }
-import ./turns { Game }
+import ./turns { Game, dealt }
 
 with scenarios, test_tabs
 
@@ -97,6 +101,22 @@ test "players who are level on totals and on walks won both win the match" {
   })
 }
 
+test "three who share a match and its last walk are named in that walk's order of turns" {
+  play(() => {
+    players = people(["Ann", "Bo", "Cy"])
+    var first = dealt(players, gathered(players[0], players[1..], 2))
+    while first.names[0] != "Ann" {
+      players[0].send(Server.lobby.call_off(first.id))
+      first = dealt(players, gathered(players[0], players[1..], 2))
+    }
+
+    last = play_for(first, [[1, 1, 1], [0, 0, 0]])[1]
+    expect last.names == ["Bo", "Cy", "Ann"]
+    expect verdicts(open_for(last, "Cy"))
+      == ["Bo, Cy and Ann win the match!", "This walk: Bo, Cy and Ann share the win!"]
+  })
+}
+
 test "a match that's called off says so, and has no winner" {
   play(() => {
     first = play_for(match_of(3, ["ann", "bo"]), [[0, 2]])[0]
@@ -165,6 +185,31 @@ test "a break offers to deal once its time is up, which takes along someone who 
     bo.click("Deal now")
     wait(3s)
     expect ann.address() == "/walks/{game.next().id}" and bo.address() == ann.address()
+  })
+}
+
+test "a break says what's next, and how long it is until anyone may deal" {
+  play(() => {
+    tab = open_for(first_break(["ann", "bo"]), "ann")
+    expect tab.is_visible("Next up: Walk 2 of 3")
+    expect tab.is_visible("In under 1 minute, anyone may deal without waiting.")
+    wait(35s)
+    expect tab.is_visible("In under 30 seconds, anyone may deal without waiting.")
+    wait(30s)
+    expect not tab.screen().contains("anyone may deal") and tab.is_visible("Deal now")
+  })
+}
+
+test "someone who is alone with a computer player isn't told when anyone may deal" {
+  play(() => {
+    ann = joined("ann")
+    id = gathered(ann, [], 3)
+    ann.send(Server.lobby.add_bot(id))
+    deal_as(ann, id)
+    play_out([ann], id)
+    tab = ann.open_tab("/walks/{id}")
+    expect tab.is_visible("Ready") and not tab.is_visible("Deal now")
+    expect not tab.screen().contains("anyone may deal")
   })
 }
 

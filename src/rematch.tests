@@ -322,6 +322,37 @@ test "next walks that were already saved are offered as they were, and keep the 
   expect host_joined(edit db, "bo") == "cy" and host_joined(edit db, "ed") == "ann"
 }
 
+test "the oldest data's rematch, which only a code leads to, takes its players even once dealt" {
+  var db = State {}
+  db.walks.insert("0", Walk {
+    title: "Pond",
+    host_id: "ann",
+    code: "LAST",
+    players: ["ann", "bo", "ed"],
+    is_dealt: true,
+    crossings: sample_walk(),
+    moved_at: Moment.epoch(),
+    rematch_code: "ANN",
+  })
+
+  db.walks.insert("00", Walk {
+    title: "Pond",
+    host_id: "ann",
+    code: "ANN",
+    players: ["ann"],
+    moved_at: Moment.epoch(),
+  })
+
+  expect host_joined(edit db, "ann") == "ann" and host_joined(edit db, "bo") == "ann"
+  expect db.walks.size() == 2 and db.walks.get("00")?.players == ["ann", "bo"]
+
+  _ = db.walks.update("00", walk => { walk.is_dealt = true })
+  expect host_joined(edit db, "ann") == "ann" and host_joined(edit db, "bo") == "ann"
+  expect db.walks.size() == 2
+  expect host_joined(edit db, "ed") == "ed"
+  expect db.walks.all().values().map(walk => walk.players.size).sorted() == [1, 2, 3]
+}
+
 test "every way that a walk gets a code gives one that can't be guessed" {
   play(() => {
     (game, way) = (finished(), each("start", "walk again", "removal"))

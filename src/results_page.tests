@@ -1,5 +1,5 @@
 // The end of a walk, through the page.
-import test_tabs { css }
+import test_tabs { BrowserTab, css }
 import server/scenarios { wait }
 import ../share/braid { sample_count, sample_walk }
 import ../share/dogs { Pair }
@@ -83,5 +83,30 @@ test "a finished walk can be wound back and replayed, which leaves its result al
     expect tab.count(css(".braid-row")) == 0
     wait(20s)
     expect tab.count(css(".braid-row")) == 18 and tab.is_visible("Replay")
+  })
+}
+
+fn expect_replayed_to(tab: BrowserTab, made: Int) {
+  expect tab.has_text(css(".prompt"), "After {made} of 18 crossings")
+  expect tab.count(css(".braid-row")) == made and tab.count(css(".log li")) == made
+}
+
+test "a replay stays where it's stopped, by its button or by the slider" {
+  play(() => {
+    game = set_off(["ann", "bo"])
+    game.make(sample_walk())
+    tab = open_as(game, 0)
+    tab.click("Replay")
+    wait(3s)
+    tab.click("Stop")
+    wait(20s)
+    expect_replayed_to(tab, 3)
+
+    tab.click("Replay")
+    expect_replayed_to(tab, 0)
+    wait(2s)
+    tab.type("Crossings shown", "10")
+    wait(20s)
+    expect_replayed_to(tab, 10)
   })
 }

@@ -54,7 +54,7 @@ fn search(goals: [(Hand, Int)]) -> List<Crossing> {
 // A whole walk in which Ann, Bo and so on get these scores, whatever they've been dealt.
 fn crossings_for(game: Game, scores: [Int]) -> List<Crossing> {
   search(List.filled_by(scores.size, i => {
-    seats = shown(game.player(["ann", "bo", "cy"][i]), game.id).seats
+    seats = shown(game.player(game.names.sorted()[i]), game.id).seats
     (seats.first_where(seat => seat.is_mine)?.hand else never, scores[i])
   }))
 }
