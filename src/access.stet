@@ -6,6 +6,7 @@ import server/private_rows
 import ../share/scoring { Hand }
 import ../share/setup { past_walks_listed }
 import ./codes
+import ./older_rematches
 import ./state { State }
 import ./walk { Walk }
 
@@ -115,26 +116,19 @@ pub fn invited_walk(db: State, user: User, code: Str) -> (Text, Walk) {
   (id, found)
 }
 
-// Where "Walk again" takes the user from the walk `last`, whose id is `id`. That's a next walk that
-// they're on, or else the earliest that they could join.
-pub fn rematch(db: State, user: User, id: Text, last: Walk) -> Walk? {
+// Where "Walk again" takes the user from the walk `finished`, whose id is `id`. That's a rematch
+// that they're on, or else the earliest that they could join.
+pub fn rematch(db: State, user: User, id: Text, finished: Walk) -> Walk? {
   // Someone who was removed from it can't come straight back this way.
-  claim if result is some(found) and (found.removed else last.uninvited).has(user.id) {
+  claim if result is some(found) and older_rematches.removed_from(found, finished).has(user.id) {
     found.players.has(user.id)
   }
 
   // These are in the order of their ids, which is the order that they were started in.
-  started = db.walks.all_with_key(it => it.follows, id).values()
-  if started.first_where(it => it.players.has(user.id)) is some(own) { return own }
-
-  // Of the next walks from before saved/0005, only this one's removals are known, so no other is
-  // offered. They may be on it too, if it was saved before walks said which they follow.
-  if db.walk_after(last) is some(older) and older.removed is none {
-    may_join = older.has_room() and not last.uninvited.has(user.id)
-    if may_join or older.players.has(user.id) { return older }
-  }
-
-  started.first_where(it => it.has_room() and it.removed?.has(user.id) == false)
+  rematches = db.walks.all_with_key(it => it.rematch_of, id).values()
+  if rematches.first_where(it => it.players.has(user.id)) is some(own) { return own }
+  if older_rematches.offered_to(db, finished, user.id) is some(older) { return older }
+  rematches.first_where(it => it.welcomes(user.id))
 }
 
 // Returns `player`'s pairs, if the viewer may see them. Nothing else can look inside a saved hand.

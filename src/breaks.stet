@@ -87,7 +87,7 @@ fn deal_next(edit db: State, edit tx: Tx, last_id: Text, last: Walk, hands: [Han
     players: last.players[1..] + last.players[..1],
     is_dealt: true,
     moved_at: tx.now,
-    follows: last.follows,
+    rematch_of: last.rematch_of,
     length: last.length,
     number: last.number + 1,
     previous: last_id,

@@ -70,10 +70,10 @@ pub fn keeps_its_code(was: Walk?, saved: Walk?, user_id: Text) -> Bool {
   })
 }
 
-// The offer of a next walk goes by which walk it follows, and by who has been removed from it.
+// The offer of a rematch goes by which walk it's a rematch of, and by who has been removed from it.
 pub fn remembers_removals(was: Walk?, saved: Walk?, user_id: Text) -> Bool {
   (some(earlier), some(walk)) = (was, saved) else return true
-  if walk.follows != earlier.follows { return false }
+  if walk.rematch_of != earlier.rematch_of { return false }
   (some(known), some(removed)) =
     (earlier.removed, walk.removed) else return walk.removed == earlier.removed
   ousted = earlier.players.filter(player => {

@@ -6,6 +6,7 @@ import ./access
 import ./bots { Bot }
 import ./codes
 import ./names
+import ./older_rematches
 import ./state { State }
 import ./walk { Walk }
 
@@ -92,23 +93,18 @@ pub data Removal { id: Text, player: Text, new_code: Text }
 
 pub Removal is backend.Change {
   fn save(self, user: User, edit db: State, edit tx: Tx) {
-    var walk = access.hosted_walk(db, user, @id)
+    walk = access.hosted_walk(db, user, @id)
     if not walk.players.has(@player) { return }
+    var rest = without_player(walk, @player)
     if bots.is_bot(@player) {
-      db.walks.put(@id, without_player(walk, @player))
+      db.walks.put(@id, rest)
       return
     }
 
-    old_code = replace(edit walk.code, @new_code)
-    if edit walk.removed is some(removed) and not removed.has(@player) { removed.push(@player) }
-    db.walks.put(@id, without_player(walk, @player))
-
-    // A next walk from before saved/0005 is offered by its code, which the last walk keeps.
-    last_id = walk.follows else return
-    last = access.walk(db, user, last_id)
-    if last.rematch_code != old_code { return }
-    uninvited = last.players.filter(player => player == @player or last.uninvited.has(player))
-    db.walks.put(last_id, Walk { ..last, rematch_code: @new_code, uninvited })
+    rest.code = @new_code
+    if edit rest.removed is some(removed) and not removed.has(@player) { removed.push(@player) }
+    db.walks.put(@id, rest)
+    older_rematches.note_removal(edit db, user, walk, @player, @new_code)
   }
 }
 

@@ -105,7 +105,7 @@ test "four Sams are sent the same numbers everywhere, whoever goes first" with s
   })
 }
 
-test "the page tells four Sams apart, from the lobby to the offer of a next walk"
+test "the page tells four Sams apart, from the lobby to the offer of a rematch"
     with scenarios, test_tabs {
   play(() => {
     players = people(["Sam", "sam", "Sam (2)", "Sam"])
@@ -118,14 +118,14 @@ test "the page tells four Sams apart, from the lobby to the offer of a next walk
     expect open_as(game, 0).texts(css(".turn-order .avatar")).sorted() == ["S", "S2", "S4", "s3"]
     expect open_as(game, 1).is_visible("{game.names[0]} is choosing")
     game.make(sample_walk())
-    next_id = players[3].send(Server.rematch.walk_again(id))
+    rematch_id = players[3].send(Server.rematch.walk_again(id))
     tab.reload()
     expect tab.texts(css(".maker")).reversed()[..4] == game.names.map(name => "by {name}")
     expect tab.texts(css(".standings h3")).sorted() == sams.sorted()
 
-    // The next walk has numbers of its own.
+    // The rematch has numbers of its own.
     tab.click("Join Sam (4)'s next walk")
-    expect tab.address() == "/walks/{next_id}"
+    expect tab.address() == "/walks/{rematch_id}"
       and tab.texts(css(".guest")) == ["Sam", "Sam (2) (you)"]
   })
 }

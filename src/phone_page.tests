@@ -23,7 +23,7 @@ test "a phone shows whose turn a squirrel took" {
   })
 }
 
-test "the offer of a next walk fits a phone, even with a long name" {
+test "the offer of a rematch fits a phone, even with a long name" {
   play(() => {
     (ann, bo) = (joined("ann"), joined("bo", shown_as: "Mohammed Abdulrahman Al-Mansur"))
     game = dealt([ann, bo], gathered(ann, [bo]))

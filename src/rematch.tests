@@ -1,8 +1,6 @@
 import calls { Seen }
 import tasks
 import test_tabs { css }
-import server/backend { fake_user }
-import server/saved_state { fake_tx }
 import server/scenarios { TestClient, kill, move_clock, start, wait }
 import ../share/braid { sample_walk }
 import ./account { joined }
@@ -63,7 +61,7 @@ test "a removed player who asks several times at once gets one walk" {
   })
 }
 
-test "a player is still taken to their next walk once it has ended, and after a restart" {
+test "a player is still taken to their rematch once it has ended, and after a restart" {
   play(() => {
     game = finished()
     (id, _) = (again(game, 0), again(game, 1))
@@ -75,7 +73,7 @@ test "a player is still taken to their next walk once it has ended, and after a 
   })
 }
 
-test "whoever was removed from the next walk, or missed it, starts another" {
+test "whoever was removed from the rematch, or missed it, starts another" {
   play(() => {
     game = finished()
     (id, _) = (again(game, 0), again(game, 1))
@@ -131,25 +129,25 @@ test "nobody hosts another walk after finishing 500 in a day" {
   })
 }
 
-test "the next walk has the same name and pace, and is offered until it's full" {
+test "the rematch has the same name and pace, and is offered until it's full" {
   play(() => {
     (ann, bo) = (joined("ann"), joined("bo"))
     id = ann.send(Server.lobby.start("Up the hill", :leisurely))
     _ = bo.send(Server.lobby.join(shown(ann, id).code))
     dealt([ann, bo], id).make(sample_walk())
-    next = shown(bo, bo.send(Server.rematch.walk_again(id)))
-    expect next.title == "Up the hill" and next.pace == :leisurely and next.is_hosting
+    rematch = shown(bo, bo.send(Server.rematch.walk_again(id)))
+    expect rematch.title == "Up the hill" and rematch.pace == :leisurely and rematch.is_hosting
     for _ in 0..5 {
       expect shown(ann, id).rematch_host == "bo"
-      bo.send(Server.lobby.add_bot(next.id))
+      bo.send(Server.lobby.add_bot(rematch.id))
     }
 
     expect shown(ann, id).rematch_host is none
-    expect ann.send(Server.rematch.walk_again(id)) != next.id
+    expect ann.send(Server.rematch.walk_again(id)) != rematch.id
   })
 }
 
-test "removing someone from the next walk doesn't take the offer from the others" {
+test "removing someone from the rematch doesn't take the offer from the others" {
   play(() => {
     game = finished()
     (host, id, _) = (game.players[0], again(game, 0), again(game, 1))
@@ -168,7 +166,7 @@ test "removing someone from the next walk doesn't take the offer from the others
   })
 }
 
-test "someone who was removed from the next walk can't take its place in the offer" {
+test "someone who was removed from the rematch can't take its place in the offer" {
   play(() => {
     game = finished()
     (host, id, _) = (game.players[0], again(game, 0), again(game, 1))
@@ -180,7 +178,7 @@ test "someone who was removed from the next walk can't take its place in the off
   })
 }
 
-test "going round again takes each player to the next walk that they're already on" {
+test "going round again takes each player to the rematch that they're already on" {
   play(() => {
     game = finished()
     (ann, bo, cy) = (0, 1, 2)
@@ -209,7 +207,7 @@ fn again_as(game: Game, name: Str) -> Text {
   game.player(name).send(Server.rematch.walk_again(game.id))
 }
 
-// Whose next walk Ann, Bo and Cy are each offered, or "" if it's none.
+// Whose rematch Ann, Bo and Cy are each offered, or "" if it's none.
 fn offers(game: Game) -> List<Text> {
   ["ann", "bo", "cy"].map(name => shown(game.player(name), game.id).rematch_host else "")
 }
@@ -224,7 +222,7 @@ fn remove_last(host: TestClient, id: Text, count: Int) {
   }
 }
 
-test "a next walk that was full is offered again once it has room" with test_tabs {
+test "a rematch that was full is offered again once it has room" with test_tabs {
   play(() => {
     game = finished()
     (ann, anns) = (game.player("ann"), again_as(game, "ann"))
@@ -241,7 +239,7 @@ test "a next walk that was full is offered again once it has room" with test_tab
   })
 }
 
-test "the earliest next walk with room is offered to whoever isn't on one" {
+test "the earliest rematch with room is offered to whoever isn't on one" {
   play(() => {
     game = finished()
     (ann, anns) = (game.player("ann"), again_as(game, "ann"))
@@ -255,7 +253,7 @@ test "the earliest next walk with room is offered to whoever isn't on one" {
   })
 }
 
-test "a removal from a next walk outlasts its being full, and a restart" {
+test "a removal from a rematch outlasts its being full, and a restart" {
   play(() => {
     game = finished()
     (ann, anns, _) = (game.player("ann"), again_as(game, "ann"), again_as(game, "cy"))
@@ -270,87 +268,6 @@ test "a removal from a next walk outlasts its being full, and a restart" {
     expect cys.is_hosting and cys.seats.size == 1
     expect offers(game) == ["ann", "ann", "cy"]
   })
-}
-
-// As it was saved before saved/0005. Ann's next walk is on offer, and she has removed Cy from it.
-// Di's isn't, so nothing says who has been removed from that.
-fn older_state() -> State {
-  last = Walk {
-    title: "Pond",
-    host_id: "ann",
-    code: "LAST",
-    players: ["ann", "bo", "cy", "di", "ed"],
-    is_dealt: true,
-    crossings: sample_walk(),
-    moved_at: Moment.epoch(),
-    rematch_code: "ANN",
-    uninvited: ["cy"],
-  }
-
-  var db = State {}
-  db.walks.insert("0", last)
-  for (id, host) in [("00", "di"), ("000", "ann")] {
-    db.walks.insert(id, Walk {
-      title: "Pond",
-      host_id: host,
-      code: host.upper_ascii(),
-      players: [host],
-      moved_at: Moment.epoch(),
-      follows: "0",
-    })
-  }
-
-  db
-}
-
-// The host of the walk that "Walk again" takes them to.
-fn host_joined(edit db: State, player: Str) -> Text {
-  var tx = fake_tx(player, Moment.epoch())
-  id = Rematch { id: "0", code: codes.draw() }.save(fake_user(player), edit db, edit tx)
-  db.walks.get(id)?.host_id else never
-}
-
-test "next walks that were already saved are offered as they were, and keep the removed out" {
-  var db = older_state(), tx = fake_tx("ann", Moment.epoch())
-  expect host_joined(edit db, "di") == "di" and host_joined(edit db, "cy") == "cy"
-  expect host_joined(edit db, "bo") == "ann"
-  lobby.Removal { id: "000", player: "bo", new_code: "NEW" }.save(
-    fake_user("ann"),
-    edit db,
-    edit tx,
-  )
-  expect host_joined(edit db, "bo") == "cy" and host_joined(edit db, "ed") == "ann"
-}
-
-test "the oldest data's rematch, which only a code leads to, takes its players even once dealt" {
-  var db = State {}
-  db.walks.insert("0", Walk {
-    title: "Pond",
-    host_id: "ann",
-    code: "LAST",
-    players: ["ann", "bo", "ed"],
-    is_dealt: true,
-    crossings: sample_walk(),
-    moved_at: Moment.epoch(),
-    rematch_code: "ANN",
-  })
-
-  db.walks.insert("00", Walk {
-    title: "Pond",
-    host_id: "ann",
-    code: "ANN",
-    players: ["ann"],
-    moved_at: Moment.epoch(),
-  })
-
-  expect host_joined(edit db, "ann") == "ann" and host_joined(edit db, "bo") == "ann"
-  expect db.walks.size() == 2 and db.walks.get("00")?.players == ["ann", "bo"]
-
-  _ = db.walks.update("00", walk => { walk.is_dealt = true })
-  expect host_joined(edit db, "ann") == "ann" and host_joined(edit db, "bo") == "ann"
-  expect db.walks.size() == 2
-  expect host_joined(edit db, "ed") == "ed"
-  expect db.walks.all().values().map(walk => walk.players.size).sorted() == [1, 2, 3]
 }
 
 test "every way that a walk gets a code gives one that can't be guessed" {
@@ -374,7 +291,7 @@ test "every way that a walk gets a code gives one that can't be guessed" {
   })
 }
 
-// With five players, there are often several next walks and someone who is on none.
+// With five players, there are often several rematches and someone who is on none.
 type SeatOfFive = Int where 0 <= it <= 4
 
 // What happens to the walk that a player has just been taken to, if it can.
@@ -388,8 +305,8 @@ type Step =
   | deal_it
   | call_it_off
 
-// A plain model of a next walk. Its people are seats of the last walk.
-data Next {
+// A plain model of a rematch. Its people are seats of the last walk.
+data ModelRematch {
   id: Text,
   host: Int,
   people: List<Int>,
@@ -398,96 +315,96 @@ data Next {
   is_dealt: Bool = false,
 }
 
-fn Next.is_open(self) -> Bool { not @is_dealt and @people.size + @bots < 6 }
+fn ModelRematch.is_open(self) -> Bool { not @is_dealt and @people.size + @bots < 6 }
 
-// Where "Walk again" may take that seat, of the next walks in the order that they were started.
-fn destinations(nexts: [Next], seat: Int) -> List<Next> {
-  own = nexts.filter(next => next.people.has(seat))
+// Where "Walk again" may take that seat, of the rematches in the order that they were started.
+fn destinations(rematches: [ModelRematch], seat: Int) -> List<ModelRematch> {
+  own = rematches.filter(rematch => rematch.people.has(seat))
   if not own.is_empty() { return own }
   [earliest, ..] =
-    nexts.filter(next => next.is_open() and not next.removed.has(seat)) else return []
+    rematches.filter(rematch => rematch.is_open() and not rematch.removed.has(seat)) else return []
   [earliest]
 }
 
-fn expect_offers(game: Game, nexts: [Next]) {
+fn expect_offers(game: Game, rematches: [ModelRematch]) {
   for seat, player in game.players {
-    hosts = destinations(nexts, seat).map(next => game.names[next.host])
+    hosts = destinations(rematches, seat).map(rematch => game.names[rematch.host])
     offered = shown(player, game.id).rematch_host
     expect if offered is some(host) { hosts.has(host) } else { hosts.is_empty() }
   }
 }
 
-// Returns the position in `nexts` of the walk that they're taken to.
-fn go_again(edit nexts: List<Next>, game: Game, seat: Int) -> Int {
-  (allowed, id) = (destinations(nexts, seat), again(game, seat))
+// Returns the position in `rematches` of the walk that they're taken to.
+fn go_again(edit rematches: List<ModelRematch>, game: Game, seat: Int) -> Int {
+  (allowed, id) = (destinations(rematches, seat), again(game, seat))
   if allowed.is_empty() {
-    expect nexts.all(next => next.id != id)
-    nexts.push(Next { id, host: seat, people: [seat] })
+    expect rematches.all(rematch => rematch.id != id)
+    rematches.push(ModelRematch { id, host: seat, people: [seat] })
   } else {
-    expect allowed.any(next => next.id == id)
+    expect allowed.any(rematch => rematch.id == id)
   }
 
-  at = nexts.find_where(next => next.id == id) else never
-  if not nexts[at].people.has(seat) { nexts[at].people.push(seat) }
+  at = rematches.find_where(rematch => rematch.id == id) else never
+  if not rematches[at].people.has(seat) { rematches[at].people.push(seat) }
   at
 }
 
-fn take_step(edit nexts: List<Next>, game: Game, seat: Int, step: Step) {
-  at = go_again(edit nexts, game, seat)
-  expect_offers(game, nexts)
-  (id, host) = (copy nexts[at].id, game.players[nexts[at].host])
+fn take_step(edit rematches: List<ModelRematch>, game: Game, seat: Int, step: Step) {
+  at = go_again(edit rematches, game, seat)
+  expect_offers(game, rematches)
+  (id, host) = (copy rematches[at].id, game.players[rematches[at].host])
   if step == :call_it_off {
     host.send(Server.lobby.call_off(id))
-    _ = nexts.remove(at)
+    _ = rematches.remove(at)
     return
   }
 
-  edit next = nexts[at]
-  if next.is_dealt { return }
+  edit rematch = rematches[at]
+  if rematch.is_dealt { return }
   lobby = shown(host, id)
   match step {
-    :leave if seat != next.host => {
+    :leave if seat != rematch.host => {
       game.players[seat].send(Server.lobby.leave(id))
-      next.people.retain(other => other != seat)
+      rematch.people.retain(other => other != seat)
     }
-    :be_removed if seat != next.host => {
+    :be_removed if seat != rematch.host => {
       guest = lobby.seats.first_where(it => it.name == game.names[seat]) else never
       host.send(Server.lobby.remove(id, guest.player))
-      next.people.retain(other => other != seat)
-      next.removed.push(seat)
+      rematch.people.retain(other => other != seat)
+      rematch.removed.push(seat)
     }
-    :invite(guest) if next.is_open() and not next.people.has(guest) => {
+    :invite(guest) if rematch.is_open() and not rematch.people.has(guest) => {
       _ = game.players[guest].send(Server.lobby.join(lobby.code))
-      next.people.push(guest)
+      rematch.people.push(guest)
     }
-    :add_bots => while next.is_open() {
+    :add_bots => while rematch.is_open() {
       host.send(Server.lobby.add_bot(id))
-      next.bots += 1
+      rematch.bots += 1
     }
     :remove_last_bot => {
       bot = lobby.seats.last_where(it => it.is_bot) else return
       host.send(Server.lobby.remove(id, bot.player))
-      next.bots -= 1
+      rematch.bots -= 1
     }
     :deal_it if lobby.seats.size > 1 => {
       deal_as(host, id)
-      next.is_dealt = true
+      rematch.is_dealt = true
     }
     else => {}
   }
 }
 
-test "whoever has no next walk is offered the earliest with room that they weren't removed from" (
+test "whoever has no rematch is offered the earliest with room that they weren't removed from" (
   steps: [(SeatOfFive, Step); 40],
 ) {
   set_time_limit(2m)
   play(() => {
     game = set_off(["ann", "bo", "cy", "di", "ed"])
     game.make(sample_walk())
-    var nexts = List<Next>()
+    var rematches = List<ModelRematch>()
     for (seat, step) in steps {
-      take_step(edit nexts, game, seat, step)
-      expect_offers(game, nexts)
+      take_step(edit rematches, game, seat, step)
+      expect_offers(game, rematches)
     }
   })
 }
@@ -499,26 +416,27 @@ fn walks_of(player: TestClient, started: [Text]) -> List<Text> {
 
 type SeatNumber = Int where 0 <= it <= 2
 
-// What a player does to a next walk that they're on. It may be refused.
+// What a player does to a rematch that they're on. It may be refused.
 type Deed = nothing | invite(SeatNumber) | remove_guest | leave | fill | deal | call_off
 
 fn try_deed(game: Game, player: TestClient, id: Text, deed: Deed) {
-  next = shown(player, id)
+  rematch = shown(player, id)
   match deed {
     :nothing => {}
-    :invite(seat) => _ = game.players[seat].post_call(Server.lobby.join(next.code))
+    :invite(seat) => _ = game.players[seat].post_call(Server.lobby.join(rematch.code))
     :remove_guest => {
-      guest = next.seats.first_where(it => not it.is_host and not it.is_bot) else return
+      guest = rematch.seats.first_where(it => not it.is_host and not it.is_bot) else return
       _ = player.post_call(Server.lobby.remove(id, guest.player))
     }
     :leave => _ = player.post_call(Server.lobby.leave(id))
     :fill => for _ in 0..5 { _ = player.post_call(Server.lobby.add_bot(id)) }
-    :deal => _ = player.post_call(Server.dealing.deal(id, Seen.of(next.seats.map(it => it.player))))
+    :deal =>
+      _ = player.post_call(Server.dealing.deal(id, Seen.of(rematch.seats.map(it => it.player))))
     :call_off => _ = player.post_call(Server.lobby.call_off(id))
   }
 }
 
-test "whoever is on a next walk is offered it, and is never put in another" (
+test "whoever is on a rematch is offered it, and is never put in another" (
   steps: [(SeatNumber, Deed); 20],
 ) {
   play(() => {
@@ -585,7 +503,7 @@ test "a match that was called off goes round again from its last finished walk" 
     third.player("ann").send(Server.lobby.call_off(third.id))
     expect_no_going_again(first)
     expect shown(second.players[0], second.id).may_walk_again
-    next = shown(second.players[0], again(second, 0))
-    expect (next.number, next.length, next.stage) == (1, 4, :gathering)
+    rematch = shown(second.players[0], again(second, 0))
+    expect (rematch.number, rematch.length, rematch.stage) == (1, 4, :gathering)
   })
 }

@@ -116,12 +116,13 @@ test "a match that was called off keeps its finished walks' scores" {
   })
 }
 
-test "the same friends' next match starts from zero, and leaves the last one's totals alone" {
+test "the same friends' rematch starts from zero, and leaves the last one's totals alone" {
   play(() => {
     last = play_for(match_of(2, ["ann", "bo"]), [[2, 0], [1, 0]])[1]
     ids = last.players.map(player => player.send(Server.rematch.walk_again(last.id)))
-    next = play_for(turns.dealt(last.players, ids[0]), [[0, 1]])[0]
-    expect board(last).map(it => it.total) == [3, 0] and board(next).map(it => it.total) == [0, 1]
+    rematch = play_for(turns.dealt(last.players, ids[0]), [[0, 1]])[0]
+    expect board(last).map(it => it.total) == [3, 0]
+      and board(rematch).map(it => it.total) == [0, 1]
   })
 }
 

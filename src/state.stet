@@ -26,13 +26,6 @@ pub type State {
 
 pub State is store.Tables
 
-// The next walk that was on offer to the players of `last` before saved/0005, unless it has been
-// called off.
-pub fn State.walk_after(self, last: Walk) -> Walk? {
-  (_, next) = try @walks.find(it => it.code, codes.key(try last.rematch_code))
-  next
-}
-
 // All the walks so far of the match that `walk` is part of, oldest first, each with its id.
 pub fn State.walks_of_match(self, walk: Walk) -> List<(Text, Walk)> {
   claim every id: Text, found: Walk {
@@ -181,7 +174,7 @@ pub State is saved_state.Stored {
       before.walks,
       (_, was, saved) => changes.remembers_removals(was, saved, user_id),
     )
-    kept_memories = tx.keeps_rule("a next walk remembers just who was removed from it", memories)
+    kept_memories = tx.keeps_rule("a rematch remembers just who was removed from it", memories)
     proved require kept_memories
 
     chained = walks.all_changes(

@@ -330,10 +330,13 @@ fn broken_by_next_walk(make_edit: fn(edit Walk)) -> Text {
   })
 }
 
-test "a next walk remembers just who was removed from it" {
-  rule = "a next walk remembers just who was removed from it"
+test "a rematch remembers just who was removed from it" {
+  rule = "a rematch remembers just who was removed from it"
   var db = gathering()
-  _ = db.walks.update("w", walk => { walk = Walk { ..walk, follows: "v", removed: some(["cy"]) } })
+  _ = db.walks.update("w", walk => {
+    walk = Walk { ..walk, rematch_of: "v", removed: some(["cy"]) }
+  })
+
   outcomes: List<(Text, List<Text>?, Text)> = [
     ("ann", some(["cy", "bo"]), ""),
     ("ann", some(["cy"]), rule),
@@ -349,7 +352,7 @@ test "a next walk remembers just who was removed from it" {
     }) == broken
   }
 
-  expect broken_by_walk(db, "ann", walk => { walk.follows = none }) == rule
+  expect broken_by_walk(db, "ann", walk => { walk.rematch_of = none }) == rule
   expect broken_by_walk(gathering(), "ann", walk => { walk.removed = some([]) }) == rule
 }
 

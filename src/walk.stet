@@ -1,4 +1,5 @@
-// A walk is one game, as it's saved. A match is a chain of walks that have the same code.
+// A walk is one game, as it's saved. A match is a chain of walks that have the same code, in which
+// each leads to the "next walk". A walk or a match that "Walk again" started is a "rematch".
 import calls
 import server/store
 import ../share/braid { Braid, Crossing, crossings_in_a_walk, may_follow }
@@ -29,23 +30,32 @@ pub data Walk {
   crossings: Crossings = [],
   squirrel_turns: List<Int> = [],  // Which of the crossings were random, counting from 0.
   moved_at: Moment,                // When it was started, dealt or last given a crossing.
-  rematch_code: Text? = none,      // The invitation to a next walk from before saved/0005.
-  uninvited: List<Text> = [],      // Which of the players have been removed from that walk.
-  follows: Text? = none,           // The id of the walk whose "Walk again" led to it.
   length: Length = 1,              // How many walks its match has, or 1 if it's a single walk.
   number: Length = 1,              // Which of those it is.
   previous: Text? = none,          // The id of the one before it in its match.
   ready: List<Text> = [],          // Who has pressed "Ready" in the break after it.
   sequel: Sequel = :nothing_yet,
 
-  // The people that its host has removed. Only a walk that "Walk again" started keeps this, and
-  // only since saved/0005.
+  // A rematch keeps the id of the walk whose "Walk again" started it. Its lobby also keeps a list
+  // of the people that its host has removed.
+  rematch_of: Text? = none,
   removed: List<Text>? = none,
+
+  // These two are for older_rematches.stet alone.
+  older_offer: Text? = none,
+  older_removed: List<Text> = [],
 }
   where (if is_dealt { players.size >= min_players } else { crossings.size == 0 and number == 1 })
     and number <= length
     and (previous is none) == (number == 1)
     and (sequel == :nothing_yet or (crossings.size == crossings_in_a_walk and number < length))
+
+// These fields are saved under the names that they first had.
+pub Walk is store.Row {
+  rematch_of as "follows"
+  older_offer as "rematch_code"
+  older_removed as "uninvited"
+}
 
 pub type Stage = gathering | walking | finished
 
@@ -83,6 +93,11 @@ pub fn Walk.next_id(self) -> Text? {
 pub fn Walk.is_the_end(self) -> Bool { not @is_open() and @next_id() is none }
 
 pub fn Walk.has_room(self) -> Bool { not @is_dealt and @players.size < max_players }
+
+// Whether it's a rematch that this player could join without its code.
+pub fn Walk.welcomes(self, player: Text) -> Bool {
+  @has_room() and @removed is some(removed) and not removed.has(player)
+}
 
 // The id of the player whose turn it is.
 pub fn Walk.next_player(self) -> Text? {
@@ -168,7 +183,7 @@ pub data WalkIndexes {
   code: store.Index<Text>,                // A match's code leads to its latest walk.
   open: store.Index<Text>,                // by each player
   finished: store.Index<(Text, Moment)>,  // by each player, and when it ended
-  follows: store.Index<Text>,             // This too has only a match's latest walk.
+  rematch_of: store.Index<Text>,          // This too has only a match's latest walk.
   in_match: store.Index<Text>,            // by the code that a match's walks share
   bot_turn: store.Due,
 }
@@ -185,7 +200,8 @@ pub WalkIndexes is store.Indexes<Text, Walk> {
     }
 
     claim every id: Text {
-      @follows.has(id) == (old @follows.has(id) or (walk.follows == id and walk.next_id() is none))
+      @rematch_of.has(id)
+        == (old @rematch_of.has(id) or (walk.rematch_of == id and walk.next_id() is none))
     }
 
     claim every code: Text {
@@ -195,7 +211,7 @@ pub WalkIndexes is store.Indexes<Text, Walk> {
     if walk.length > 1 { @in_match.add(walk.code) }
     if walk.next_id() is none {
       @code.add_unique(codes.key(walk.code))
-      if walk.follows is some(last_id) { @follows.add(last_id) }
+      if walk.rematch_of is some(finished_id) { @rematch_of.add(finished_id) }
     }
 
     if walk.next_bot() is not none { @bot_turn.add(walk.moved_at + bots.thinking_time) }

@@ -39,7 +39,7 @@ pub data ShownWalk {
   crossings: List<Crossing>,
   squirrel_turns: List<Int>,
   seconds_left: Int,
-  rematch_host: Text?,  // Who has started the next walk, if anyone has.
+  rematch_host: Text?,  // Whose rematch "Walk again" would take them to, or none if it starts one.
   scoreboard: Scoreboard?,
 }
 
@@ -113,7 +113,7 @@ export query show(user: User, db: State, now: Now, id: Text) -> ShownWalk {
     squirrel_turns: walk.squirrel_turns,
     seconds_left: seconds_left(walk, now),
     rematch_host: access.rematch(db, user, id, walk)
-      .map(next => names.of_player(db, walk, next.host_id)),
+      .map(rematch => names.of_player(db, walk, rematch.host_id)),
     scoreboard: scoreboard.of_match(db, user, id, walk),
   }
 }
