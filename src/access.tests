@@ -6,12 +6,13 @@ import ../share/braid { sample_walk }
 import ./account { joined, mailed_code }
 import ./breaks
 import ./dealing
-import ./lobby { gathered, shown }
+import ./helpers { dealt, gathered, set_off, shown }
+import ./lobby
 import ./main { play }
 import ./rematch
-import ./squirrel
-import ./turns { dealt, set_off }
 import ./reset
+import ./squirrel
+import ./turns
 import ./walks
 
 // This fails if a user can see or change what's another's. It finds each export by itself.

@@ -1,9 +1,9 @@
 import test_tabs { css }
 import server/scenarios { kill, start, wait }
-import ../share/braid { over, under }
+import ../share/braid { under }
 import ./account { joined }
-import ./dealing { deal_as }
-import ./lobby { gathered, shown }
+import ./helpers { deal_as, gathered, shown }
+import ./lobby
 import ./main { play }
 import ./turns
 

@@ -1,44 +1,13 @@
 import tasks
 import server/scenarios { TestClient, kill, move_clock, start, wait }
 import ../share/braid { sample_walk, under }
-import ../share/setup { Length }
 import ./account { joined }
-import ./dealing { deal_as }
+import ./helpers { awaited, deal_as, dealt, gathered, match_of, play_out, shown }
 import ./home
-import ./lobby { gathered, shown }
+import ./lobby
 import ./main { play }
-import ./turns { Game, dealt }
 
 with scenarios
-
-// The first walk of a match, which the first of `names` hosts.
-pub fn match_of(length: Length, names: [Str]) -> Game {
-  clients = names.map(name => joined(name))
-  dealt(clients, gathered(clients[0], clients[1..], length))
-}
-
-// Plays a walk to its end, with any computer players, and stops the moment that it's over.
-pub fn play_out(people: [TestClient], id: Text) {
-  while shown(people[0], id).stage == :walking {
-    walk = shown(people[0], id)
-    if people.first_where(it => has_turn(it, id)) is some(next) {
-      next.send(
-        Server.turns.cross(id, walk.crossings.size, 0, walk.crossings.last()?.way else :over)
-      )
-    } else {
-      wait(2s)
-    }
-  }
-}
-
-fn has_turn(player: TestClient, id: Text) -> Bool {
-  shown(player, id).seats.any(seat => seat.is_mine and seat.is_next)
-}
-
-// Who hasn't pressed "Ready".
-pub fn awaited(player: TestClient, id: Text) -> List<Text> {
-  shown(player, id).seats.filter(seat => seat.is_awaited).map(seat => seat.name).sorted()
-}
 
 // Ann hosts Bo and a computer player, and the first of their three walks has just ended.
 fn first_break() -> (TestClient, TestClient, Text) {

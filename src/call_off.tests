@@ -5,14 +5,13 @@ import server/scenarios { TestClient, kill, move_clock, start, wait }
 import ../share/braid { over, sample_walk }
 import ../share/setup { Pace }
 import ./account { joined }
-import ./breaks { match_of, play_out }
-import ./dealing { deal_as }
-import ./game_page { open_as }
-import ./lobby { gathered, shown }
-import ./main { play }
+import ./breaks
+import ./helpers { Game, deal_as, dealt, gathered, match_of, open_as, play_out, set_off, shown }
 import ./home
+import ./lobby
+import ./main { play }
 import ./squirrel
-import ./turns { Game, dealt, set_off }
+import ./turns
 
 with scenarios
 

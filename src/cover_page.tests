@@ -5,11 +5,8 @@ import test_tabs { BrowserTab, css, open_tab }
 import server/scenarios { wait }
 import ../share/braid { sample_walk }
 import ./account { joined, sign_in_by_form }
-import ./breaks { match_of }
-import ./lobby { gathered }
+import ./helpers { dealt, gathered, match_of, open_for }
 import ./main { play }
-import ./match_page { open_for }
-import ./turns { dealt }
 
 with scenarios, test_tabs
 

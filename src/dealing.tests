@@ -1,13 +1,8 @@
-import server/scenarios { TestClient }
+import server/scenarios
 import ./account { joined }
-import ./lobby { gathered, shown }
+import ./helpers { deal_as, gathered, shown }
+import ./lobby
 import ./main { play }
-
-// Deals to whoever is in the lobby now.
-pub fn deal_as(host: TestClient, id: Text) {
-  players = shown(host, id).seats.map(seat => seat.player)
-  host.send(Server.dealing.deal(id, Seen.of(players)))
-}
 
 test "no pair is dealt twice, and each can be dealt for either purpose" {
   var entwined = Set<dogs.Pair>(), kept_apart = Set<dogs.Pair>()

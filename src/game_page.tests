@@ -2,15 +2,11 @@
 import test_tabs { BrowserTab, css }
 import server/scenarios { wait }
 import ../share/braid { over, sample_count, sample_walk, under }
-import ./lobby { shown }
+import ./helpers { open_as, set_off, shown }
 import ./main { play }
-import ./turns { Game, set_off }
+import ./score_helpers { with_minus }
 
 with scenarios, test_tabs
-
-pub fn open_as(game: Game, seat: Int) -> BrowserTab {
-  game.players[seat].open_tab("/walks/{game.id}")
-}
 
 // Whose leash is drawn last in a row of the braid, and so on top, and where it goes.
 fn top_leash(tab: BrowserTab, row: Int) -> (Text?, Text?) {
@@ -98,10 +94,6 @@ test "a player whose other device has taken the turn is told that the dogs have 
     expect tab.has_text(css("body"), "The dogs have moved since you looked.")
     expect game.crossings() == [over(3), over(0)] and not tab.is_visible("Cross them")
   })
-}
-
-pub fn with_minus(number: Int) -> Text {
-  if number < 0 { "−{-number}" } else { "{number}" }
 }
 
 test "each player sees what their own pairs are worth, and can cover them up" {

@@ -2,14 +2,12 @@ import test_tabs { css, open_tab }
 import server/scenarios { wait }
 import ../share/braid { over, sample_walk }
 import ./account { join_by_form, joined }
-import ./breaks { match_of }
-import ./game_page { with_minus }
-import ./lobby { gathered, shown }
+import ./breaks
+import ./helpers { dealt, gathered, match_of, set_off, shown }
+import ./lobby
 import ./main { play }
-import ./results_page { sample_scores }
-import ./scoreboard { play_for }
-import ./turns { dealt, set_off }
 import ./rematch
+import ./score_helpers { play_for, sample_scores, with_minus }
 
 test "a newcomer's walks are listed newest first, until they sign out" with scenarios, test_tabs {
   play(() => {

@@ -1,19 +1,11 @@
 import tasks
 import server/scenarios { TestClient, anonymous }
 import ./account { joined }
+import ./helpers { gathered, shown }
 import ./main { play }
-import ./walks { ShownWalk }
+import ./walks
 
 with scenarios
-
-pub fn shown(player: TestClient, id: Text) -> ShownWalk { player.send(Server.walks.show(id)) }
-
-// Starts a walk, has the guests join it, and returns its id.
-pub fn gathered(host: TestClient, guests: [TestClient], length: Length = 1) -> Text {
-  id = host.send(Server.lobby.start("Round the pond", :brisk, length))
-  for guest in guests { _ = guest.send(Server.lobby.join(shown(host, id).code)) }
-  id
-}
 
 fn names(player: TestClient, id: Text) -> List<Text> {
   shown(player, id).seats.map(seat => seat.name)

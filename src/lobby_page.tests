@@ -2,9 +2,9 @@
 import test_tabs { css, open_tab }
 import server/scenarios { becomes_true, wait }
 import ./account { join_by_form, joined }
-import ./lobby { gathered, shown }
+import ./helpers { gathered, people, shown }
+import ./lobby
 import ./main { play }
-import ./names { people }
 
 with scenarios, test_tabs
 

@@ -1,12 +1,12 @@
 // Drawn steps through a match, compared with a plain model of the rules in NOTES.md.
 import server/scenarios { TestClient, move_clock }
 import ../share/braid { sample_walk }
-import ./breaks { awaited, match_of }
+import ./breaks
+import ./helpers { Game, awaited, match_of, shown }
 import ./home
-import ./lobby { shown }
+import ./lobby
 import ./main { play }
-import ./results_page { sample_scores }
-import ./turns { Game }
+import ./score_helpers { sample_scores }
 
 with scenarios
 

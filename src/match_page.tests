@@ -3,20 +3,12 @@ import test_tabs { BrowserTab, css }
 import server/scenarios { move_clock, wait }
 import ../share/braid { over, sample_walk }
 import ./account { joined }
-import ./breaks { match_of, play_out }
-import ./dealing { deal_as }
-import ./game_page { open_as }
-import ./lobby { gathered }
+import ./helpers { Game, deal_as, dealt, gathered, match_of, open_as, open_for, people, play_out }
+import ./lobby
 import ./main { play }
-import ./names { people }
-import ./scoreboard { play_for }
-import ./turns { Game, dealt }
+import ./score_helpers { play_for }
 
 with scenarios, test_tabs
-
-pub fn open_for(game: Game, name: Str) -> BrowserTab {
-  game.player(name).open_tab("/walks/{game.id}")
-}
 
 // The scoreboard's rows, from the top.
 fn rows(tab: BrowserTab) -> List<Text> {

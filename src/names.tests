@@ -1,14 +1,11 @@
 import test_tabs { css }
 import server/scenarios { TestClient }
 import ../share/braid { sample_walk }
-import ./account { joined }
-import ./dealing { deal_as }
-import ./game_page { open_as }
+import ./helpers { deal_as, dealt, gathered, open_as, people, shown }
 import ./home
-import ./lobby { gathered, shown }
+import ./lobby
 import ./main { play }
 import ./rematch
-import ./turns { dealt }
 
 test numbered {
   []                                    => []
@@ -61,10 +58,6 @@ test "the first keeps a name, and each later one gets the lowest number that's f
       _ = taken.add("{spelling.plain} ({number})")
     }
   }
-}
-
-pub fn people(own_names: [Str]) -> List<TestClient> {
-  List.filled_by(own_names.size, i => joined("person{i}", shown_as: own_names[i]))
 }
 
 fn name_on(player: TestClient, id: Text) -> Text {

@@ -3,12 +3,10 @@ import test_tabs { BrowserTab, css }
 import server/scenarios { move_clock }
 import ../share/braid { sample_walk }
 import ./account { joined }
-import ./lobby { gathered, shown }
+import ./helpers { dealt, gathered, people, shown }
 import ./main { play }
-import ./names { people }
 import ./rematch
 import ./squirrel
-import ./turns { dealt }
 
 with scenarios, test_tabs
 

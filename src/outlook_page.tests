@@ -3,12 +3,9 @@ import test_tabs { BrowserTab, css }
 import server/scenarios { wait }
 import ../share/braid { over, sample_walk }
 import ./account { joined }
-import ./breaks { match_of }
-import ./lobby { gathered }
+import ./helpers { Game, gathered, match_of, open_for }
 import ./main { play, play_with_stacked_deck }
-import ./match_page { open_for }
-import ./scoreboard { play_for }
-import ./turns { Game }
+import ./score_helpers { play_for }
 
 with scenarios, test_tabs
 

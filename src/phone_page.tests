@@ -3,12 +3,11 @@ import test_tabs { BrowserTab, css }
 import server/scenarios { move_clock }
 import ../share/braid { sample_walk }
 import ./account { joined }
-import ./game_page { open_as }
-import ./lobby { gathered, shown }
+import ./helpers { dealt, gathered, open_as, set_off, shown }
+import ./lobby
 import ./main { play }
 import ./rematch
 import ./squirrel
-import ./turns { dealt, set_off }
 
 with scenarios, test_tabs
 

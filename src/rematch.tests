@@ -4,14 +4,11 @@ import test_tabs { css }
 import server/scenarios { TestClient, kill, move_clock, start, wait }
 import ../share/braid { sample_walk }
 import ./account { joined }
-import ./breaks { match_of }
 import ./codes { years_to_guess }
-import ./dealing { deal_as }
-import ./game_page { open_as }
+import ./dealing
+import ./helpers { Game, deal_as, dealt, gathered, match_of, open_as, set_off, shown }
 import ./home
-import ./lobby { gathered, shown }
 import ./main { play }
-import ./turns { Game, dealt, set_off }
 import ./walks
 
 with scenarios

@@ -1,25 +1,12 @@
 // The end of a walk, through the page.
 import test_tabs { BrowserTab, css }
 import server/scenarios { wait }
-import ../share/braid { sample_count, sample_walk }
-import ../share/dogs { Pair }
-import ./breaks { match_of }
-import ./game_page { open_as, with_minus }
-import ./lobby { shown }
+import ../share/braid { sample_walk }
+import ./helpers { match_of, open_as, open_for, set_off, shown }
 import ./main { play }
-import ./match_page { open_for }
-import ./scoreboard { play_for }
-import ./turns { Game, set_off }
+import ./score_helpers { play_for, sample_scores, sample_twists, with_minus }
 
 with scenarios, test_tabs
-
-fn sample_twists(pair: Pair) -> Int { sample_count(pair.first, pair.second).abs() }
-
-// Each seat's score after the sample walk, from the counts that were worked out on paper.
-pub fn sample_scores(game: Game) -> List<Int> {
-  hands = shown(game.players[0], game.id).seats.map(seat => seat.hand else never)
-  hands.map(hand => sample_twists(hand.entwine) - sample_twists(hand.apart))
-}
 
 test "the last crossing shows everyone's pairs and scores, best first" {
   play(() => {

@@ -3,11 +3,10 @@ import test_tabs { css }
 import server/scenarios { move_clock, wait }
 import ../share/braid { Crossing, over }
 import ./account { joined }
-import ./dealing { deal_as }
-import ./game_page { open_as }
-import ./lobby { gathered, shown }
+import ./helpers { deal_as, dealt, gathered, open_as, set_off, shown }
+import ./lobby
 import ./main { play }
-import ./turns { dealt, set_off }
+import ./turns
 
 with scenarios
 

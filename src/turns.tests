@@ -1,57 +1,12 @@
 import tasks
-import server/scenarios { TestClient, kill, start }
+import server/scenarios { kill, start }
 import ../share/braid { over, under }
 import ./account { joined }
-import ./breaks
-import ./dealing { deal_as }
-import ./lobby { gathered, shown }
+import ./helpers { gathered, set_off, shown }
+import ./lobby
 import ./main { play }
 
 with scenarios
-
-// A walk that has been dealt. `players` and `names` are in the order of their turns.
-pub data Game { id: Text, players: List<TestClient>, names: List<Text> }
-
-// The first of `names` is the host.
-pub fn set_off(names: [Str]) -> Game {
-  clients = names.map(name => joined(name))
-  dealt(clients, gathered(clients[0], clients[1..]))
-}
-
-// Deals a walk that `clients` have joined in that order.
-pub fn dealt(clients: [TestClient], id: Text) -> Game {
-  arrivals = shown(clients[0], id).seats.map(seat => seat.name)
-  deal_as(clients[0], id)
-  names = shown(clients[0], id).seats.map(seat => seat.name)
-  Game { id, players: names.map(name => clients[arrivals.find(name) else never]), names }
-}
-
-// Has whoever's turn it is make each of these crossings.
-pub fn Game.make(self, crossings: [Crossing]) {
-  made = @crossings().size
-  for i, crossing in crossings {
-    @players[(made + i) % @players.size].send(
-      Server.turns.cross(@id, made + i, crossing.gap, crossing.way)
-    )
-  }
-}
-
-pub fn Game.crossings(self) -> List<Crossing> { shown(@players[0], @id).crossings }
-
-pub fn Game.player(self, name: Str) -> TestClient { @players[@names.find(name) else never] }
-
-// The walk that has been dealt after this one.
-pub fn Game.next(self) -> Game {
-  id = shown(@players[0], @id).next_id else panic("the next walk hasn't been dealt")
-  names = shown(@players[0], id).seats.map(seat => seat.name)
-  Game { id, players: names.map(name => @player(name)), names }
-}
-
-// Has everyone press "Ready", and returns the next walk.
-pub fn Game.go_on(self) -> Game {
-  for player in @players { player.send(Server.breaks.ready(@id)) }
-  @next()
-}
 
 test "players take turns in order, and nobody else takes one" {
   play(() => {
