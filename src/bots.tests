@@ -2,10 +2,9 @@ import test_tabs { css }
 import server/scenarios { kill, start, wait }
 import ../share/braid { under }
 import ./account { joined }
-import ./helpers { deal_as, gathered, shown }
+import ./helpers { cross_anyhow, deal_as, gathered, shown }
 import ./lobby
 import ./main { play }
-import ./turns
 
 test "a bot's crossing is allowed, and no other would score more" (
   hand: Hand,
@@ -51,7 +50,7 @@ test "a bot keeps its pairs secret, and takes its turn even after a restart" wit
     deal_as(ann, id)
     wait(5s)
     made = shown(ann, id).crossings.size
-    ann.send(Server.turns.cross(id, made, 0, shown(ann, id).crossings.last()?.way else :over))
+    cross_anyhow(ann, id)
     kill()
     start([])
     wait(1m)
@@ -70,7 +69,7 @@ test "a bot takes its turn after two seconds, and never calls a squirrel" with s
     before = shown(ann, id)
     made = before.crossings.size
     expect made == if before.seats[0].is_bot { 1 } else { 0 }
-    ann.send(Server.turns.cross(id, made, 0, before.crossings.last()?.way else :over))
+    cross_anyhow(ann, id)
     wait(1.8s)
     expect shown(ann, id).crossings.size == made + 1
     wait(400ms)

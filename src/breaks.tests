@@ -2,7 +2,7 @@ import tasks
 import server/scenarios { TestClient, kill, move_clock, start, wait }
 import ../share/braid { sample_walk, under }
 import ./account { joined }
-import ./helpers { awaited, deal_as, dealt, gathered, match_of, play_out, shown }
+import ./helpers { awaited, deal_as, finished, gathered, play_out, set_off, shown }
 import ./home
 import ./lobby
 import ./main { play }
@@ -10,7 +10,7 @@ import ./main { play }
 with scenarios
 
 // Ann hosts Bo and a computer player, and the first of their three walks has just ended.
-fn first_break() -> (TestClient, TestClient, Text) {
+fn break_with_a_bot() -> (TestClient, TestClient, Text) {
   (ann, bo) = (joined("ann"), joined("bo"))
   loop {
     id = gathered(ann, [bo], 3)
@@ -29,33 +29,27 @@ fn first_break() -> (TestClient, TestClient, Text) {
 
 test "the first turn moves on one seat for each walk, and the last has no break" {
   play(() => {
-    people = ["ann", "bo", "cy"].map(name => joined(name))
-    var game = dealt(people, gathered(people[0], people[1..], 4))
-    while game.names[0] != "bo" {
-      people[0].send(Server.lobby.call_off(game.id))
-      game = dealt(people, gathered(people[0], people[1..], 4))
-    }
-
+    var game = set_off(["ann", "bo", "cy"], 4, opener: "bo")
+    ann = game.player("ann")
     for i, order in ["bo cy ann", "cy ann bo", "ann bo cy", "bo cy ann"] {
       if i > 0 { game = game.go_on() }
-      walk = shown(people[0], game.id)
+      walk = shown(ann, game.id)
       expect game.names.join(" ") == order and walk.seats[0].is_next
       expect (walk.number, walk.length, walk.is_hosting) == (i + 1, 4, true)
       game.make(sample_walk())
-      expect shown(people[0], game.id).is_in_break == (i < 3)
+      expect shown(ann, game.id).is_in_break == (i < 3)
     }
 
     move_clock(1m)
     over = "There are no more walks to deal."
-    expect people[0].send(Server.breaks.ready(game.id)) fails e and e.message == over
-    expect people[0].send(Server.breaks.deal_now(game.id)) fails e and e.message == over
+    expect ann.send(Server.breaks.ready(game.id)) fails e and e.message == over
+    expect ann.send(Server.breaks.deal_now(game.id)) fails e and e.message == over
   })
 }
 
 test "the next walk starts afresh, with its pairs hidden and the last walk's still shown" {
   play(() => {
-    first = match_of(2, ["ann", "bo", "cy"])
-    first.make(sample_walk())
+    first = finished(["ann", "bo", "cy"], 2)
     second = first.go_on()
     walk = shown(first.player("ann"), second.id)
     expect walk.crossings.is_empty() and walk.seconds_left == 60
@@ -70,7 +64,7 @@ test "the next walk starts afresh, with its pairs hidden and the last walk's sti
 
 test "each walk is dealt from a newly shuffled deck, whichever button deals it" {
   play(() => {
-    var game = match_of(6, ["ann", "bo"]), seen = Set<Hand>()
+    var game = set_off(["ann", "bo"], 6), seen = Set<Hand>()
     is_hurried = each(false, true)
     for _ in 0..5 {
       game.make(sample_walk())
@@ -88,7 +82,7 @@ test "each walk is dealt from a newly shuffled deck, whichever button deals it" 
 
 test "nobody joins, leaves or is removed in a break, and the code leads to the latest walk" {
   play(() => {
-    (game, ed) = (match_of(4, ["ann", "bo"]), joined("ed"))
+    (game, ed) = (set_off(["ann", "bo"], 4), joined("ed"))
     (ann, bo, too_late) = (game.player("ann"), game.player("bo"), "This walk has already set off.")
     code = shown(ann, game.id).code
     game.make(sample_walk())
@@ -106,7 +100,7 @@ test "nobody joins, leaves or is removed in a break, and the code leads to the l
 test "there's no break to press for during a walk, or after a single one" {
   play(() => {
     (length, made) = each((2, 17), (1, 18))
-    game = match_of(length, ["ann", "bo"])
+    game = set_off(["ann", "bo"], length)
     game.make(sample_walk()[..made])
     move_clock(1m)
     expect game.players[0].send(Server.breaks.ready(game.id)) fails e and e.kind is :invalid
@@ -117,7 +111,7 @@ test "there's no break to press for during a walk, or after a single one" {
 
 test "a break waits for each person, however often another presses and however long it takes" {
   play(() => {
-    (ann, bo, id) = first_break()
+    (ann, bo, id) = break_with_a_bot()
     expect awaited(bo, id) == ["ann", "bo"]
     for _ in 0..2 { bo.send(Server.breaks.ready(id)) }
     wait(48h)
@@ -129,7 +123,7 @@ test "a break waits for each person, however often another presses and however l
 
 test "anyone may deal once a break has lasted a turn's time, which a restart doesn't change" {
   play(() => {
-    (ann, bo, id) = first_break()
+    (ann, bo, id) = break_with_a_bot()
     due = Clock.now() + 1m
     bo.send(Server.breaks.ready(id))
     if each(false, true) {
@@ -149,7 +143,7 @@ test "anyone may deal once a break has lasted a turn's time, which a restart doe
 
 test "presses that arrive at once deal one walk" {
   play(() => {
-    (ann, bo, id) = first_break()
+    (ann, bo, id) = break_with_a_bot()
     bo.send(Server.breaks.ready(id))
     move_clock(1m)
     simulate(only: [], () => {
@@ -166,7 +160,7 @@ test "presses that arrive at once deal one walk" {
 
 test "a press that only arrives in the next break changes nothing" {
   play(() => {
-    (ann, bo, id) = first_break()
+    (ann, bo, id) = break_with_a_bot()
     move_clock(1m)
     bo.send(Server.breaks.deal_now(id))
     second = shown(bo, id).next_id else never
@@ -183,8 +177,7 @@ test "a press that only arrives in the next break changes nothing" {
 test "the next walk is dealt whole or not at all, even if the server crashes or its disk fails" {
   set_time_limit(2m)
   play(() => {
-    game = match_of(3, ["ann", "bo"])
-    game.make(sample_walk())
+    game = finished(["ann", "bo"], 3)
     game.players[0].send(Server.breaks.ready(game.id))
     _ = simulate(() => game.players[1].post_call(Server.breaks.ready(game.id)))
     game.players[1].send(Server.breaks.ready(game.id))

@@ -6,7 +6,7 @@ import ../share/braid { over, sample_walk }
 import ../share/setup { Pace }
 import ./account { joined }
 import ./breaks
-import ./helpers { Game, deal_as, dealt, gathered, match_of, open_as, play_out, set_off, shown }
+import ./helpers { Game, deal_as, dealt, gathered, play_out, set_off, shown }
 import ./home
 import ./lobby
 import ./main { play }
@@ -17,14 +17,10 @@ with scenarios
 
 const refusal = "You can only call a walk off before its first crossing, if you're the only person on it, or once another person's time has been up for 24 hours."
 
-fn seat_of(game: Game, name: Str) -> Int { game.names.find(name) else never }
-
-fn client(game: Game, name: Str) -> TestClient { game.players[seat_of(game, name)] }
-
 // Makes one crossing, and then as many more as it takes for it to be that player's turn.
 fn play_until_turn_of(game: Game, name: Str) {
   game.make([over(0)])
-  while game.crossings().size % game.players.size != seat_of(game, name) { game.make([over(0)]) }
+  while game.names[game.crossings().size % game.names.size] != name { game.make([over(0)]) }
 }
 
 fn expect_refused(host: TestClient, id: Text) {
@@ -45,7 +41,7 @@ fn expect_called_off(host: TestClient, id: Text) {
 test "a walk can be called off after the deal, while no crossing has been made" {
   play(() => {
     game = set_off(["ann", "bo"])
-    expect_called_off(client(game, "ann"), game.id)
+    expect_called_off(game.player("ann"), game.id)
   })
 }
 
@@ -53,7 +49,7 @@ test "after a crossing, a walk with a friend is played out, and is in both recor
   play(() => {
     (game, made) = (set_off(["ann", "bo"]), each(1, 17))
     game.make(sample_walk()[..made])
-    expect_refused(client(game, "ann"), game.id)
+    expect_refused(game.player("ann"), game.id)
     game.make(sample_walk()[made..])
     for player in game.players {
       expect player.send(Server.home.past_walks()).map(walk => walk.id) == [game.id]
@@ -84,10 +80,10 @@ test "a late crossing or a squirrel ends the host's chance to call a walk off" {
     if each(true, false) {
       game.make([over(0)])
     } else {
-      client(game, "ann").send(Server.squirrel.call(game.id, game.crossings().size))
+      game.player("ann").send(Server.squirrel.call(game.id, game.crossings().size))
     }
 
-    expect_refused(client(game, "ann"), game.id)
+    expect_refused(game.player("ann"), game.id)
   })
 }
 
@@ -96,7 +92,7 @@ test "a host can't call a walk off by sitting on their own turn" {
     game = set_off(["ann", "bo"])
     play_until_turn_of(game, "ann")
     move_clock(168h)
-    expect_refused(client(game, "ann"), game.id)
+    expect_refused(game.player("ann"), game.id)
   })
 }
 
@@ -107,7 +103,7 @@ test "a turn's time, and the day after it, run while the server is down" {
     kill()
     wait(24h + 1m)
     start([])
-    expect_called_off(client(game, "ann"), game.id)
+    expect_called_off(game.player("ann"), game.id)
   })
 }
 
@@ -117,17 +113,7 @@ test "a host who is alone with computer players can call a walk off until it end
     id = gathered(ann, [])
     for _ in 0..2 { ann.send(Server.lobby.add_bot(id)) }
     deal_as(ann, id)
-    while shown(ann, id).crossings.size < made {
-      walk = shown(ann, id)
-      if walk.seats.any(seat => seat.is_next and seat.is_mine) {
-        ann.send(
-          Server.turns.cross(id, walk.crossings.size, 0, walk.crossings.last()?.way else :over)
-        )
-      } else {
-        wait(1s)
-      }
-    }
-
+    play_out([ann], id, until: made)
     expect shown(ann, id).crossings.size == made
     if made == 17 { return expect_called_off(ann, id) }
     expect ann.send(Server.lobby.call_off(id)) fails e
@@ -139,7 +125,7 @@ test "when an overdue player crosses just as the host calls off, one of them is 
   play(() => {
     game = set_off(["ann", "bo"])
     play_until_turn_of(game, "bo")
-    (ann, bo, made) = (client(game, "ann"), client(game, "bo"), game.crossings().size)
+    (ann, bo, made) = (game.player("ann"), game.player("bo"), game.crossings().size)
     move_clock(48h)
     simulate(only: [], () => {
       statuses = tasks.map_index(2, i => {
@@ -163,7 +149,7 @@ test "the host's page has the button until the first crossing, and again after a
     with test_tabs {
   play(() => {
     game = set_off(["ann", "bo"])
-    (host, guest) = (open_as(game, seat_of(game, "ann")), open_as(game, seat_of(game, "bo")))
+    (host, guest) = (game.open_as("ann"), game.open_as("bo"))
     expect host.is_visible("Call off") and not guest.is_visible("Call off")
     host.click("Call off")
     play_until_turn_of(game, "bo")
@@ -184,7 +170,7 @@ test "the host's page has the button until the first crossing, and again after a
 test "a host whose screen hasn't caught up with the first crossing is told why not" with test_tabs {
   play(() => {
     game = set_off(["ann", "bo"])
-    host = open_as(game, seat_of(game, "ann"))
+    host = game.open_as("ann")
     host.click("Call off")
     game.make([over(0)])
     host.click("Call it off")
@@ -195,8 +181,8 @@ test "a host whose screen hasn't caught up with the first crossing is told why n
 
 test "a match with a friend can't be called off in a break, nor until they're a day overdue" {
   play(() => {
-    first = match_of(3, ["ann", "bo"])
-    (ann, bo) = (client(first, "ann"), client(first, "bo"))
+    first = set_off(["ann", "bo"], 3)
+    (ann, bo) = (first.player("ann"), first.player("bo"))
     first.make(sample_walk())
     move_clock(168h)
     expect_refused(ann, first.id)
@@ -225,9 +211,9 @@ test "a match with a friend can't be called off in a break, nor until they're a 
 
 test "a match can be called off before its first crossing, which leaves nothing" {
   play(() => {
-    game = match_of(3, ["ann", "bo"])
-    expect_called_off(client(game, "ann"), game.id)
-    expect client(game, "bo").send(Server.home.open_walks()).is_empty()
+    game = set_off(["ann", "bo"], 3)
+    expect_called_off(game.player("ann"), game.id)
+    expect game.player("bo").send(Server.home.open_walks()).is_empty()
   })
 }
 
@@ -250,9 +236,9 @@ test "a host who is alone with computer players can call a match off until it en
 
     wait(1m)
     expect ann.send(Server.home.open_walks()).is_empty()
-    finished = ann.send(Server.home.past_walks()).map(walk => walk.id)
-    expect finished.size == if moment == "end" { 2 } else { 1 }
-    for id in finished {
+    record = ann.send(Server.home.past_walks()).map(walk => walk.id)
+    expect record.size == if moment == "end" { 2 } else { 1 }
+    for id in record {
       expect not shown(ann, id).may_call_off and not shown(ann, id).is_in_break
       expect ann.send(Server.breaks.ready(id)) fails e and e.kind is :invalid
       expect ann.send(Server.breaks.deal_now(id)) fails e and e.kind is :invalid

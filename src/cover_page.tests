@@ -5,7 +5,7 @@ import test_tabs { BrowserTab, css, open_tab }
 import server/scenarios { wait }
 import ../share/braid { sample_walk }
 import ./account { joined, sign_in_by_form }
-import ./helpers { dealt, gathered, match_of, open_for }
+import ./helpers { dealt, gathered, set_off }
 import ./main { play }
 
 with scenarios, test_tabs
@@ -19,15 +19,15 @@ fn is_showing(tab: BrowserTab) -> Bool { tab.is_visible("Cover") and secrets_on(
 
 test "pairs stay covered through a reload, Back and the next walk, until they're shown" {
   play(() => {
-    first = match_of(2, ["ann", "bo"])
-    ann = open_for(first, "ann")
+    first = set_off(["ann", "bo"], 2)
+    ann = first.open_as("ann")
     ann.click("Cover")
     ann.reload()
     expect is_covered(ann)
     ann.click("Six Tangled Leashes")
     ann.back()
     expect is_covered(ann)
-    bo = open_for(first, "bo")
+    bo = first.open_as("bo")
     expect is_showing(bo)
 
     first.make(sample_walk())
@@ -109,8 +109,8 @@ test "whatever happens in a browser, only its player's own press covers or shows
 
 test "covered pairs don't appear for a moment while a screen loads" {
   play(() => {
-    first = match_of(2, ["ann", "bo"])
-    tab = open_for(first, "ann")
+    first = set_off(["ann", "bo"], 2)
+    tab = first.open_as("ann")
     tab.click("Cover")
     always(
       () => tab.count(css(".goal, .score, .outlook")) == 0,
@@ -130,8 +130,8 @@ test "covered pairs don't appear for a moment while a screen loads" {
 
 test "pairs can be covered and shown in a browser that can't store anything" {
   play(() => {
-    first = match_of(2, ["ann", "bo"])
-    tab = open_for(first, "ann")
+    first = set_off(["ann", "bo"], 2)
+    tab = first.open_as("ann")
     tab.set_storage_full(true)
     tab.click("Cover")
     tab.hide()

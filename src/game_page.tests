@@ -2,7 +2,7 @@
 import test_tabs { BrowserTab, css }
 import server/scenarios { wait }
 import ../share/braid { over, sample_count, sample_walk, under }
-import ./helpers { open_as, set_off, shown }
+import ./helpers { set_off, shown }
 import ./main { play }
 import ./score_helpers { with_minus }
 
@@ -17,7 +17,7 @@ fn top_leash(tab: BrowserTab, row: Int) -> (Text?, Text?) {
 test "the drawing and the log follow the others' crossings" {
   play(() => {
     game = set_off(["ann", "bo", "cy"])
-    tab = open_as(game, 2)
+    tab = game.open_as(game.names[2])
     expect tab.is_visible("Not a tangle in sight, so far.")
     game.make([over(0), under(1)])
     wait(3s)
@@ -37,7 +37,7 @@ test "the drawing and the log follow the others' crossings" {
 test "a player picks a crossing, sees what it would do, and makes it" {
   play(() => {
     game = set_off(["ann", "bo"])
-    (first, second) = (open_as(game, 0), open_as(game, 1))
+    (first, second) = (game.open_as(game.names[0]), game.open_as(game.names[1]))
     expect first.title() == "Your turn · Round the pond" and second.title() == "Round the pond"
     expect second.is_visible("{game.names[0]} is choosing")
     expect second.count(css(".choices button:disabled")) == 10
@@ -61,7 +61,7 @@ test "a player picks a crossing, sees what it would do, and makes it" {
 test "a tab in the background says when it's that player's turn" {
   play(() => {
     game = set_off(["ann", "bo"])
-    tab = open_as(game, 1)
+    tab = game.open_as(game.names[1])
     tab.hide()
     game.make([over(0)])
     wait(15s)
@@ -72,7 +72,7 @@ test "a tab in the background says when it's that player's turn" {
 test "a crossing is made once, whatever the network does" {
   play(() => {
     game = set_off(["ann", "bo"])
-    tab = open_as(game, 0)
+    tab = game.open_as(game.names[0])
     tab.click("Echo over Fig")
     tab.set_network(each(:lost_request(1), :lost_reply(1), :repeat(5s)))
     tab.click("Cross them")
@@ -85,7 +85,7 @@ test "a crossing is made once, whatever the network does" {
 test "a player whose other device has taken the turn is told that the dogs have moved" {
   play(() => {
     game = set_off(["ann", "bo"])
-    tab = open_as(game, 0)
+    tab = game.open_as(game.names[0])
     tab.click("Echo over Fig")
     tab.set_network(:late_request(1s))
     tab.click("Cross them")
@@ -108,7 +108,7 @@ test "each player sees what their own pairs are worth, and can cover them up" {
         if pair.title() == "Biscuit & Fig" { 0 } else { sample_count(pair.first, pair.second) }
       }) else never
 
-      (gain, loss, tab) = (entwined.abs(), apart.abs(), open_as(game, seat))
+      (gain, loss, tab) = (entwined.abs(), apart.abs(), game.open_as(game.names[seat]))
       winding = ["“Under” winds tighter", "Either way starts it", "“Over” winds tighter"]
       unwinding = ["“Over” unwinds them", "Free of each other", "“Under” unwinds them"]
       expect tab.texts(css(".hint"))
@@ -129,7 +129,7 @@ test "the chart has every pair's count, and traces the pair that's pressed" {
   play(() => {
     game = set_off(["ann", "bo"])
     game.make(sample_walk()[..17])
-    tab = open_as(game, 0)
+    tab = game.open_as(game.names[0])
     expect tab.texts(css(".chart > *")).join(" ")
       == [
         "Biscuit +3",
@@ -149,7 +149,8 @@ test "the chart has every pair's count, and traces the pair that's pressed" {
 
 test "the other dogs fade for a crossing that's picked, or for a pair that's pressed after it" {
   play(() => {
-    (tab, faded) = (open_as(set_off(["ann", "bo"]), 0), css(".trotter .faded text"))
+    game = set_off(["ann", "bo"])
+    (tab, faded) = (game.open_as(game.names[0]), css(".trotter .faded text"))
     tab.click("Clover over Dot")
     expect tab.texts(faded) == ["Alfie", "Biscuit", "Echo", "Fig"]
     tab.click("Echo & Fig: 0")

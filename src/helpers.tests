@@ -3,12 +3,13 @@
 import calls { Seen }
 import test_tabs { BrowserTab }
 import server/scenarios { TestClient, wait }
-import ../share/braid { Crossing }
+import ../share/braid { Crossing, sample_walk }
 import ../share/setup { Length }
 import ./account { joined }
 import ./breaks
 import ./dealing
 import ./lobby
+import ./rematch
 import ./turns
 import ./walks { ShownWalk }
 
@@ -37,16 +38,19 @@ pub fn deal_as(host: TestClient, id: Text) {
   host.send(Server.dealing.deal(id, Seen.of(players)))
 }
 
-// Plays a walk to its end, with any computer players, and stops the moment that it's over.
-pub fn play_out(people: [TestClient], id: Text) {
-  while shown(people[0], id).stage == :walking {
-    walk = shown(people[0], id)
-    if people.first_where(it => has_turn(it, id)) is some(next) {
-      next.send(
-        Server.turns.cross(id, walk.crossings.size, 0, walk.crossings.last()?.way else :over)
-      )
+// Makes a crossing that's allowed whatever the last one was.
+pub fn cross_anyhow(player: TestClient, id: Text) {
+  made = shown(player, id).crossings
+  player.send(Server.turns.cross(id, made.size, 0, made.last()?.way else :over))
+}
+
+// Plays a walk that may have computer players, and stops the moment that it has `until` crossings.
+pub fn play_out(players: [TestClient], id: Text, until: Int = 18) {
+  while shown(players[0], id).crossings.size < until {
+    if players.first_where(it => has_turn(it, id)) is some(next) {
+      cross_anyhow(next, id)
     } else {
-      wait(2s)
+      wait(1s)
     }
   }
 }
@@ -55,20 +59,9 @@ fn has_turn(player: TestClient, id: Text) -> Bool {
   shown(player, id).seats.any(seat => seat.is_mine and seat.is_next)
 }
 
-// A walk that has been dealt. `players` and `names` are in the order of their turns.
+// A walk that has been dealt to people alone. `players` and `names` are in the order of their
+// turns.
 pub data Game { id: Text, players: List<TestClient>, names: List<Text> }
-
-// The first of `names` is the host.
-pub fn set_off(names: [Str]) -> Game {
-  clients = names.map(name => joined(name))
-  dealt(clients, gathered(clients[0], clients[1..]))
-}
-
-// The first walk of a match, which the first of `names` hosts.
-pub fn match_of(length: Length, names: [Str]) -> Game {
-  clients = names.map(name => joined(name))
-  dealt(clients, gathered(clients[0], clients[1..], length))
-}
 
 // Deals a walk that `clients` have joined in that order.
 pub fn dealt(clients: [TestClient], id: Text) -> Game {
@@ -76,6 +69,25 @@ pub fn dealt(clients: [TestClient], id: Text) -> Game {
   deal_as(clients[0], id)
   names = shown(clients[0], id).seats.map(seat => seat.name)
   Game { id, players: names.map(name => clients[arrivals.find(name) else never]), names }
+}
+
+// Signs these people up, and deals them a walk or a match's first. The first of them is the host.
+// If there's an `opener`, the host calls off and starts again until that player is drawn to go
+// first.
+pub fn set_off(names: [Str], length: Length = 1, opener: Str? = none) -> Game {
+  clients = names.map(name => joined(name))
+  loop {
+    game = dealt(clients, gathered(clients[0], clients[1..], length))
+    if opener is none or opener == game.names[0] { return game }
+    clients[0].send(Server.lobby.call_off(game.id))
+  }
+}
+
+// The same, after the sample walk has been played. A match is then in its first break.
+pub fn finished(names: [Str], length: Length = 1) -> Game {
+  game = set_off(names, length)
+  game.make(sample_walk())
+  game
 }
 
 pub fn Game.player(self, name: Str) -> TestClient { @players[@names.find(name) else never] }
@@ -105,10 +117,9 @@ pub fn Game.go_on(self) -> Game {
   @next()
 }
 
-pub fn open_as(game: Game, seat: Int) -> BrowserTab {
-  game.players[seat].open_tab("/walks/{game.id}")
+// Returns the id of the rematch that this takes them to.
+pub fn Game.walk_again(self, name: Str) -> Text {
+  @player(name).send(Server.rematch.walk_again(@id))
 }
 
-pub fn open_for(game: Game, name: Str) -> BrowserTab {
-  game.player(name).open_tab("/walks/{game.id}")
-}
+pub fn Game.open_as(self, name: Str) -> BrowserTab { @player(name).open_tab("/walks/{@id}") }

@@ -3,7 +3,7 @@ import server/scenarios { wait }
 import ../share/braid { over, sample_walk }
 import ./account { join_by_form, joined }
 import ./breaks
-import ./helpers { dealt, gathered, match_of, set_off, shown }
+import ./helpers { dealt, finished, gathered, set_off, shown }
 import ./lobby
 import ./main { play }
 import ./rematch
@@ -44,8 +44,7 @@ test "a walk that's waiting for a player comes first in their list" with scenari
 test "a finished walk moves to each player's record, with their own place and score"
     with scenarios, test_tabs {
   play(() => {
-    game = set_off(["ann", "bo", "cy", "di"])
-    game.make(sample_walk())
+    game = finished(["ann", "bo", "cy", "di"])
     scores = sample_scores(game)
     for seat, player in game.players {
       tab = player.open_tab("/")
@@ -184,7 +183,7 @@ test "no screen is sent a name that changes the direction of the text after it" 
 test "a match is listed once, and its break waits for a player until they're ready"
     with scenarios, test_tabs {
   play(() => {
-    game = match_of(3, ["ann", "bo"])
+    game = set_off(["ann", "bo"], 3)
     (bo, first) = (game.player("bo"), css(".open-walk:first-child :is(.walk-number, .badge)"))
     game.make(sample_walk())
     _ = gathered(bo, [])
@@ -203,7 +202,7 @@ test "a match is listed once, and its break waits for a player until they're rea
 test "a match is one of the thirty until its last walk ends, and is never stopped by that"
     with scenarios {
   play(() => {
-    (game, cy) = (match_of(2, ["ann", "bo"]), joined("cy"))
+    (game, cy) = (set_off(["ann", "bo"], 2), joined("cy"))
     (bo, too_many) = (game.player("bo"), "You're on 30 walks already.")
     for _ in 0..29 { _ = gathered(bo, []) }
     joining = Server.lobby.join(shown(cy, gathered(cy, [])).code)
@@ -222,7 +221,7 @@ test "a match is one of the thirty until its last walk ends, and is never stoppe
 test "each walk of a match is one of the 500, which never stops its next walk" with scenarios {
   set_time_limit(5m)
   play(() => {
-    var game = match_of(6, ["ann", "bo"])
+    var game = set_off(["ann", "bo"], 6)
     (ann, bo) = (game.player("ann"), game.player("bo"))
 
     // That's 83 whole matches, and two walks of another.
@@ -261,7 +260,7 @@ test "a record marks a match's walks, and counts the match for each who won it"
       ["3 1 0 5", "3 2 1 2", "3 1 0 2"]
     }
 
-    games = play_for(match_of(walks.size, ["ann", "bo", "cy"]), walks)
+    games = play_for(set_off(["ann", "bo", "cy"], walks.size), walks)
     for i, name in ["ann", "bo", "cy"] {
       tab = games[0].player(name).open_tab("/")
       expect tab.texts(css(".stats dt")) == ["Finished", "Won", "Matches won", "Best score"]
@@ -274,7 +273,7 @@ test "a record marks a match's walks, and counts the match for each who won it"
 
 test "nobody has won a match that's unfinished or was called off, or a single walk" with scenarios {
   play(() => {
-    first = play_for(match_of(2, ["ann", "bo"]), [[0, 2]])[0]
+    first = play_for(set_off(["ann", "bo"], 2), [[0, 2]])[0]
     (ann, bo) = (first.player("ann"), first.player("bo"))
     _ = play_for(dealt([ann, bo], gathered(ann, [bo])), [[0, 2]])
     expect bo.send(Server.home.past_walks()).map(walk => walk.won_match) == [false, false]
@@ -291,7 +290,7 @@ test "nobody has won a match that's unfinished or was called off, or a single wa
 test "a match counts by all its walks, for as long as the record has its last" with scenarios {
   set_time_limit(5m)
   play(() => {
-    last = play_for(match_of(2, ["ann", "bo"]), [[3, 0], [0, 1]])[1]
+    last = play_for(set_off(["ann", "bo"], 2), [[3, 0], [0, 1]])[1]
     (ann, bo) = (last.player("ann"), last.player("bo"))
     for later in 1..=100 {
       dealt([ann, bo], gathered(ann, [bo])).make(sample_walk())

@@ -2,7 +2,7 @@
 import server/scenarios { TestClient, move_clock }
 import ../share/braid { sample_walk }
 import ./breaks
-import ./helpers { Game, awaited, match_of, shown }
+import ./helpers { Game, awaited, set_off, shown }
 import ./home
 import ./lobby
 import ./main { play }
@@ -118,7 +118,7 @@ fn Model.expect_shown_to(self, player: TestClient) {
 test "a match goes as the model says, whatever is pressed" (steps: [Step; 40]) {
   set_time_limit(2m)
   play(() => {
-    first = match_of(3, ["ann", "bo", "cy"])
+    first = set_off(["ann", "bo", "cy"], 3)
     var model = Model { length: 3, games: [first] }
     for i, step in steps {
       // A session would end after a month.

@@ -3,7 +3,7 @@ import test_tabs { BrowserTab, css }
 import server/scenarios { move_clock, wait }
 import ../share/braid { over, sample_walk }
 import ./account { joined }
-import ./helpers { Game, deal_as, dealt, gathered, match_of, open_as, open_for, people, play_out }
+import ./helpers { deal_as, finished, gathered, play_out, set_off }
 import ./lobby
 import ./main { play }
 import ./score_helpers { play_for }
@@ -24,9 +24,9 @@ fn verdicts(tab: BrowserTab) -> List<Text> {
 
 test "each walk shows its number and the current scoreboard, and the last says who won the match" {
   play(() => {
-    games = play_for(match_of(3, ["ann", "bo", "cy"]), [[5, 1, -1], [-2, 1, 0]])
+    games = play_for(set_off(["ann", "bo", "cy"], 3), [[5, 1, -1], [-2, 1, 0]])
     third = games[1].go_on()
-    tab = open_for(third, "cy")
+    tab = third.open_as("cy")
     expect tab.is_visible("Walk 3 of 3") and tab.count(css(".match-verdict")) == 0
     expect tab.texts(css(".scoreboard th")) == ["Place", "Player", "Walk 1", "Walk 2", "Total"]
     expect rows(tab) == [
@@ -49,43 +49,43 @@ test "each walk shows its number and the current scoreboard, and the last says w
     }
 
     expect tab.texts(css("main h2"))[..2] == ["bo wins the match!", "This walk: bo wins!"]
-    expect open_for(third, "bo").is_visible("You win the match!")
+    expect third.open_as("bo").is_visible("You win the match!")
   })
 }
 
 test "in a break, each player's scoreboard marks their own row and no other" {
   play(() => {
-    second = play_for(match_of(3, ["ann", "bo", "cy"]), [[5, 1, -1], [-2, 1, 0]])[1]
+    second = play_for(set_off(["ann", "bo", "cy"], 3), [[5, 1, -1], [-2, 1, 0]])[1]
     names = css(".scoreboard td:nth-child(2)")
-    expect open_for(second, "cy").texts(names) == ["ann 1 won", "bo 1 won", "cy (you) 0 won"]
-    expect open_for(second, "bo").texts(names) == ["ann 1 won", "bo (you) 1 won", "cy 0 won"]
-    expect open_for(second, "ann").texts(names) == ["ann (you) 1 won", "bo 1 won", "cy 0 won"]
+    expect second.open_as("cy").texts(names) == ["ann 1 won", "bo 1 won", "cy (you) 0 won"]
+    expect second.open_as("bo").texts(names) == ["ann 1 won", "bo (you) 1 won", "cy 0 won"]
+    expect second.open_as("ann").texts(names) == ["ann (you) 1 won", "bo 1 won", "cy 0 won"]
   })
 }
 
 test "a walk's winner is announced as that of the walk, in its break and while the next is in play" {
   play(() => {
-    games = play_for(match_of(3, ["ann", "bo", "cy"]), [[5, 1, -1], [-2, 1, 0]])
-    tab = open_for(games[1], "cy")
+    games = play_for(set_off(["ann", "bo", "cy"], 3), [[5, 1, -1], [-2, 1, 0]])
+    tab = games[1].open_as("cy")
     expect tab.is_visible("Ready") and verdicts(tab) == ["This walk: bo wins!"]
     expect tab.attribute(css(".lesser-verdict"), "role") == "status"
     expect tab.count(css("main h2 svg")) == 0
     _ = games[1].go_on()
-    expect verdicts(open_for(games[0], "cy")) == ["This walk: ann wins!"]
+    expect verdicts(games[0].open_as("cy")) == ["This walk: ann wins!"]
   })
 }
 
 test "a single walk's winner has the trophy" {
   play(() => {
-    tab = open_for(play_for(match_of(1, ["ann", "bo"]), [[0, 1]])[0], "ann")
+    tab = play_for(set_off(["ann", "bo"]), [[0, 1]])[0].open_as("ann")
     expect verdicts(tab) == ["bo wins!"] and tab.count(css("main h2 svg")) == 1
   })
 }
 
 test "players who are level on totals and on walks won both win the match" {
   play(() => {
-    last = play_for(match_of(2, ["ann", "bo", "cy"]), [[2, 0, 1], [0, 2, 0]])[1]
-    tab = open_for(last, "cy")
+    last = play_for(set_off(["ann", "bo", "cy"], 2), [[2, 0, 1], [0, 2, 0]])[1]
+    tab = last.open_as("cy")
     winners = last.names.filter(name => name != "cy")
     expect tab.texts(css(".match-verdict")) == ["{winners.join(" and ")} win the match!"]
     expect tab.texts(css(".scoreboard .badge")) == ["1st", "1st", "3rd"]
@@ -95,32 +95,26 @@ test "players who are level on totals and on walks won both win the match" {
 
 test "three who share a match and its last walk are named in that walk's order of turns" {
   play(() => {
-    players = people(["Ann", "Bo", "Cy"])
-    var first = dealt(players, gathered(players[0], players[1..], 2))
-    while first.names[0] != "Ann" {
-      players[0].send(Server.lobby.call_off(first.id))
-      first = dealt(players, gathered(players[0], players[1..], 2))
-    }
-
+    first = set_off(["Ann", "Bo", "Cy"], 2, opener: "Ann")
     last = play_for(first, [[1, 1, 1], [0, 0, 0]])[1]
     expect last.names == ["Bo", "Cy", "Ann"]
-    expect verdicts(open_for(last, "Cy"))
+    expect verdicts(last.open_as("Cy"))
       == ["Bo, Cy and Ann win the match!", "This walk: Bo, Cy and Ann share the win!"]
   })
 }
 
 test "a match that's called off says so, and has no winner" {
   play(() => {
-    first = play_for(match_of(3, ["ann", "bo"]), [[0, 2]])[0]
+    first = play_for(set_off(["ann", "bo"], 3), [[0, 2]])[0]
     second = first.go_on()
     if second.names[0] != "bo" { second.make([over(0)]) }
     move_clock(48h)
-    host = open_for(second, "ann")
+    host = second.open_as("ann")
     host.click("Call off")
     expect host.is_visible("Call off this match?")
     host.click("Call it off")
 
-    tab = open_for(first, "bo")
+    tab = first.open_as("bo")
     expect tab.is_visible("This match was called off, with no winner.")
     expect tab.count(css(".match-verdict, .scoreboard .success")) == 0
     expect rows(tab) == ["1st | bo (you) 1 won | 2 | 2", "2nd | ann 0 won | 0 | 0"]
@@ -131,22 +125,16 @@ test "a match that's called off says so, and has no winner" {
 
 test "a single walk has no number and no scoreboard" {
   play(() => {
-    game = match_of(1, ["ann", "bo"])
+    game = set_off(["ann", "bo"])
     game.make(sample_walk()[..each(0, 18)])
-    expect open_as(game, 0).count(css(".scoreboard, .walk-number")) == 0
+    expect game.open_as(game.names[0]).count(css(".scoreboard, .walk-number")) == 0
   })
-}
-
-fn first_break(names: [Str]) -> Game {
-  game = match_of(3, names)
-  game.make(sample_walk())
-  game
 }
 
 test "everyone sees who isn't ready, and the last press takes them all to the next walk" {
   play(() => {
-    game = first_break(["ann", "bo", "cy"])
-    (tabs, names) = (List.filled_by(3, seat => open_as(game, seat)), game.names)
+    game = finished(["ann", "bo", "cy"], 3)
+    (tabs, names) = (game.names.map(name => game.open_as(name)), game.names)
     expect tabs[0].is_visible("Not ready yet: {names[0]} (you), {names[1]} and {names[2]}")
     expect tabs[0].count(css(".lesser-verdict")) == 1 and tabs[0].count(css(".revealed")) == 6
     tabs[1].click("Ready")
@@ -168,8 +156,8 @@ test "everyone sees who isn't ready, and the last press takes them all to the ne
 
 test "a break offers to deal once its time is up, which takes along someone who isn't ready" {
   play(() => {
-    game = first_break(["ann", "bo"])
-    (ann, bo) = (open_for(game, "ann"), open_for(game, "bo"))
+    game = finished(["ann", "bo"], 3)
+    (ann, bo) = (game.open_as("ann"), game.open_as("bo"))
     wait(50s)
     expect not bo.is_visible("Deal now")
     wait(15s)
@@ -182,7 +170,7 @@ test "a break offers to deal once its time is up, which takes along someone who 
 
 test "a break says what's next, and how long it is until anyone may deal" {
   play(() => {
-    tab = open_for(first_break(["ann", "bo"]), "ann")
+    tab = finished(["ann", "bo"], 3).open_as("ann")
     expect tab.is_visible("Next up: Walk 2 of 3")
     expect tab.is_visible("In under 1 minute, anyone may deal without waiting.")
     wait(35s)
@@ -207,8 +195,8 @@ test "someone who is alone with a computer player isn't told when anyone may dea
 
 test "someone who opens an earlier walk later stays on it, however they get there" {
   play(() => {
-    first = first_break(["ann", "bo"])
-    (tab, way) = (open_for(first, "ann"), each("link", "back", "back to the break", "reload"))
+    first = finished(["ann", "bo"], 3)
+    (tab, way) = (first.open_as("ann"), each("link", "back", "back to the break", "reload"))
     if way == "back to the break" { tab.click("Six Tangled Leashes") }
     second = first.go_on()
     wait(3s)
@@ -226,8 +214,8 @@ test "someone who opens an earlier walk later stays on it, however they get ther
 
 test "a hidden tab follows the match too, and says when it's its player's turn" {
   play(() => {
-    game = first_break(["ann", "bo"])
-    tab = open_as(game, 1)
+    game = finished(["ann", "bo"], 3)
+    tab = game.open_as(game.names[1])
     tab.hide()
     _ = game.go_on()
     wait(15s)

@@ -1,7 +1,7 @@
 import test_tabs { css }
 import server/scenarios { TestClient }
 import ../share/braid { sample_walk }
-import ./helpers { deal_as, dealt, gathered, open_as, people, shown }
+import ./helpers { deal_as, dealt, gathered, people, shown }
 import ./home
 import ./lobby
 import ./main { play }
@@ -108,8 +108,9 @@ test "the page tells four Sams apart, from the lobby to the offer of a rematch"
     expect tab.texts(css(".guests .avatar")) == ["S", "s3", "S2", "S4"]
 
     game = dealt(players, id)
-    expect open_as(game, 0).texts(css(".turn-order .avatar")).sorted() == ["S", "S2", "S4", "s3"]
-    expect open_as(game, 1).is_visible("{game.names[0]} is choosing")
+    expect game.open_as(game.names[0]).texts(css(".turn-order .avatar")).sorted()
+      == ["S", "S2", "S4", "s3"]
+    expect game.open_as(game.names[1]).is_visible("{game.names[0]} is choosing")
     game.make(sample_walk())
     rematch_id = players[3].send(Server.rematch.walk_again(id))
     tab.reload()

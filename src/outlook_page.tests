@@ -3,7 +3,7 @@ import test_tabs { BrowserTab, css }
 import server/scenarios { wait }
 import ../share/braid { over, sample_walk }
 import ./account { joined }
-import ./helpers { Game, gathered, match_of, open_for }
+import ./helpers { Game, gathered, set_off }
 import ./main { play, play_with_stacked_deck }
 import ./score_helpers { play_for }
 
@@ -18,31 +18,31 @@ fn expect_told(tab: BrowserTab, score: Str, total: Str, place: Str) {
 
 test "at the deal, each player is told their own total and place" {
   play(() => {
-    third = play_for(match_of(3, ["ann", "bo", "cy"]), [[5, 1, -1], [-2, 1, 0]])[1].go_on()
-    expect_told(open_for(third, "ann"), "0", "3", "1st")
-    expect_told(open_for(third, "bo"), "0", "2", "2nd")
-    expect_told(open_for(third, "cy"), "0", "−1", "3rd")
+    third = play_for(set_off(["ann", "bo", "cy"], 3), [[5, 1, -1], [-2, 1, 0]])[1].go_on()
+    expect_told(third.open_as("ann"), "0", "3", "1st")
+    expect_told(third.open_as("bo"), "0", "2", "2nd")
+    expect_told(third.open_as("cy"), "0", "−1", "3rd")
   })
 }
 
 test "at the first deal, everyone shares first place" {
   play(() => {
-    first = match_of(2, ["ann", "bo"])
-    for name in first.names { expect_told(open_for(first, name), "0", "0", "a shared 1st") }
+    first = set_off(["ann", "bo"], 2)
+    for name in first.names { expect_told(first.open_as(name), "0", "0", "a shared 1st") }
   })
 }
 
 test "between equal totals, whoever has won more walks is told that they're ahead" {
   play(() => {
-    fourth = play_for(match_of(4, ["ann", "bo"]), [[3, 1], [0, 1], [0, 1]])[2].go_on()
-    expect_told(open_for(fourth, "bo"), "0", "3", "1st")
-    expect_told(open_for(fourth, "ann"), "0", "3", "2nd")
+    fourth = play_for(set_off(["ann", "bo"], 4), [[3, 1], [0, 1], [0, 1]])[2].go_on()
+    expect_told(fourth.open_as("bo"), "0", "3", "1st")
+    expect_told(fourth.open_as("ann"), "0", "3", "2nd")
   })
 }
 
 // The second walk of a match in which Ann and Bo had these scores. It's Ann's turn.
 fn second_walk(scores: List<Int>) -> Game {
-  play_for(match_of(3, ["ann", "bo"]), [scores])[0].go_on()
+  play_for(set_off(["ann", "bo"], 3), [scores])[0].go_on()
 }
 
 fn scoreboard_totals(tab: BrowserTab) -> List<Text> { tab.texts(css(".scoreboard td:last-child")) }
@@ -50,7 +50,7 @@ fn scoreboard_totals(tab: BrowserTab) -> List<Text> { tab.texts(css(".scoreboard
 test "the line follows each crossing that's made, and not one that's picked" {
   play_with_stacked_deck(() => {
     game = second_walk([6, -3])
-    tab = open_for(game, "ann")
+    tab = game.open_as("ann")
     expect tab.texts(css(".goal p")) == ["Alfie & Biscuit", "Clover & Dot"]
     tab.click("Alfie over Biscuit")
     expect_told(tab, "0", "6", "1st")
@@ -78,7 +78,7 @@ test "the line follows each crossing that's made, and not one that's picked" {
 test "a player's place moves with their own score, and gives away nobody else's" {
   play_with_stacked_deck(() => {
     game = second_walk([0, 1])
-    (ann, bo) = (open_for(game, "ann"), open_for(game, "bo"))
+    (ann, bo) = (game.open_as("ann"), game.open_as("bo"))
 
     // Ann first draws level, when Bo is still ahead on walks won, and then passes him.
     for (score, place) in [("1", "2nd"), ("2", "1st")] {
@@ -102,9 +102,9 @@ test "there's no line in a lobby, in a break, on an earlier walk or after the ma
     lobby = cy.open_tab("/walks/{gathered(cy, [], 2)}")
     expect lobby.is_visible("A match of 2 walks") and lobby.count(css(".outlook")) == 0
 
-    first = match_of(2, ["ann", "bo"])
+    first = set_off(["ann", "bo"], 2)
     first.make(sample_walk()[..17])
-    tab = open_for(first, "ann")
+    tab = first.open_as("ann")
     expect tab.count(css(".outlook")) == 1
     first.make(sample_walk()[17..])
     wait(3s)
@@ -124,7 +124,7 @@ test "there's no line in a lobby, in a break, on an earlier walk or after the ma
 
 test "a single walk has a score, but no line" {
   play(() => {
-    tab = open_for(match_of(1, ["ann", "bo"]), "ann")
+    tab = set_off(["ann", "bo"]).open_as("ann")
     expect tab.count(css(".score")) == 1 and tab.count(css(".outlook")) == 0
   })
 }

@@ -3,7 +3,7 @@ import test_tabs { BrowserTab, css }
 import server/scenarios { move_clock }
 import ../share/braid { sample_walk }
 import ./account { joined }
-import ./helpers { dealt, gathered, open_as, set_off, shown }
+import ./helpers { dealt, gathered, set_off, shown }
 import ./lobby
 import ./main { play }
 import ./rematch
@@ -16,7 +16,7 @@ test "a phone shows whose turn a squirrel took" {
     game = set_off(["annabel", "bernard"])
     move_clock(1m)
     game.players[1].send(Server.squirrel.call(game.id, 0))
-    tab = open_as(game, 0)
+    tab = game.open_as(game.names[0])
     tab.resize(360, 740)
     expect not tab.overflows_horizontally(css(".maker"))
   })

@@ -6,53 +6,43 @@ import ../share/braid { sample_walk }
 import ./account { joined }
 import ./codes { years_to_guess }
 import ./dealing
-import ./helpers { Game, deal_as, dealt, gathered, match_of, open_as, set_off, shown }
+import ./helpers { Game, deal_as, dealt, finished, gathered, set_off, shown }
 import ./home
 import ./main { play }
 import ./walks
 
 with scenarios
 
-fn finished() -> Game {
-  game = set_off(["ann", "bo", "cy"])
-  game.make(sample_walk())
-  game
-}
-
-fn again(game: Game, seat: Int) -> Text {
-  game.players[seat].send(Server.rematch.walk_again(game.id))
-}
-
 test "one player goes round again, and another follows" with test_tabs {
   play(() => {
-    game = finished()
-    (first, second) = (open_as(game, 0), open_as(game, 1))
+    game = finished(["ann", "bo", "cy"])
+    (first, second) = (game.open_as("bo"), game.open_as("cy"))
     first.click("Walk again")
     wait(3s)
-    second.click("Join {game.names[0]}'s next walk")
+    second.click("Join bo's next walk")
     expect second.address() == first.address() and second.is_visible("Brisk: a minute a turn")
-    expect second.texts(css(".guest")) == [game.names[0], "{game.names[1]} (you)"]
+    expect second.texts(css(".guest")) == ["bo", "cy (you)"]
   })
 }
 
 test "players who all ask at once end up on the same walk" {
   play(() => {
-    game = finished()
+    game = finished(["ann", "bo", "cy"])
     simulate(only: [], () => {
-      ids = tasks.map_index(3, seat => again(game, seat))
-      expect Set.of(ids).size == 1 and shown(game.players[0], ids[0]).seats.size == 3
+      ids = tasks.map_index(3, seat => game.walk_again(game.names[seat]))
+      expect Set.of(ids).size == 1 and shown(game.player("bo"), ids[0]).seats.size == 3
     })
   })
 }
 
 test "a removed player who asks several times at once gets one walk" {
   play(() => {
-    game = finished()
-    (host, id, _) = (game.players[0], again(game, 0), again(game, 1))
+    game = finished(["ann", "bo", "cy"])
+    (host, id, _) = (game.player("bo"), game.walk_again("bo"), game.walk_again("cy"))
     host.send(Server.lobby.remove(id, shown(host, id).seats[1].player))
     simulate(only: [], () => {
-      ids = tasks.map_index(3, _ => again(game, 1))
-      expect game.players[1].send(Server.home.open_walks()).map(walk => walk.id) == [ids[0]]
+      ids = tasks.map_index(3, _ => game.walk_again("cy"))
+      expect game.player("cy").send(Server.home.open_walks()).map(walk => walk.id) == [ids[0]]
       expect Set.of(ids).size == 1
     })
   })
@@ -60,35 +50,35 @@ test "a removed player who asks several times at once gets one walk" {
 
 test "a player is still taken to their rematch once it has ended, and after a restart" {
   play(() => {
-    game = finished()
-    (id, _) = (again(game, 0), again(game, 1))
-    dealt(game.players[..2], id).make(sample_walk())
-    expect again(game, 2) != id
+    game = finished(["ann", "bo", "cy"])
+    (id, _) = (game.walk_again("bo"), game.walk_again("cy"))
+    dealt([game.player("bo"), game.player("cy")], id).make(sample_walk())
+    expect game.walk_again("ann") != id
     kill()
     start([])
-    expect again(game, 0) == id and again(game, 1) == id
+    expect game.walk_again("bo") == id and game.walk_again("cy") == id
   })
 }
 
 test "whoever was removed from the rematch, or missed it, starts another" {
   play(() => {
-    game = finished()
-    (id, _) = (again(game, 0), again(game, 1))
+    game = finished(["ann", "bo", "cy"])
+    (id, _) = (game.walk_again("bo"), game.walk_again("cy"))
     if each(true, false) {
-      deal_as(game.players[0], id)
+      deal_as(game.player("bo"), id)
     } else {
-      _ = again(game, 2)
-      game.players[0].send(Server.lobby.remove(id, shown(game.players[0], id).seats[2].player))
+      _ = game.walk_again("ann")
+      game.player("bo").send(Server.lobby.remove(id, shown(game.player("bo"), id).seats[2].player))
     }
 
-    expect again(game, 2) != id
+    expect game.walk_again("ann") != id
   })
 }
 
 test "only its players go round again, and only after the end" {
   play(() => {
     game = set_off(["ann", "bo"])
-    expect again(game, 0) fails e and e.message == "Finish this walk first."
+    expect game.walk_again("bo") fails e and e.message == "Finish this walk first."
     game.make(sample_walk())
     expect joined("mal").send(Server.rematch.walk_again(game.id)) fails e and e.kind is :not_found
   })
@@ -96,10 +86,10 @@ test "only its players go round again, and only after the end" {
 
 test "a finished walk doesn't count toward the thirty, but going round again does" {
   play(() => {
-    game = finished()
-    for _ in 0..30 { _ = gathered(game.players[0], []) }
-    if each(false, true) { _ = again(game, 1) }
-    expect again(game, 0) fails e and e.message.contains("You're on 30 walks already.")
+    game = finished(["ann", "bo", "cy"])
+    for _ in 0..30 { _ = gathered(game.player("bo"), []) }
+    if each(false, true) { _ = game.walk_again("cy") }
+    expect game.walk_again("bo") fails e and e.message.contains("You're on 30 walks already.")
   })
 }
 
@@ -146,62 +136,56 @@ test "the rematch has the same name and pace, and is offered until it's full" {
 
 test "removing someone from the rematch doesn't take the offer from the others" {
   play(() => {
-    game = finished()
-    (host, id, _) = (game.players[0], again(game, 0), again(game, 1))
+    game = finished(["ann", "bo", "cy"])
+    (host, id, _) = (game.player("bo"), game.walk_again("bo"), game.walk_again("cy"))
     host.send(Server.lobby.add_bot(id))
     for seat in shown(host, id).seats[1..] {
       host.send(Server.lobby.remove(id, seat.player))
-      expect shown(game.players[1], game.id).rematch_host is none
-      expect shown(game.players[2], game.id).rematch_host == game.names[0]
+      expect shown(game.player("cy"), game.id).rematch_host is none
+      expect shown(game.player("ann"), game.id).rematch_host == "bo"
     }
 
-    expect again(game, 2) == id
+    expect game.walk_again("ann") == id
 
     // The removal was only from that walk.
     host.send(Server.lobby.call_off(id))
-    expect again(game, 2) == again(game, 1)
+    expect game.walk_again("ann") == game.walk_again("cy")
   })
 }
 
 test "someone who was removed from the rematch can't take its place in the offer" {
   play(() => {
-    game = finished()
-    (host, id, _) = (game.players[0], again(game, 0), again(game, 1))
+    game = finished(["ann", "bo", "cy"])
+    (host, id, _) = (game.player("bo"), game.walk_again("bo"), game.walk_again("cy"))
     host.send(Server.lobby.remove(id, shown(host, id).seats[1].player))
-    own = again(game, 1)
-    if each(false, true) { game.players[1].send(Server.lobby.call_off(own)) }
-    expect shown(game.players[2], game.id).rematch_host == game.names[0]
-    expect again(game, 2) == id
+    own = game.walk_again("cy")
+    if each(false, true) { game.player("cy").send(Server.lobby.call_off(own)) }
+    expect shown(game.player("ann"), game.id).rematch_host == "bo"
+    expect game.walk_again("ann") == id
   })
 }
 
 test "going round again takes each player to the rematch that they're already on" {
   play(() => {
-    game = finished()
-    (ann, bo, cy) = (0, 1, 2)
-    (anns, _) = (again(game, ann), again(game, bo))
-    game.players[ann].send(
-      Server.lobby.remove(anns, shown(game.players[ann], anns).seats[1].player)
-    )
-    bos = again(game, bo)
-    expect bos != anns and again(game, bo) == bos
-    expect again(game, cy) == anns and again(game, ann) == anns
+    game = finished(["ann", "bo", "cy"])
+    (ann, bo) = (game.player("ann"), game.player("bo"))
+    (anns, _) = (game.walk_again("ann"), game.walk_again("bo"))
+    remove_last(ann, anns, 1)
+    bos = game.walk_again("bo")
+    expect bos != anns and game.walk_again("bo") == bos
+    expect game.walk_again("cy") == anns and game.walk_again("ann") == anns
 
-    deal_as(game.players[ann], anns)
-    expect again(game, bo) == bos
-    expect again(game, ann) == anns and again(game, cy) == anns
-    expect shown(game.players[bo], bos).seats.size == 1
+    deal_as(ann, anns)
+    expect game.walk_again("bo") == bos
+    expect game.walk_again("ann") == anns and game.walk_again("cy") == anns
+    expect shown(bo, bos).seats.size == 1
 
-    game.players[bo].send(Server.lobby.call_off(bos))
-    newest = again(game, bo)
+    bo.send(Server.lobby.call_off(bos))
+    newest = game.walk_again("bo")
     expect newest != bos and newest != anns
-    expect again(game, ann) == anns and again(game, cy) == anns
-    expect shown(game.players[bo], newest).seats.size == 1
+    expect game.walk_again("ann") == anns and game.walk_again("cy") == anns
+    expect shown(bo, newest).seats.size == 1
   })
-}
-
-fn again_as(game: Game, name: Str) -> Text {
-  game.player(name).send(Server.rematch.walk_again(game.id))
 }
 
 // Whose rematch Ann, Bo and Cy are each offered, or "" if it's none.
@@ -221,11 +205,11 @@ fn remove_last(host: TestClient, id: Text, count: Int) {
 
 test "a rematch that was full is offered again once it has room" with test_tabs {
   play(() => {
-    game = finished()
-    (ann, anns) = (game.player("ann"), again_as(game, "ann"))
+    game = finished(["ann", "bo", "cy"])
+    (ann, anns) = (game.player("ann"), game.walk_again("ann"))
     fill(ann, anns)
-    game.player("bo").send(Server.lobby.call_off(again_as(game, "bo")))
-    tabs = ["bo", "cy"].map(name => game.player(name).open_tab("/walks/{game.id}"))
+    game.player("bo").send(Server.lobby.call_off(game.walk_again("bo")))
+    tabs = ["bo", "cy"].map(name => game.open_as(name))
     expect tabs.all(tab => tab.is_visible("Walk again"))
     remove_last(ann, anns, 2)
     wait(3s)
@@ -238,13 +222,13 @@ test "a rematch that was full is offered again once it has room" with test_tabs 
 
 test "the earliest rematch with room is offered to whoever isn't on one" {
   play(() => {
-    game = finished()
-    (ann, anns) = (game.player("ann"), again_as(game, "ann"))
+    game = finished(["ann", "bo", "cy"])
+    (ann, anns) = (game.player("ann"), game.walk_again("ann"))
     fill(ann, anns)
-    bos = again_as(game, "bo")
+    bos = game.walk_again("bo")
     expect offers(game) == ["ann", "bo", "bo"]
     remove_last(ann, anns, 2)
-    expect offers(game) == ["ann", "bo", "ann"] and again_as(game, "bo") == bos
+    expect offers(game) == ["ann", "bo", "ann"] and game.walk_again("bo") == bos
     ann.send(Server.lobby.call_off(anns))
     expect offers(game) == ["bo", "bo", "bo"]
   })
@@ -252,16 +236,16 @@ test "the earliest rematch with room is offered to whoever isn't on one" {
 
 test "a removal from a rematch outlasts its being full, and a restart" {
   play(() => {
-    game = finished()
-    (ann, anns, _) = (game.player("ann"), again_as(game, "ann"), again_as(game, "cy"))
+    game = finished(["ann", "bo", "cy"])
+    (ann, anns, _) = (game.player("ann"), game.walk_again("ann"), game.walk_again("cy"))
     remove_last(ann, anns, 1)
     fill(ann, anns)
-    game.player("bo").send(Server.lobby.call_off(again_as(game, "bo")))
+    game.player("bo").send(Server.lobby.call_off(game.walk_again("bo")))
     remove_last(ann, anns, 2)
     kill()
     start([])
     expect offers(game) == ["ann", "ann", ""]
-    cys = shown(game.player("cy"), again_as(game, "cy"))
+    cys = shown(game.player("cy"), game.walk_again("cy"))
     expect cys.is_hosting and cys.seats.size == 1
     expect offers(game) == ["ann", "ann", "cy"]
   })
@@ -269,10 +253,10 @@ test "a removal from a rematch outlasts its being full, and a restart" {
 
 test "every way that a walk gets a code gives one that can't be guessed" {
   play(() => {
-    (game, way) = (finished(), each("start", "walk again", "removal"))
-    (host, guest) = (game.players[0], game.players[1])
+    (game, way) = (finished(["ann", "bo", "cy"]), each("start", "walk again", "removal"))
+    (host, guest) = (game.player("bo"), game.player("cy"))
     drawn = List.filled_by(120, _ => {
-      id = if way == "start" { gathered(host, []) } else { again(game, 0) }
+      id = if way == "start" { gathered(host, []) } else { game.walk_again("bo") }
       if way == "removal" {
         _ = guest.send(Server.lobby.join(shown(host, id).code))
         host.send(Server.lobby.remove(id, shown(host, id).seats[1].player))
@@ -333,7 +317,7 @@ fn expect_offers(game: Game, rematches: [ModelRematch]) {
 
 // Returns the position in `rematches` of the walk that they're taken to.
 fn go_again(edit rematches: List<ModelRematch>, game: Game, seat: Int) -> Int {
-  (allowed, id) = (destinations(rematches, seat), again(game, seat))
+  (allowed, id) = (destinations(rematches, seat), game.walk_again(game.names[seat]))
   if allowed.is_empty() {
     expect rematches.all(rematch => rematch.id != id)
     rematches.push(ModelRematch { id, host: seat, people: [seat] })
@@ -396,8 +380,7 @@ test "whoever has no rematch is offered the earliest with room that they weren't
 ) {
   set_time_limit(2m)
   play(() => {
-    game = set_off(["ann", "bo", "cy", "di", "ed"])
-    game.make(sample_walk())
+    game = finished(["ann", "bo", "cy", "di", "ed"])
     var rematches = List<ModelRematch>()
     for (seat, step) in steps {
       take_step(edit rematches, game, seat, step)
@@ -437,12 +420,12 @@ test "whoever is on a rematch is offered it, and is never put in another" (
   steps: [(SeatNumber, Deed); 20],
 ) {
   play(() => {
-    game = finished()
+    game = finished(["ann", "bo", "cy"])
     var started = List<Text>()
     for (seat, deed) in steps {
       player = game.players[seat]
       (own, offer) = (walks_of(player, started), shown(player, game.id).rematch_host)
-      id = again(game, seat)
+      id = game.walk_again(game.names[seat])
       if not started.has(id) { started.push(id) }
       if not own.is_empty() {
         expect own.has(id)
@@ -456,18 +439,19 @@ test "whoever is on a rematch is offered it, and is never put in another" (
 }
 
 fn expect_no_going_again(game: Game) {
-  expect not shown(game.players[0], game.id).may_walk_again
-  expect again(game, 0) fails e and e.message.contains("once the match is over, from its last walk")
+  expect not shown(game.player("ann"), game.id).may_walk_again
+  expect game.walk_again("ann") fails e
+    and e.message.contains("once the match is over, from its last walk")
 }
 
 test "a match goes round again from its last walk, and takes its players to their latest one"
     with test_tabs {
   play(() => {
-    first = match_of(2, ["ann", "bo"])
+    first = set_off(["ann", "bo"], 2)
     (ann, bo) = (first.player("ann"), first.player("bo"))
     first.make(sample_walk())
     expect_no_going_again(first)
-    expect not open_as(first, 0).is_visible("Walk again")
+    expect not first.open_as(first.names[0]).is_visible("Walk again")
     second = first.go_on()
     second.make(sample_walk())
     expect_no_going_again(first)
@@ -476,13 +460,13 @@ test "a match goes round again from its last walk, and takes its players to thei
     bos.click("Walk again")
     expect bos.is_visible("A match of 2 walks") and bos.is_visible("Deal and set off")
     ann.open_tab("/walks/{second.id}").click("Join bo's next walk")
-    again_first = dealt([bo, ann], again(second, 0))
+    again_first = dealt([bo, ann], second.walk_again("ann"))
     expect bos.address() == "/walks/{again_first.id}" and shown(bo, again_first.id).number == 1
     again_first.make(sample_walk())
     again_second = again_first.go_on()
     for seat, player in second.players {
       expect shown(player, second.id).rematch_host == "bo"
-      expect again(second, seat) == again_second.id
+      expect second.walk_again(second.names[seat]) == again_second.id
       expect player.send(Server.home.open_walks()).map(walk => walk.id) == [again_second.id]
     }
   })
@@ -490,8 +474,7 @@ test "a match goes round again from its last walk, and takes its players to thei
 
 test "a match that was called off goes round again from its last finished walk" {
   play(() => {
-    first = match_of(4, ["ann", "bo"])
-    first.make(sample_walk())
+    first = finished(["ann", "bo"], 4)
     second = first.go_on()
     second.make(sample_walk())
     third = second.go_on()
@@ -500,7 +483,7 @@ test "a match that was called off goes round again from its last finished walk" 
     third.player("ann").send(Server.lobby.call_off(third.id))
     expect_no_going_again(first)
     expect shown(second.players[0], second.id).may_walk_again
-    rematch = shown(second.players[0], again(second, 0))
+    rematch = shown(second.player("bo"), second.walk_again("bo"))
     expect (rematch.number, rematch.length, rematch.stage) == (1, 4, :gathering)
   })
 }

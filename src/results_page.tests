@@ -2,7 +2,7 @@
 import test_tabs { BrowserTab, css }
 import server/scenarios { wait }
 import ../share/braid { sample_walk }
-import ./helpers { match_of, open_as, open_for, set_off, shown }
+import ./helpers { finished, set_off, shown }
 import ./main { play }
 import ./score_helpers { play_for, sample_scores, sample_twists, with_minus }
 
@@ -12,7 +12,7 @@ test "the last crossing shows everyone's pairs and scores, best first" {
   play(() => {
     game = set_off(["ann", "bo", "cy", "di", "ed", "flo"][..each(2..=6)])
     game.make(sample_walk()[..17])
-    tab = open_as(game, 0)
+    tab = game.open_as(game.names[0])
     expect tab.count(css(".revealed")) == 0
     game.make(sample_walk()[17..])
     wait(3s)
@@ -32,7 +32,7 @@ test "the last crossing shows everyone's pairs and scores, best first" {
         ]
     }
 
-    loser = open_as(game, scores.find(best_first[seats.size - 1]) else never)
+    loser = game.open_as(game.names[scores.find(best_first[seats.size - 1]) else never])
     for seat, name in game.names {
       expect loser.has_text(css(".verdict"), name) == (scores[seat] == best_first[0])
     }
@@ -44,7 +44,7 @@ test "the last crossing shows everyone's pairs and scores, best first" {
 test "the verdict names every winner" {
   play(() => {
     scores: List<Int> = each([0, 0, 1], [1, 0, 0], [1, 1, 0], [1, 1, 1])
-    game = play_for(match_of(1, ["ann", "bo", "cy"]), [scores])[0]
+    game = play_for(set_off(["ann", "bo", "cy"]), [scores])[0]
     winners = game.names.filter(name => scores[["ann", "bo", "cy"].find(name) else never] == 1)
     expected = match winners {
       ["cy"] => "You win!"
@@ -53,15 +53,14 @@ test "the verdict names every winner" {
       else => "{winners[0]}, {winners[1]} and {winners[2]} share the win!"
     }
 
-    expect open_for(game, "cy").texts(css(".verdict")) == [expected]
+    expect game.open_as("cy").texts(css(".verdict")) == [expected]
   })
 }
 
 test "a finished walk can be wound back and replayed, which leaves its result alone" {
   play(() => {
-    game = set_off(["ann", "bo"])
-    game.make(sample_walk())
-    tab = open_as(game, 0)
+    game = finished(["ann", "bo"])
+    tab = game.open_as(game.names[0])
     result = tab.texts(css(".standings"))
     tab.type("Crossings shown", "2")
     expect tab.count(css(".braid-row")) == 2 and tab.is_visible("Alfie & Biscuit: +2")
@@ -80,9 +79,8 @@ fn expect_replayed_to(tab: BrowserTab, made: Int) {
 
 test "a replay stays where it's stopped, by its button or by the slider" {
   play(() => {
-    game = set_off(["ann", "bo"])
-    game.make(sample_walk())
-    tab = open_as(game, 0)
+    game = finished(["ann", "bo"])
+    tab = game.open_as(game.names[0])
     tab.click("Replay")
     wait(3s)
     tab.click("Stop")

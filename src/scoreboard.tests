@@ -1,7 +1,7 @@
 import server/scenarios { move_clock }
 import ../share/braid { sample_walk }
 import ./account { joined }
-import ./helpers { Game, dealt, gathered, match_of, set_off, shown }
+import ./helpers { Game, dealt, gathered, set_off, shown }
 import ./lobby
 import ./main { play }
 import ./rematch
@@ -19,7 +19,7 @@ fn progress_of(game: Game) -> Progress? { shown(game.players[0], game.id).scoreb
 
 test "every walk of a match has the current totals, to which a walk in play adds nothing" {
   play(() => {
-    first = match_of(3, ["ann", "bo", "cy"])
+    first = set_off(["ann", "bo", "cy"], 3)
     expect board(first) == List.filled(3, Tally { scores: [], total: 0, wins: 0, place: 1 })
     second = play_for(first, [[5, 1, -1], [-2, 1, 0]])[1]
     third = second.go_on()
@@ -43,7 +43,7 @@ test "every walk of a match has the current totals, to which a walk in play adds
 
 test "a match that was called off keeps its finished walks' scores" {
   play(() => {
-    first = play_for(match_of(3, ["ann", "bo"]), [[-1, 2]])[0]
+    first = play_for(set_off(["ann", "bo"], 3), [[-1, 2]])[0]
     expect progress_of(first) == :under_way
     second = first.go_on()
     second.make(sample_walk()[..if second.names[0] == "bo" { 16 } else { 17 }])
@@ -56,7 +56,7 @@ test "a match that was called off keeps its finished walks' scores" {
 
 test "the same friends' rematch starts from zero, and leaves the last one's totals alone" {
   play(() => {
-    last = play_for(match_of(2, ["ann", "bo"]), [[2, 0], [1, 0]])[1]
+    last = play_for(set_off(["ann", "bo"], 2), [[2, 0], [1, 0]])[1]
     ids = last.players.map(player => player.send(Server.rematch.walk_again(last.id)))
     rematch = play_for(dealt(last.players, ids[0]), [[0, 1]])[0]
     expect board(last).map(it => it.total) == [3, 0]

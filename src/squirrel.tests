@@ -3,7 +3,7 @@ import test_tabs { css }
 import server/scenarios { move_clock, wait }
 import ../share/braid { Crossing, over }
 import ./account { joined }
-import ./helpers { deal_as, dealt, gathered, open_as, set_off, shown }
+import ./helpers { deal_as, dealt, gathered, set_off, shown }
 import ./lobby
 import ./main { play }
 import ./turns
@@ -86,7 +86,7 @@ test "when two players call a squirrel just as the third crosses, one crossing i
 test "the page offers a squirrel when the time is up, and the log says so" with test_tabs {
   play(() => {
     game = set_off(["ann", "bo"])
-    (slow, waiting) = (open_as(game, 0), open_as(game, 1))
+    (slow, waiting) = (game.open_as(game.names[0]), game.open_as(game.names[1]))
     expect not waiting.is_visible("Squirrel!")
     wait(25s)
     expect slow.is_visible("This turn has under 40 seconds left.")
