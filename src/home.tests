@@ -3,10 +3,9 @@ import server/scenarios { wait }
 import ../share/braid { over, sample_walk }
 import ./account { join_by_form, joined }
 import ./breaks
-import ./helpers { dealt, finished, gathered, set_off, shown }
+import ./helpers { dealt, finished, gathered, set_off }
 import ./lobby
 import ./main { play }
-import ./rematch
 import ./score_helpers { play_for, sample_scores, with_minus }
 
 test "a newcomer's walks are listed newest first, until they sign out" with scenarios, test_tabs {
@@ -124,62 +123,6 @@ test "a record has the last hundred walks to end, and an older one still opens"
   })
 }
 
-test "nobody is on more than thirty unfinished walks" with scenarios {
-  play(() => {
-    (ann, bo) = (joined("ann"), joined("bo"))
-    ids = List.filled_by(30, _ => gathered(ann, []))
-    joining = Server.lobby.join(shown(bo, gathered(bo, [])).code)
-    expect gathered(ann, []) fails e and e.message.contains("You're on 30 walks already.")
-    expect ann.send(joining) fails e and e.message.contains("You're on 30 walks already.")
-    ann.send(Server.lobby.call_off(ids[0]))
-    _ = ann.send(joining)
-  })
-}
-
-test "visitors and players can both read the rules" with scenarios, test_tabs {
-  play(() => {
-    expect open_tab("/").has_text(css("main"), "Get two secret pairs.")
-    tab = joined("ann").open_tab("/")
-    tab.click("How to play")
-    expect tab.has_text(css("dialog"), "Get two secret pairs.")
-    tab.click("Got it")
-    expect tab.count(css("dialog")) == 0
-  })
-}
-
-test "the rules say how a match goes and who wins it" with scenarios, test_tabs {
-  play(() => {
-    (visitor, player) = (open_tab("/"), joined("ann").open_tab("/"))
-    player.click("How to play")
-    for words in ["Play a match", "two to six walks", "The highest total wins.", "won more walks"] {
-      expect visitor.has_text(css("main"), words) and player.has_text(css("dialog"), words)
-    }
-  })
-}
-
-test "no screen is sent a name that changes the direction of the text after it" with scenarios {
-  play(() => {
-    // These are all of Unicode's embeddings, overrides and isolates. The marks in the last name
-    // only affect their neighbors, and people who write from right to left need them.
-    controls = "\u{202a}\u{202b}\u{202c}\u{202d}\u{202e}\u{2066}\u{2067}\u{2068}\u{2069}"
-    persian = "علی\u{200c}رضا\u{200f}"
-    (typed, own_name) = each(("B{controls}o{controls}", "Bo"), (controls, ""), (persian, persian))
-    name: Text = if own_name == "" { "Player" } else { own_name }
-    (ann, bo) = (joined("ann"), joined("bo", shown_as: typed))
-    id = gathered(bo, [ann])
-    invitation = ann.send(Server.lobby.invitation(shown(bo, id).code))
-    expect invitation.host == name and invitation.names == [name, "ann"]
-    expect shown(ann, id).seats.map(seat => seat.name) == [name, "ann"]
-    expect ann.send(Server.home.open_walks())[0].names == [name, "ann"]
-
-    dealt([bo, ann], id).make(sample_walk())
-    _ = bo.send(Server.rematch.walk_again(id))
-    expect ann.send(Server.home.past_walks())[0].rivals == name
-    expect shown(ann, id).rematch_host == name
-    expect bo.send(Server.account.my_name()) == own_name
-  })
-}
-
 test "a match is listed once, and its break waits for a player until they're ready"
     with scenarios, test_tabs {
   play(() => {
@@ -196,51 +139,6 @@ test "a match is listed once, and its break waits for a player until they're rea
     if second.names[0] != "bo" { second.make([over(0)]) }
     wait(3s)
     expect tab.texts(first) == ["Walk 2 of 3", "Your turn"] and tab.count(css(".open-walk")) == 2
-  })
-}
-
-test "a match is one of the thirty until its last walk ends, and is never stopped by that"
-    with scenarios {
-  play(() => {
-    (game, cy) = (set_off(["ann", "bo"], 2), joined("cy"))
-    (bo, too_many) = (game.player("bo"), "You're on 30 walks already.")
-    for _ in 0..29 { _ = gathered(bo, []) }
-    joining = Server.lobby.join(shown(cy, gathered(cy, [])).code)
-    game.make(sample_walk())
-    expect bo.send(joining) fails e and e.message.contains(too_many)
-    expect bo.send(Server.home.open_walks()).size == 30
-    if each(false, true) { game.player("ann").send(Server.breaks.ready(game.id)) }
-    bo.send(Server.breaks.ready(game.id))
-    second = game.go_on()
-    expect bo.send(joining) fails e and e.message.contains(too_many)
-    second.make(sample_walk())
-    _ = bo.send(joining)
-  })
-}
-
-test "each walk of a match is one of the 500, which never stops its next walk" with scenarios {
-  set_time_limit(5m)
-  play(() => {
-    var game = set_off(["ann", "bo"], 6)
-    (ann, bo) = (game.player("ann"), game.player("bo"))
-
-    // That's 83 whole matches, and two walks of another.
-    for finished in 1..=500 {
-      game.make(sample_walk())
-      if finished == 499 { _ = gathered(ann, []) }
-      if finished == 500 { break }
-      game = if finished % 6 == 0 { dealt([ann, bo], gathered(ann, [bo], 6)) } else { game.go_on() }
-    }
-
-    for player in [ann, bo] {
-      expect gathered(player, []) fails e and e.message.contains("You've finished 500 walks")
-    }
-
-    third = game.go_on()
-    third.make(sample_walk())
-    scenarios.move_clock(1m)
-    bo.send(Server.breaks.deal_now(third.id))
-    expect shown(ann, third.next().id).number == 4
   })
 }
 

@@ -114,15 +114,6 @@ test "guests find out when they're removed, or the walk is called off" {
   })
 }
 
-test "one player's name can't make the next one's read backwards" {
-  play(() => {
-    ann = joined("ann")
-    id = gathered(ann, [joined("bo", shown_as: "Bo\u{202e}"), joined("cy")])
-    tab = joined("di").open_tab("/join/{shown(ann, id).code}")
-    expect tab.texts(css("main p")).last() == "Coming so far: ann, Bo, cy"
-  })
-}
-
 test "the invitation and the lobby give a match's length, and the lobby says if it's uneven" {
   play(() => {
     host = joined("ann").open_tab("/")

@@ -1,6 +1,7 @@
 import test_tabs { css }
 import server/scenarios { TestClient }
 import ../share/braid { sample_walk }
+import ./account { joined }
 import ./helpers { deal_as, dealt, gathered, people, shown }
 import ./home
 import ./lobby
@@ -171,5 +172,28 @@ test "three Sams keep their numbers for a whole match" with scenarios {
       expect players.map(player => name_on(player, game.id)) == ["Sam", "Sam (2)", "Sam (3)"]
       game.make(sample_walk())
     }
+  })
+}
+
+test "no screen is sent a name that changes the direction of the text after it" with scenarios {
+  play(() => {
+    // These are all of Unicode's embeddings, overrides and isolates. The marks in the last name
+    // only affect their neighbors, and people who write from right to left need them.
+    controls = "\u{202a}\u{202b}\u{202c}\u{202d}\u{202e}\u{2066}\u{2067}\u{2068}\u{2069}"
+    persian = "علی\u{200c}رضا\u{200f}"
+    (typed, own_name) = each(("B{controls}o{controls}", "Bo"), (controls, ""), (persian, persian))
+    name: Text = if own_name == "" { "Player" } else { own_name }
+    (ann, bo) = (joined("ann"), joined("bo", shown_as: typed))
+    id = gathered(bo, [ann])
+    invitation = ann.send(Server.lobby.invitation(shown(bo, id).code))
+    expect invitation.host == name and invitation.names == [name, "ann"]
+    expect shown(ann, id).seats.map(seat => seat.name) == [name, "ann"]
+    expect ann.send(Server.home.open_walks())[0].names == [name, "ann"]
+
+    dealt([bo, ann], id).make(sample_walk())
+    _ = bo.send(Server.rematch.walk_again(id))
+    expect ann.send(Server.home.past_walks())[0].rivals == name
+    expect shown(ann, id).rematch_host == name
+    expect bo.send(Server.account.my_name()) == own_name
   })
 }

@@ -94,3 +94,12 @@ test "an account's avatar in the header is the same as in a walk" {
     expect tab.texts(css("header .avatar, .guests .avatar")) == [initials, initials]
   })
 }
+
+test "one player's name can't make the next one's read backwards" {
+  play(() => {
+    ann = joined("ann")
+    id = gathered(ann, [joined("bo", shown_as: "Bo\u{202e}"), joined("cy")])
+    tab = joined("di").open_tab("/join/{shown(ann, id).code}")
+    expect tab.texts(css("main p")).last() == "Coming so far: ann, Bo, cy"
+  })
+}

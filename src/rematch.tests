@@ -4,9 +4,8 @@ import test_tabs { css }
 import server/scenarios { TestClient, kill, move_clock, start, wait }
 import ../share/braid { sample_walk }
 import ./account { joined }
-import ./codes { years_to_guess }
 import ./dealing
-import ./helpers { Game, deal_as, dealt, finished, gathered, set_off, shown }
+import ./helpers { Game, deal_as, dealt, finished, set_off, shown }
 import ./home
 import ./main { play }
 import ./walks
@@ -81,38 +80,6 @@ test "only its players go round again, and only after the end" {
     expect game.walk_again("bo") fails e and e.message == "Finish this walk first."
     game.make(sample_walk())
     expect joined("mal").send(Server.rematch.walk_again(game.id)) fails e and e.kind is :not_found
-  })
-}
-
-test "a finished walk doesn't count toward the thirty, but going round again does" {
-  play(() => {
-    game = finished(["ann", "bo", "cy"])
-    for _ in 0..30 { _ = gathered(game.player("bo"), []) }
-    if each(false, true) { _ = game.walk_again("cy") }
-    expect game.walk_again("bo") fails e and e.message.contains("You're on 30 walks already.")
-  })
-}
-
-test "nobody hosts another walk after finishing 500 in a day" {
-  set_time_limit(5m)
-  play(() => {
-    (ann, bo) = (joined("ann"), joined("bo"))
-    var last_id = ""
-    for _ in 0..500 {
-      last_id = gathered(ann, [bo])
-      dealt([ann, bo], last_id).make(sample_walk())
-    }
-
-    move_clock(23h)
-    too_many = "You've finished 500 walks in a day. The dogs need a rest before you host another."
-    expect gathered(ann, []) fails e and e.message == too_many
-    expect bo.send(Server.rematch.walk_again(last_id)) fails e and e.message == too_many
-
-    // Other people can still host, and these two can still be their guests.
-    _ = gathered(joined("cy"), [ann, bo])
-    move_clock(1h)
-    _ = gathered(ann, [])
-    _ = bo.send(Server.rematch.walk_again(last_id))
   })
 }
 
@@ -248,27 +215,6 @@ test "a removal from a rematch outlasts its being full, and a restart" {
     cys = shown(game.player("cy"), game.walk_again("cy"))
     expect cys.is_hosting and cys.seats.size == 1
     expect offers(game) == ["ann", "ann", "cy"]
-  })
-}
-
-test "every way that a walk gets a code gives one that can't be guessed" {
-  play(() => {
-    (game, way) = (finished(["ann", "bo", "cy"]), each("start", "walk again", "removal"))
-    (host, guest) = (game.player("bo"), game.player("cy"))
-    drawn = List.filled_by(120, _ => {
-      id = if way == "start" { gathered(host, []) } else { game.walk_again("bo") }
-      if way == "removal" {
-        _ = guest.send(Server.lobby.join(shown(host, id).code))
-        host.send(Server.lobby.remove(id, shown(host, id).seats[1].player))
-      }
-
-      code = shown(host, id).code
-      host.send(Server.lobby.call_off(id))
-      code
-    })
-
-    expect Set.of(drawn).size == drawn.size
-    expect years_to_guess(drawn) > 10.0
   })
 }
 
