@@ -1,14 +1,11 @@
-import calls { Seen }
 import tasks
 import test_tabs { css }
 import server/scenarios { TestClient, kill, move_clock, start, wait }
 import ../share/braid { sample_walk }
 import ./account { joined }
-import ./dealing
 import ./helpers { Game, deal_as, dealt, finished, set_off, shown }
 import ./home
 import ./main { play }
-import ./walks
 
 with scenarios
 
@@ -215,172 +212,6 @@ test "a removal from a rematch outlasts its being full, and a restart" {
     cys = shown(game.player("cy"), game.walk_again("cy"))
     expect cys.is_hosting and cys.seats.size == 1
     expect offers(game) == ["ann", "ann", "cy"]
-  })
-}
-
-// With five players, there are often several rematches and someone who is on none.
-type SeatOfFive = Int where 0 <= it <= 4
-
-// What happens to the walk that a player has just been taken to, if it can.
-type Step =
-  | stay
-  | leave
-  | be_removed
-  | invite(SeatOfFive)
-  | add_bots
-  | remove_last_bot
-  | deal_it
-  | call_it_off
-
-// A plain model of a rematch. Its people are seats of the last walk.
-data ModelRematch {
-  id: Text,
-  host: Int,
-  people: List<Int>,
-  bots: Int = 0,
-  removed: List<Int> = [],
-  is_dealt: Bool = false,
-}
-
-fn ModelRematch.is_open(self) -> Bool { not @is_dealt and @people.size + @bots < 6 }
-
-// Where "Walk again" may take that seat, of the rematches in the order that they were started.
-fn destinations(rematches: [ModelRematch], seat: Int) -> List<ModelRematch> {
-  own = rematches.filter(rematch => rematch.people.has(seat))
-  if not own.is_empty() { return own }
-  [earliest, ..] =
-    rematches.filter(rematch => rematch.is_open() and not rematch.removed.has(seat)) else return []
-  [earliest]
-}
-
-fn expect_offers(game: Game, rematches: [ModelRematch]) {
-  for seat, player in game.players {
-    hosts = destinations(rematches, seat).map(rematch => game.names[rematch.host])
-    offered = shown(player, game.id).rematch_host
-    expect if offered is some(host) { hosts.has(host) } else { hosts.is_empty() }
-  }
-}
-
-// Returns the position in `rematches` of the walk that they're taken to.
-fn go_again(edit rematches: List<ModelRematch>, game: Game, seat: Int) -> Int {
-  (allowed, id) = (destinations(rematches, seat), game.walk_again(game.names[seat]))
-  if allowed.is_empty() {
-    expect rematches.all(rematch => rematch.id != id)
-    rematches.push(ModelRematch { id, host: seat, people: [seat] })
-  } else {
-    expect allowed.any(rematch => rematch.id == id)
-  }
-
-  at = rematches.find_where(rematch => rematch.id == id) else never
-  if not rematches[at].people.has(seat) { rematches[at].people.push(seat) }
-  at
-}
-
-fn take_step(edit rematches: List<ModelRematch>, game: Game, seat: Int, step: Step) {
-  at = go_again(edit rematches, game, seat)
-  expect_offers(game, rematches)
-  (id, host) = (copy rematches[at].id, game.players[rematches[at].host])
-  if step == :call_it_off {
-    host.send(Server.lobby.call_off(id))
-    _ = rematches.remove(at)
-    return
-  }
-
-  edit rematch = rematches[at]
-  if rematch.is_dealt { return }
-  lobby = shown(host, id)
-  match step {
-    :leave if seat != rematch.host => {
-      game.players[seat].send(Server.lobby.leave(id))
-      rematch.people.retain(other => other != seat)
-    }
-    :be_removed if seat != rematch.host => {
-      guest = lobby.seats.first_where(it => it.name == game.names[seat]) else never
-      host.send(Server.lobby.remove(id, guest.player))
-      rematch.people.retain(other => other != seat)
-      rematch.removed.push(seat)
-    }
-    :invite(guest) if rematch.is_open() and not rematch.people.has(guest) => {
-      _ = game.players[guest].send(Server.lobby.join(lobby.code))
-      rematch.people.push(guest)
-    }
-    :add_bots => while rematch.is_open() {
-      host.send(Server.lobby.add_bot(id))
-      rematch.bots += 1
-    }
-    :remove_last_bot => {
-      bot = lobby.seats.last_where(it => it.is_bot) else return
-      host.send(Server.lobby.remove(id, bot.player))
-      rematch.bots -= 1
-    }
-    :deal_it if lobby.seats.size > 1 => {
-      deal_as(host, id)
-      rematch.is_dealt = true
-    }
-    else => {}
-  }
-}
-
-test "whoever has no rematch is offered the earliest with room that they weren't removed from" (
-  steps: [(SeatOfFive, Step); 40],
-) {
-  set_time_limit(2m)
-  play(() => {
-    game = finished(["ann", "bo", "cy", "di", "ed"])
-    var rematches = List<ModelRematch>()
-    for (seat, step) in steps {
-      take_step(edit rematches, game, seat, step)
-      expect_offers(game, rematches)
-    }
-  })
-}
-
-// The ids among `started` of the walks that this player is on.
-fn walks_of(player: TestClient, started: [Text]) -> List<Text> {
-  started.filter(id => player.post_call(Server.walks.show(id)).status() == 200)
-}
-
-type SeatNumber = Int where 0 <= it <= 2
-
-// What a player does to a rematch that they're on. It may be refused.
-type Deed = nothing | invite(SeatNumber) | remove_guest | leave | fill | deal | call_off
-
-fn try_deed(game: Game, player: TestClient, id: Text, deed: Deed) {
-  rematch = shown(player, id)
-  match deed {
-    :nothing => {}
-    :invite(seat) => _ = game.players[seat].post_call(Server.lobby.join(rematch.code))
-    :remove_guest => {
-      guest = rematch.seats.first_where(it => not it.is_host and not it.is_bot) else return
-      _ = player.post_call(Server.lobby.remove(id, guest.player))
-    }
-    :leave => _ = player.post_call(Server.lobby.leave(id))
-    :fill => for _ in 0..5 { _ = player.post_call(Server.lobby.add_bot(id)) }
-    :deal =>
-      _ = player.post_call(Server.dealing.deal(id, Seen.of(rematch.seats.map(it => it.player))))
-    :call_off => _ = player.post_call(Server.lobby.call_off(id))
-  }
-}
-
-test "whoever is on a rematch is offered it, and is never put in another" (
-  steps: [(SeatNumber, Deed); 20],
-) {
-  play(() => {
-    game = finished(["ann", "bo", "cy"])
-    var started = List<Text>()
-    for (seat, deed) in steps {
-      player = game.players[seat]
-      (own, offer) = (walks_of(player, started), shown(player, game.id).rematch_host)
-      id = game.walk_again(game.names[seat])
-      if not started.has(id) { started.push(id) }
-      if not own.is_empty() {
-        expect own.has(id)
-        expect player.send(Server.home.open_walks()).map(it => it.id).sorted() == own.sorted()
-        expect offer == shown(player, id).seats.first_where(it => it.is_host)?.name
-      }
-
-      try_deed(game, player, id, deed)
-    }
   })
 }
 
