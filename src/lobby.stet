@@ -93,18 +93,17 @@ pub data Removal { id: Text, player: Text, new_code: Text }
 
 pub Removal is backend.Change {
   fn save(self, user: User, edit db: State, edit tx: Tx) {
-    walk = access.hosted_walk(db, user, @id)
+    var walk = access.hosted_walk(db, user, @id)
     if not walk.players.has(@player) { return }
-    var rest = without_player(walk, @player)
     if bots.is_bot(@player) {
-      db.walks.put(@id, rest)
+      db.walks.put(@id, without_player(walk, @player))
       return
     }
 
-    rest.code = @new_code
-    if edit rest.removed is some(removed) and not removed.has(@player) { removed.push(@player) }
-    db.walks.put(@id, rest)
-    older_rematches.note_removal(edit db, user, walk, @player, @new_code)
+    old_code = replace(edit walk.code, @new_code)
+    if edit walk.removed is some(removed) and not removed.has(@player) { removed.push(@player) }
+    db.walks.put(@id, without_player(walk, @player))
+    older_rematches.note_removal(edit db, user, walk, @player, old_code)
   }
 }
 
@@ -160,6 +159,12 @@ fn with_player(walk: Walk, player: Text) -> Walk {
 }
 
 fn without_player(walk: Walk, player: Text) -> Walk {
+  claim if succeeds {
+    every other: Text {
+      result.players.has(other) == (walk.players.has(other) and other != player)
+    }
+  }
+
   walk.check_is_gathering()
   if player == walk.host_id {
     fail calls.invalid("The host can't leave, but can call the walk off.")

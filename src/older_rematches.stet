@@ -24,12 +24,11 @@ pub fn offered_to(db: State, finished: Walk, player: Text) -> Walk? {
   if may_join or rematch.players.has(player) { rematch } else { none }
 }
 
-// Removing `player` from `walk` gives it a new code, which an offer of it has to follow. `walk` is
-// as it was before that.
-pub fn note_removal(edit db: State, host: User, walk: Walk, player: Text, new_code: Text) {
+// Removing `player` has given `walk` a new code, which an offer of it has to follow.
+pub fn note_removal(edit db: State, host: User, walk: Walk, player: Text, old_code: Text) {
   finished_id = walk.rematch_of else return
   finished = access.walk(db, host, finished_id)
-  if finished.older_offer != walk.code { return }
+  if finished.older_offer != old_code { return }
   older_removed = finished.players.filter(it => it == player or finished.older_removed.has(it))
-  db.walks.put(finished_id, Walk { ..finished, older_offer: new_code, older_removed })
+  db.walks.put(finished_id, Walk { ..finished, older_offer: walk.code, older_removed })
 }

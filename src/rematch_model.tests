@@ -7,7 +7,6 @@ import ./helpers { Game, finished, shown }
 import ./home
 import ./lobby
 import ./main { play }
-import ./walks
 
 with scenarios
 

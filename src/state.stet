@@ -5,9 +5,8 @@ import server/private_rows { Private }
 import server/saved_state
 import server/store
 import ../share/scoring { Hand }
-import ../share/setup { max_daily_walks, max_open_walks }
 import ./access
-import ./changes
+import ./changes { Change }
 import ./codes
 import ./walk { Walk, WalkIndexes }
 
@@ -81,168 +80,20 @@ pub State is saved_state.Stored {
   keeps_jobs = true
 
   // This runs after every change, whichever mutation, job or sign-up made it. If a rule is broken,
-  // nothing is saved.
+  // nothing is saved. changes.stet has the rules themselves.
   fn rules(before: State, after: State, edit tx: saved_state.Tx) {
-    State { names, walks, hands } = after
-    (user_id, now) = (copy tx.user_id, tx.now)
-
-    only_own_name = names.all_changes(before.names, (member_id, _, _) => member_id == user_id)
-    tx.guard_rule("nobody can set someone else's name", only_own_name)
-
-    hosts = walks.all_changes(
-      before.walks,
-      (_, was, saved) => changes.keeps_its_host(was, saved, user_id),
-    )
-    kept_hosts = tx.keeps_rule("a walk's host is whoever started it", hosts)
-    proved require kept_hosts
-
-    seats = walks.all_changes(
-      before.walks,
-      (_, was, saved) => changes.seats_only_the_caller(was, saved, user_id),
-    )
-    kept_seats = tx.keeps_rule("nobody is put in a walk by someone else", seats)
-    proved require kept_seats
-
-    removals = walks.all_changes(
-      before.walks,
-      (_, was, saved) => changes.only_the_host_removes(was, saved, user_id),
-    )
-    kept_removals = tx.keeps_rule("only the host removes others or calls a walk off", removals)
-    proved require kept_removals
-
-    stays =
-      walks.all_changes(before.walks, (_, was, saved) => changes.keeps_the_hosts_seat(was, saved))
-    kept_stays = tx.keeps_rule("a host stays on their walk", stays)
-    proved require kept_stays
-
-    deals = walks.all_changes(
-      before.walks,
-      (_, was, saved) => changes.is_dealt_once_by_host(was, saved, user_id),
-    )
-    kept_deals = tx.keeps_rule("only the host deals, and that fixes the players", deals)
-    proved require kept_deals
-
-    braids =
-      walks.all_changes(before.walks, (_, was, saved) => changes.only_adds_a_crossing(was, saved))
-    kept_braids = tx.keeps_rule("a crossing is never changed, and a finished walk stays", braids)
-    proved require kept_braids
-
-    results = walks.all_changes(
-      before.walks,
-      (_, was, saved) => changes.lets_a_result_stand(was, saved, user_id, now),
-    )
-    kept_results =
-      tx.keeps_rule("a walk in play is only taken from people if one is a day overdue", results)
-    proved require kept_results
-
-    turns = walks.all_changes(
-      before.walks,
-      (_, was, saved) => changes.is_in_turn(was, saved, user_id, now),
-    )
-    kept_turns = tx.keeps_rule("nobody takes another player's turn", turns)
-    proved require kept_turns
-
-    marks = walks.all_changes(
-      before.walks,
-      (_, was, saved) => changes.marks_just_the_squirrels(was, saved, user_id),
-    )
-    kept_marks = tx.keeps_rule("just the squirrels' crossings are marked, and stay so", marks)
-    proved require kept_marks
-
-    times = walks.all_changes(
-      before.walks,
-      (_, was, saved) => changes.gives_each_turn_its_time(was, saved, now),
-    )
-    kept_times = tx.keeps_rule("every turn gets its full time", times)
-    proved require kept_times
-
-    strangers = walks.all_changes(
-      before.walks,
-      (_, was, saved) => changes.lets_a_stranger_only_join(was, saved, user_id),
-    )
-    kept_strangers = tx.keeps_rule("a stranger changes a walk only by joining it", strangers)
-    proved require kept_strangers
-
-    invitations = walks.all_changes(
-      before.walks,
-      (_, was, saved) => changes.keeps_its_code(was, saved, user_id),
-    )
-    kept_invitations = tx.keeps_rule("a code only changes when a person is removed", invitations)
-    proved require kept_invitations
-
-    memories = walks.all_changes(
-      before.walks,
-      (_, was, saved) => changes.remembers_removals(was, saved, user_id),
-    )
-    kept_memories = tx.keeps_rule("a rematch remembers just who was removed from it", memories)
-    proved require kept_memories
-
-    chained = walks.all_changes(
-      before.walks,
-      (id, _, _) => changes.carries_on_its_match(before, after, id, now),
-    )
-    kept_chained = tx.keeps_rule("a match's next walk carries on from its last", chained)
-    proved require kept_chained
-
-    presses = walks.all_changes(
-      before.walks,
-      (_, was, saved) => changes.readies_only_the_caller(was, saved, user_id),
-    )
-    kept_presses = tx.keeps_rule("people only say for themselves that they're ready", presses)
-    proved require kept_presses
-
-    unhurried =
-      walks.all_changes(before.walks, (_, was, saved) => changes.hurries_nobody(was, saved, now))
-    kept_unhurried = tx.keeps_rule("a break lasts until all are ready or its time is up", unhurried)
-    proved require kept_unhurried
-
-    sequels =
-      walks.all_changes(before.walks, (id, _, _) => changes.ends_a_break_once(before, after, id))
-    kept_sequels = tx.keeps_rule("a break ends once, and in one walk at most", sequels)
-    proved require kept_sequels
-
-    endings = walks.all_changes(
-      before.walks,
-      (id, _, _) => changes.calls_a_match_off_fairly(before, after, id, user_id),
-    )
-    kept_endings =
-      tx.keeps_rule("a match that's called off says so, and isn't taken in a break", endings)
-    proved require kept_endings
-
-    // Nobody else can put a person on a walk, and a match's next walk takes the place of its last.
-    // So only the caller's count can have gone up.
-    open_now = walks.count_by(it => it.open, user_id)
-    in_limit =
-      open_now <= max_open_walks or open_now <= before.walks.count_by(it => it.open, user_id)
-    kept_limit = tx.keeps_rule("nobody is on too many unfinished walks", in_limit)
-    proved require kept_limit
-
-    rested = walks.all_changes(before.walks, (_, was, saved) => {
-      (none, some(started)) = (was, saved) else return true
-      changes.is_carried_on(was, started)
-        or before.finished_in_a_day(user_id, now) < max_daily_walks
-    })
-
-    kept_rested = tx.keeps_rule("nobody hosts a walk after finishing too many in a day", rested)
-    proved require kept_rested
-
-    fixed_hands = hands.all_changes(before.hands, (key, was, saved) => {
-      if saved is none { return not walks.has(key.0) }
-      was is none
-        and before.walks.get(key.0)?.is_dealt != true
-        and walks.get(key.0)?.is_dealt == true
-    })
-
-    kept_hands = tx.keeps_rule("pairs come with the deal, and never change", fixed_hands)
-    proved require kept_hands
-
-    cleared = walks.all_changes(before.walks, (id, was, saved) => {
-      (some(removed), none) = (was, saved) else return true
-      removed.players.all(player => not hands.has((id, player)))
-    })
-
-    kept_cleared = tx.keeps_rule("a walk that's called off takes its pairs with it", cleared)
-    proved require kept_cleared
+    // A new table won't compile until it's listed here.
+    State { names: _, walks: _, hands: _ } = after
+    user_id = copy tx.user_id
+    change = Change { before, after, user_id, now: tx.now }
+    change.account_rules(edit tx)
+    change.lobby_rules(edit tx)
+    change.deal_rules(edit tx)
+    change.turn_rules(edit tx)
+    change.invitation_rules(edit tx)
+    change.match_rules(edit tx)
+    change.call_off_rules(edit tx)
+    change.limit_rules(edit tx)
 
     // Only the tests that break a rule on purpose skip the proof (package.stet).
     if not tx.skips_proof {
