@@ -1,6 +1,7 @@
 // Gathering the players for a walk.
 import calls
 import server/backend { After, Tx, User }
+import ../share/naming
 import ../share/setup { Length, Pace, Title, max_daily_walks, max_open_walks, max_players }
 import ./access
 import ./bots { Bot }
@@ -53,7 +54,7 @@ pub data Invitation {
 }
 
 export query invitation(user: User, db: State, code: Text) -> Invitation {
-  claim if succeeds { names.are_distinct(result.names) }
+  claim if succeeds { naming.are_distinct(result.names) }
 
   (id, walk) = access.invited_walk(db, user, code)
   Invitation {

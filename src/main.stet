@@ -44,7 +44,7 @@ claim never uses access.hand except [
 ]
 
 // A screen that named a player by their account's own name would leave out their number.
-claim never uses account.name_of except [account.my_name, names.of_players]
+claim never uses names.of_account except [account.my_name, names.of_players]
 
 fn main() {
   system.private_file_modes()  // so that this machine's other users can't read what it saves

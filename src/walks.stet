@@ -1,6 +1,7 @@
 // A walk, as one of its players sees it.
 import server/backend { Now, User }
 import ../share/braid { Crossing }
+import ../share/naming
 import ../share/scoring { Hand }
 import ../share/setup { Length, Pace }
 import ./access
@@ -56,7 +57,7 @@ export query show(user: User, db: State, now: Now, id: Text) -> ShownWalk {
       }
   }
 
-  claim if succeeds { names.are_distinct(result.seats.map(seat => seat.name)) }
+  claim if succeeds { naming.are_distinct(result.seats.map(seat => seat.name)) }
 
   // They're offered "Call off" just when the server would take it.
   claim if succeeds and db.walks.get(id) is some(saved) {

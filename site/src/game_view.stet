@@ -86,9 +86,7 @@ view TurnOrder(seats: [Seat]) {
     for seat in seats {
       <li aria-current={if seat.is_next { "step" }}>
         <NameAvatar class="wide-only" name={seat.name}/>
-        <span class="player">
-          <Name name={seat.name}/> if seat.is_mine { " (you)" }
-        </span>
+        <span class="player"><Name name={seat.name} is_mine={seat.is_mine}/></span>
       </li>
     }
   </ol>

@@ -44,9 +44,7 @@ fn first_turns(players: Int, length: Int) -> Text {
 view Guest(walk: ShownWalk, seat: Seat) {
   <li>
     <NameAvatar name={seat.name}/>
-    <div class="guest">
-      <Name name={seat.name}/> if seat.is_mine { " (you)" }
-    </div>
+    <div class="guest"><Name name={seat.name} is_mine={seat.is_mine}/></div>
     if seat.is_bot { <span class="badge">"Computer"</span> }
     if seat.is_host {
       <span class="badge">"Host"</span>

@@ -2,29 +2,22 @@
 // names after it round, as a Hebrew one does.
 import avatar { Avatar }
 import unicode
+import ../../share/naming
 
-// The number that tells two Sams apart is the app's own text, so it stays outside.
-pub view Name(name: Str) {
-  number = number_of(name)
+// The number and the "(you)" are the app's own text, so they stay outside the name's direction.
+pub view Name(name: Str, is_mine: Bool = false) {
+  (own, number) = naming.parted(name)
 
-  <bdi>{name[..name.size - number.size]}</bdi>
+  <bdi>{own}</bdi>
   {number}
-}
-
-fn number_of(name: Str) -> Text {
-  for number in 2..=9 {
-    if name.ends_with(" ({number})") { return " ({number})" }
-  }
-
-  ""
+  if is_mine { " " <span class="you">"(you)"</span> }
 }
 
 // As in "Ann, Bo and Cy". The name at the position `own` is marked "(you)".
 pub view Names(names: [Text], before_last: Str = " and ", own: Int? = none) {
   for i, name in names key i {
     if 0 < i < names.size - 1 { ", " } else if i > 0 { "{before_last}" }
-    <Name name={name}/>
-    if own == i { " (you)" }
+    <Name name={name} is_mine={own == i}/>
   }
 }
 

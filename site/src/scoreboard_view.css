@@ -1,8 +1,10 @@
 .match-verdict { display: flex; align-items: center; gap: .6rem; font-size: 1.8rem }
 .match-verdict :global(svg) { flex: none; width: 2.2rem; height: 2.2rem; color: #d39512 }
 small { display: block }
-.you { color: var(--primary-text); white-space: nowrap }
 .walk-links [aria-current] { color: inherit; font-weight: 700; text-decoration: none }
+
+/* The mark is set apart from the name, since someone else's may end in "(you)". */
+.scoreboard :global(.you) { color: var(--primary-text); font-weight: bolder; white-space: nowrap }
 
 /* Nine columns have to fit a phone side by side, or the scores couldn't be compared. */
 .scoreboard :global(:is(th, td)) { min-width: 0; padding-inline: .15rem; white-space: normal }

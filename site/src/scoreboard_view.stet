@@ -71,9 +71,7 @@ pub view MatchScores(walk: ShownWalk, board: Scoreboard) {
             {ordinal(row.place)}
           </span>
           "name" => <span>
-            <Name name={row.name}/>
-            // The mark is set apart from the name, since someone else's may end in "(you)".
-            if row.is_mine { " " <b class="you">"(you)"</b> }
+            <Name name={row.name} is_mine={row.is_mine}/>
             <small>" {row.wins} won"</small>
           </span>
           "total" => <b>{plain(row.total)}</b>
