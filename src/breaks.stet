@@ -5,7 +5,7 @@ import ../share/scoring { Hand }
 import ../share/setup { max_players }
 import ./access
 import ./bots { is_bot }
-import ./dealing { are_from_one_deck }
+import ./dealing { are_from_one_deck, deals_from_one_deck }
 import ./state { State }
 import ./walk { Walk }
 
@@ -91,23 +91,8 @@ fn deal_next(edit db: State, edit tx: Tx, last_id: Text, last: Walk, hands: [Han
     length: last.length,
     number: last.number + 1,
     previous: last_id,
-    ready: [],
-    sequel: :nothing_yet,
-    removed: none,
   }
 
   db.walks.insert(id, next)
   dealing.hand_out(edit db, id, next.players, hands)
-  prove every i in 0..next.players.size {
-    access.hand(db, next.players[i], id, next.players[i]) == hands[i]
-  }
-
-  prove every i in 0..next.players.size { db.shares_no_pair(id, next.players[i]) }
-}
-
-// `State.invariants` needs this of each hand that's saved.
-spec fn deals_from_one_deck(before: State, after: State) -> Bool {
-  every key: (Text, Text) {
-    identical(after.hands.row(key), before.hands.row(key)) or after.shares_no_pair(key.0, key.1)
-  }
 }

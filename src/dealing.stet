@@ -44,7 +44,20 @@ pub spec fn are_from_one_deck(hands: [Hand]) -> Bool {
   }
 }
 
+// The proof of `State.invariants` needs this of each hand that's saved, so `hand_out` claims it,
+// and so does each `save` that calls that.
+pub spec fn deals_from_one_deck(before: State, after: State) -> Bool {
+  every key: (Text, Text) {
+    identical(after.hands.row(key), before.hands.row(key)) or after.shares_no_pair(key.0, key.1)
+  }
+}
+
+// Every deal ends here, once its walk has been saved. `players` are that walk's, in any order.
 pub fn hand_out(edit db: State, id: Text, players: Players, hands: [Hand]) {
+  proved require hands.size == max_players and are_from_one_deck(hands)
+  proved require db.walks.get(id) is some(walk)
+    and every player in walk.players { players.has(player) }
+  claim deals_from_one_deck(old db, db)
   claim every i in 0..players.size { db.holds(id, players[i], hands[i]) }
   claim every key: (Text, Text) {
     if key.0 == id and players.has(key.1) {
@@ -62,8 +75,13 @@ pub fn hand_out(edit db: State, id: Text, players: Players, hands: [Hand]) {
 
     db.hands.insert((id, player), Private(player, hands[seat]))
   }
+
+  prove every i in 0..players.size { access.hand(db, players[i], id, players[i]) == hands[i] }
+  prove every i in 0..players.size { db.shares_no_pair(id, players[i]) }
 }
 
+// The hands are drawn before the transaction, and the prover only knows what this type says of
+// them. So Ready and DealNow repeat this claim.
 pub type Deal { id: Text, players: Seen<List<Text>>, hands: List<Hand>, cut: Size }
   claim @hands.size == max_players and are_from_one_deck(@hands)
 
@@ -84,12 +102,7 @@ pub Deal is backend.Change {
         }
     }
 
-    // `State.invariants` needs this of each hand that's saved.
-    claim if succeeds {
-      every key: (Text, Text) {
-        identical(db.hands.row(key), (old db).hands.row(key)) or db.shares_no_pair(key.0, key.1)
-      }
-    }
+    claim if succeeds { deals_from_one_deck(old db, db) }
 
     var walk = access.hosted_walk(db, user, @id)
     walk.check_is_gathering()
@@ -99,18 +112,12 @@ pub Deal is backend.Change {
     )
     if walk.players.size < min_players { fail calls.invalid("A walk needs at least two players.") }
 
-    spec arrivals = walk.players
-    hand_out(edit db, @id, walk.players, @hands)
-    first = @cut % walk.players.size
-    walk.players = walk.players[first..] + walk.players[..first]
+    arrivals = copy walk.players
+    first = @cut % arrivals.size
+    walk.players = arrivals[first..] + arrivals[..first]
     walk.is_dealt = true
     walk.moved_at = tx.now
-    prove every player in walk.players { arrivals.has(player) }
     db.walks.put(@id, walk)
-    prove every i in 0..arrivals.size {
-      access.hand(db, arrivals[i], @id, arrivals[i]) == @hands[i]
-    }
-
-    prove every i in 0..arrivals.size { db.shares_no_pair(@id, arrivals[i]) }
+    hand_out(edit db, @id, arrivals, @hands)
   }
 }

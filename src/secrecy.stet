@@ -165,21 +165,6 @@ pub fn deal_hides_pairs(trial: Trial, change: Deal) -> ProofOnly<Bool> {
   trial.hides_pairs((db, tx) => change.save(trial.user, edit db, edit tx))
 }
 
-// The pairs that a deal hands out aren't saved yet, so it's the draw that differs in this one.
-pub fn deal_hides_its_draw(db: State, user: User, tx: Tx, one: Deal, other: Deal) -> ProofOnly<Bool>
-    fails nothing {
-  claim result
-
-  (here, saved_here) =
-    try_out(copy db, copy tx, (world, own) => one.save(user, edit world, edit own))
-  (there, saved_there) =
-    try_out(copy db, copy tx, (world, own) => other.save(user, edit world, edit own))
-  proof_only(
-    not one.differs_only_in_hands(other)
-      or (identical(here, there) and look_alike(saved_here, saved_there))
-  )
-}
-
 pub fn ready_hides_pairs(trial: Trial, change: Ready) -> ProofOnly<Bool> {
   claim result
 
@@ -190,39 +175,6 @@ pub fn deal_now_hides_pairs(trial: Trial, change: DealNow) -> ProofOnly<Bool> {
   claim result
 
   trial.hides_pairs((db, tx) => change.save(trial.user, edit db, edit tx))
-}
-
-// As with the first deal, it's the draw that differs in these two.
-pub fn ready_hides_its_draw(
-  db: State,
-  user: User,
-  tx: Tx,
-  one: Ready,
-  other: Ready,
-) -> ProofOnly<Bool> fails nothing {
-  claim result
-
-  (here, saved_here) =
-    try_out(copy db, copy tx, (world, own) => one.save(user, edit world, edit own))
-  (there, saved_there) =
-    try_out(copy db, copy tx, (world, own) => other.save(user, edit world, edit own))
-  proof_only(one.id != other.id or (identical(here, there) and look_alike(saved_here, saved_there)))
-}
-
-pub fn deal_now_hides_its_draw(
-  db: State,
-  user: User,
-  tx: Tx,
-  one: DealNow,
-  other: DealNow,
-) -> ProofOnly<Bool> fails nothing {
-  claim result
-
-  (here, saved_here) =
-    try_out(copy db, copy tx, (world, own) => one.save(user, edit world, edit own))
-  (there, saved_there) =
-    try_out(copy db, copy tx, (world, own) => other.save(user, edit world, edit own))
-  proof_only(one.id != other.id or (identical(here, there) and look_alike(saved_here, saved_there)))
 }
 
 pub fn cross_hides_pairs(trial: Trial, id: Text, seen: Int, gap: Gap, way: Way) -> ProofOnly<Bool> {
@@ -241,6 +193,38 @@ pub fn walk_again_hides_pairs(trial: Trial, change: Rematch) -> ProofOnly<Bool> 
   claim result
 
   trial.hides_pairs((db, tx) => change.save(trial.user, edit db, edit tx))
+}
+
+// The pairs that a deal hands out aren't saved yet, so here it's the draw that differs, and the
+// trial's `swap` isn't used.
+fn Trial.hides_draw<C, E>(
+  self,
+  one: C,
+  other: C,
+  save: fn(C, edit State, edit Tx) fails E,
+) -> ProofOnly<Bool> fails nothing {
+  (here, saved_here) = try_out(copy @db, copy @tx, (db, tx) => save(one, edit db, edit tx))
+  (there, saved_there) = try_out(copy @db, copy @tx, (db, tx) => save(other, edit db, edit tx))
+  proof_only(identical(here, there) and look_alike(saved_here, saved_there))
+}
+
+// The prover needs a claim for each kind of change that deals.
+pub fn deal_hides_its_draw(trial: Trial, one: Deal, other: Deal) -> ProofOnly<Bool> {
+  claim if one.differs_only_in_hands(other) { result }
+
+  trial.hides_draw(one, other, (change, db, tx) => change.save(trial.user, edit db, edit tx))
+}
+
+pub fn ready_hides_its_draw(trial: Trial, one: Ready, other: Ready) -> ProofOnly<Bool> {
+  claim if one.id == other.id { result }
+
+  trial.hides_draw(one, other, (change, db, tx) => change.save(trial.user, edit db, edit tx))
+}
+
+pub fn deal_now_hides_its_draw(trial: Trial, one: DealNow, other: DealNow) -> ProofOnly<Bool> {
+  claim if one.id == other.id { result }
+
+  trial.hides_draw(one, other, (change, db, tx) => change.save(trial.user, edit db, edit tx))
 }
 
 // A computer player makes the same crossing whatever pairs anyone else has.
