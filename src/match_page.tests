@@ -29,6 +29,7 @@ test "each walk shows its number and the current scoreboard, and the last says w
     tab = third.open_as("cy")
     expect tab.is_visible("Walk 3 of 3") and tab.count(css(".match-verdict")) == 0
     expect tab.texts(css(".scoreboard th")) == ["Place", "Player", "Walk 1", "Walk 2", "Total"]
+    expect tab.texts(css(".scoreboard tbody tr:first-child .numeric")) == ["1st", "5", "−2", "3"]
     expect rows(tab) == [
       "1st | ann 1 won | 5 | −2 | 3",
       "2nd | bo 1 won | 1 | 1 | 2",

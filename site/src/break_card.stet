@@ -2,8 +2,7 @@
 import ../../src/breaks
 import ../../src/walks { ShownWalk }
 import ./name_view { Names }
-import ./turn_clock { rounded_up }
-import ./wording { walk_number }
+import ./wording { rounded_up, walk_number }
 
 pub view BreakCard(walk: ShownWalk) {
   live awaited = walk.seats.filter(seat => seat.is_awaited)

@@ -5,9 +5,10 @@ import ../../share/braid { Braid }
 import ../../share/dogs { Pair }
 import ../../share/scoring { Standing, twists }
 import ../../src/rematch
-import ../../src/walks { Seat, ShownWalk }
+import ../../src/walks { ShownWalk }
 import ./dog_faces { PairPortrait }
-import ./name_view { Name, Names }
+import ./name_view { Name }
+import ./verdict { Verdict }
 import ./wording { plain, signed }
 
 pub view Results(walk: ShownWalk) {
@@ -50,18 +51,6 @@ view WalkAgainButton(walk: ShownWalk) {
       "Walk again"
     }
   </button>
-}
-
-view Verdict(winners: [Seat]) {
-  <span>
-    match winners {
-      [winner] if winner.is_mine => "You win!"
-      [winner] => { <Name name={winner.name}/>" wins!" }
-      else => {
-        <Names names={winners.map(seat => seat.name)}/>" share the win!"
-      }
-    }
-  </span>
 }
 
 view StandingRow(standing: Standing, name: Str, braid: Braid) {

@@ -5,27 +5,19 @@ import extra/data_table { column }
 import ../../share/totals { Tally }
 import ../../src/scoreboard { Scoreboard }
 import ../../src/walks { Seat, ShownWalk }
-import ./name_view { Name, Names }
+import ./name_view { Name }
+import ./verdict { Verdict }
 import ./wording { ordinal, plain }
 
-data Row {
-  player: Text,
-  name: Text,
-  is_mine: Bool,
-  place: Int,
-  scores: List<Int>,
-  total: Int,
-  wins: Int,
-}
+data Row { seat: Seat, tally: Tally }
 
 Row is fields.Fields
 
 pub view MatchScores(walk: ShownWalk, board: Scoreboard) {
-  live rows = List.filled_by(walk.seats.size, seat => {
-    Tally { scores, total, wins, place } = board.tallies[seat]
-    Seat { player, name, is_mine, .. } = walk.seats[seat]
-    Row { player, name, is_mine, place, scores, total, wins }
-  })
+  // The sort is stable, so those who share a place stay in the order of their turns.
+  live rows = List
+    .filled_by(walk.seats.size, i => Row { seat: walk.seats[i], tally: board.tallies[i] })
+    .sorted_by(row => row.tally.place)
 
   // The column of each finished walk is named by that walk's position in `scores`.
   live walk_columns = List.filled_by(
@@ -33,20 +25,19 @@ pub view MatchScores(walk: ShownWalk, board: Scoreboard) {
     i => column("{i}", "Walk {i + 1}", numeric: true, has_data: false),
   )
   live columns = [
-    column("place", "Place", sortable: false),
-    column("name", "Player", sortable: false, cell_class: "wrap"),
+    column("place", "Place", numeric: true, has_data: false),
+    column("name", "Player", cell_class: "wrap", has_data: false),
   ]
     + @walk_columns
-    + [column("total", "Total", sortable: false)]
-  live table = data_table.table(@rows.sorted_by(row => row.place), row => row.player, @columns)
+    + [column("total", "Total", numeric: true, has_data: false)]
+  live table = data_table.table(@rows, row => row.seat.player, @columns)
   live is_won = board.progress == :played_out
 
   <section class="card stack scoreboard">
     if @is_won {
-      winners =
-        walk.seats.filter(seat => @rows.any(row => row.player == seat.player and row.place == 1))
+      winners = @rows.filter(row => row.tally.place == 1).map(row => row.seat)
       <h2 class="match-verdict" role="status">
-        <Icon name={icons.trophy}/><Verdict winners={winners}/>
+        <Icon name={icons.trophy}/><Verdict winners={winners} is_match={true}/>
       </h2>
     } else {
       <h2>"Scoreboard"</h2>
@@ -67,15 +58,15 @@ pub view MatchScores(walk: ShownWalk, board: Scoreboard) {
       }
       view cell(row, field) {
         match field {
-          "place" => <span class="badge" class.success={@is_won and row.place == 1}>
-            {ordinal(row.place)}
+          "place" => <span class="badge" class.success={@is_won and row.tally.place == 1}>
+            {ordinal(row.tally.place)}
           </span>
           "name" => <span>
-            <Name name={row.name} is_mine={row.is_mine}/>
-            <small>" {row.wins} won"</small>
+            <Name name={row.seat.name} is_mine={row.seat.is_mine}/>
+            <small>" {row.tally.wins} won"</small>
           </span>
-          "total" => <b>{plain(row.total)}</b>
-          else => "{plain(row.scores[field.to_int() else never])}"
+          "total" => <b>{plain(row.tally.total)}</b>
+          else => "{plain(row.tally.scores[field.to_int() else never])}"
         }
       }
     </data_table.Table>
@@ -87,16 +78,4 @@ pub view MatchScores(walk: ShownWalk, board: Scoreboard) {
       }
     </div>
   </section>
-}
-
-view Verdict(winners: [Seat]) {
-  <span>
-    match winners {
-      [winner] if winner.is_mine => "You win the match!"
-      [winner] => { <Name name={winner.name}/>" wins the match!" }
-      else => {
-        <Names names={winners.map(seat => seat.name)}/>" win the match!"
-      }
-    }
-  </span>
 }

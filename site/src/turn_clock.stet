@@ -2,6 +2,7 @@
 import icons { Icon }
 import ../../src/squirrel
 import ../../src/walks { ShownWalk }
+import ./wording { rounded_up }
 
 pub view TurnClock(walk: ShownWalk) {
   // Bots never call a squirrel, so someone who is alone with them has all the time they like.
@@ -22,11 +23,3 @@ pub view TurnClock(walk: ShownWalk) {
     }
   </div>
 }
-
-pub fn rounded_up(seconds: Int) -> Text {
-  if seconds < 60 { return "{seconds} seconds" }
-  if seconds <= 3600 { return seconds.ceil_div(60).with_noun("minute", "minutes") }
-  "{seconds.ceil_div(3600)} hours"
-}
-
-expect [50, 60, 70, 3610].map(rounded_up) == ["50 seconds", "1 minute", "2 minutes", "2 hours"]
