@@ -2,14 +2,16 @@
 import calls
 import server/backend { After, Tx, User }
 import ../share/naming
-import ../share/setup { Length, Pace, Title, max_daily_walks, max_open_walks, max_players }
+import ../share/setup { Length, Pace, Title, max_players }
 import ./access
 import ./bots { Bot }
+import ./calling_off
 import ./codes
 import ./names
 import ./older_rematches
 import ./state { State }
 import ./walk { Walk }
+import ./walk_limits
 
 const no_room = "This walk is full."
 
@@ -27,7 +29,7 @@ pub data Start { title: Title, pace: Pace, length: Length, code: Text }
 
 pub Start is backend.Change {
   fn save(self, user: User, edit db: State, edit tx: Tx) -> Text {
-    check_may_host(db, user, tx.now)
+    walk_limits.check_may_host(db, user, tx.now)
     id = tx.new_id()
     db.walks.insert(id, Walk {
       title: @title,
@@ -70,7 +72,7 @@ export query invitation(user: User, db: State, code: Text) -> Invitation {
 // Returns the walk's id. Joining twice does no harm.
 export mutation join(user: User, edit db: State, code: Text) -> Text {
   (id, walk) = access.invited_walk(db, user, code)
-  if not walk.players.has(user.id) { check_walk_limit(db, user) }
+  if not walk.players.has(user.id) { walk_limits.check_may_join(db, user) }
   db.walks.put(id, with_player(walk, user.id))
   id
 }
@@ -108,48 +110,10 @@ pub Removal is backend.Change {
   }
 }
 
+// An export's address has its file's name, and tabs that are open during a deploy go on calling
+// this one. So it stays here, though a walk can also be called off after the deal.
 export mutation call_off(user: User, edit db: State, edit tx: Tx, id: Text) {
-  claim succeeds
-    == (old db.walks.get(id) is some(was)
-      and was.players.has(user.id)
-      and (old db).latest_of(id, was).1.allows_calling_off(user.id, old tx.now))
-
-  (latest_id, latest) = access.walk_to_call_off(db, user, id, tx.now)
-  if latest.is_in_break() {
-    db.walks.put(latest_id, Walk { ..latest, sequel: :called_off })
-    return
-  }
-
-  db.walks.remove(latest_id)
-  if latest.previous is some(last_id) {
-    last = db.walks.get(last_id) else panic("a finished walk stays")
-    if last.next_id() != latest_id or not last.players.has(user.id) {
-      panic("a match's walks lead to each other, and have the same players")
-    }
-
-    db.walks.put(last_id, Walk { ..last, sequel: :called_off })
-  }
-
-  for player in latest.players { db.hands.remove((latest_id, player)) }
-}
-
-pub fn check_may_host(db: State, user: User, now: Moment) {
-  claim if succeeds { db.finished_in_a_day(user.id, now) < max_daily_walks }
-
-  check_walk_limit(db, user)
-  if db.finished_in_a_day(user.id, now) >= max_daily_walks {
-    fail calls.invalid(
-      "You've finished {max_daily_walks} walks in a day. The dogs need a rest before you host another."
-    )
-  }
-}
-
-fn check_walk_limit(db: State, user: User) {
-  if db.walks.count_by(it => it.open, user.id) >= max_open_walks {
-    fail calls.invalid(
-      "You're on {max_open_walks} walks already. Finish, leave or call off one first."
-    )
-  }
+  calling_off.call_off(user, edit db, edit tx, id)
 }
 
 fn with_player(walk: Walk, player: Text) -> Walk {

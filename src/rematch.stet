@@ -8,6 +8,7 @@ import ./codes
 import ./lobby
 import ./state { State }
 import ./walk { Walk }
+import ./walk_limits
 
 // Returns the id of the rematch, which the user is then on.
 export mutation walk_again(_user: User, id: Text) -> After<Rematch, Text> {
@@ -58,7 +59,7 @@ pub Rematch is backend.Change {
       return lobby.join(user, edit db, started.code)
     }
 
-    lobby.check_may_host(db, user, tx.now)
+    walk_limits.check_may_host(db, user, tx.now)
     rematch_id = tx.new_id()
     db.walks.insert(rematch_id, Walk {
       title: finished.title,

@@ -1,4 +1,3 @@
-// The limits of 30 unfinished walks, and of 500 finished in a day.
 import server/scenarios { move_clock }
 import ../share/braid { sample_walk }
 import ./account { joined }
