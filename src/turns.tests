@@ -63,7 +63,7 @@ test "the eighteenth crossing ends the walk, and only then are all the pairs sho
     }
 
     expect game.make([over(0)]) fails e and e.message == "This walk is over."
-    host = game.players[game.names.find("ann") else never]
+    host = game.player("ann")
     expect host.send(Server.lobby.call_off(game.id)) fails e and e.message.contains("is over")
     expect shown(joined("mal"), game.id) fails e and e.kind is :not_found
   })
