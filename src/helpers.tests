@@ -50,7 +50,7 @@ pub fn play_out(players: [TestClient], id: Text, until: Int = 18) {
     if players.first_where(it => has_turn(it, id)) is some(next) {
       cross_anyhow(next, id)
     } else {
-      wait(1s)
+      wait(2s)
     }
   }
 }
